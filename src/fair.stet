@@ -1,0 +1,34 @@
+// A science fair, as its files describe it. Schools, students and subjects are compared by their
+// text, so whoever builds a Fair has to spell each of them in one way.
+import time
+
+pub type Count = Int where 0 <= it <= 1_000_000_000
+
+// One slot is the time for one review. No two of a fair's slots overlap.
+pub data Slot { name: Text, start: time.TimeOfDay, end: time.TimeOfDay }
+
+pub data Student { name: Text, schools: List<Text> }
+
+pub data Judge {
+  name: Text,
+  subjects: List<Text>,
+  slots: List<Size>,  // Positions in the fair's slots.
+  max_reviews: Count,
+  schools: List<Text> = [],
+  relatives: List<Text> = [],  // Names of students.
+  mentees: List<Text> = [],    // Names of students.
+}
+
+pub data Project {
+  name: Text,
+  subject: Text,
+  students: List<Student>,
+  slots: List<Size>,  // Positions in the fair's slots.
+  reviews: Count,
+}
+
+// The slots are in order of time.
+pub data Fair { slots: List<Slot>, judges: List<Judge>, projects: List<Project> }
+
+// One judge reviews one project in one slot. Each is a position in the fair's lists.
+pub data Visit { judge: Size, project: Size, slot: Size }

@@ -1,0 +1,135 @@
+// What makes a schedule right. The spec functions say so in the terms of SPEC.md, and the code
+// below them is proved against those.
+import ./fair { Fair, Judge, Project, Student, Visit }
+
+pub spec fn is_impartial(judge: Judge, project: Project) -> Bool {
+  every student in project.students {
+    (every school in student.schools { not judge.schools.has(school) })
+      and not judge.relatives.has(student.name)
+      and not judge.mentees.has(student.name)
+  }
+}
+
+pub spec fn is_allowed(fair: Fair, visit: Visit) -> Bool {
+  visit.judge < fair.judges.size
+    and visit.project < fair.projects.size
+    and is_impartial(fair.judges[visit.judge], fair.projects[visit.project])
+    and fair.judges[visit.judge].subjects.has(fair.projects[visit.project].subject)
+    and fair.judges[visit.judge].slots.has(visit.slot)
+    and fair.projects[visit.project].slots.has(visit.slot)
+}
+
+// Whether two visits book a judge or a project twice in a slot, or send a judge to a project twice.
+pub spec fn clash(a: Visit, b: Visit) -> Bool {
+  (a.judge == b.judge and a.slot == b.slot)
+    or (a.project == b.project and a.slot == b.slot)
+    or (a.judge == b.judge and a.project == b.project)
+}
+
+// The visits break no rule, though they may leave projects short of reviews.
+pub spec fn keeps_rules(fair: Fair, visits: [Visit]) -> Bool {
+  (every visit in visits { is_allowed(fair, visit) })
+    and (every i in 0..visits.size {
+      every j in 0..i { not clash(visits[i], visits[j]) }
+    })
+    and (every j in 0..fair.judges.size {
+      visits.count(visit => visit.judge == j) <= fair.judges[j].max_reviews
+    })
+}
+
+pub spec fn is_reviewed(fair: Fair, visits: [Visit], project: Int) -> Bool {
+  0 <= project < fair.projects.size
+    and visits.count(visit => visit.project == project) == fair.projects[project].reviews
+}
+
+pub spec fn is_schedule(fair: Fair, visits: [Visit]) -> Bool {
+  keeps_rules(fair, visits)
+    and (every project in 0..fair.projects.size { is_reviewed(fair, visits, project) })
+}
+
+pub type Conflict = school(student: Text, school: Text) | relative(Text) | mentor(Text)
+
+fn conflict_with(judge: Judge, student: Student) -> Conflict? {
+  if student.schools.first_where(school => judge.schools.has(school)) is some(school) {
+    return :school(student.name, school)
+  }
+
+  if judge.relatives.has(student.name) { return :relative(student.name) }
+  if judge.mentees.has(student.name) { return :mentor(student.name) }
+  none
+}
+
+// Returns the first conflict of interest that keeps the judge from the project.
+pub fn find_conflict(judge: Judge, project: Project) -> Conflict? {
+  claim (result is none) == is_impartial(judge, project)
+
+  for student in project.students {
+    if conflict_with(judge, student) is some(conflict) { return conflict }
+  }
+
+  none
+}
+
+pub fn may_review(judge: Judge, project: Project) -> Bool {
+  claim result == (judge.subjects.has(project.subject) and is_impartial(judge, project))
+
+  judge.subjects.has(project.subject) and find_conflict(judge, project) is none
+}
+
+fn check_visit(fair: Fair, visit: Visit) -> Bool {
+  claim result == is_allowed(fair, visit)
+
+  judge = fair.judges.get(visit.judge) else return false
+  project = fair.projects.get(visit.project) else return false
+  may_review(judge, project) and judge.slots.has(visit.slot) and project.slots.has(visit.slot)
+}
+
+pub fn clashes(a: Visit, b: Visit) -> Bool {
+  claim result == clash(a, b)
+
+  Int(a.judge == b.judge) + Int(a.project == b.project) + Int(a.slot == b.slot) >= 2
+}
+
+pub fn check_schedule(fair: Fair, visits: [Visit]) -> Bool {
+  claim result == is_schedule(fair, visits)
+
+  for i, visit in visits {
+    if not check_visit(fair, visit) { return false }
+    for j in 0..i {
+      if clashes(visit, visits[j]) { return false }
+    }
+  }
+
+  for j, judge in fair.judges {
+    if visits.count(visit => visit.judge == j) > judge.max_reviews { return false }
+  }
+
+  for p, project in fair.projects {
+    if visits.count(visit => visit.project == p) != project.reviews { return false }
+  }
+
+  true
+}
+
+// Lists every visit that the project could get, in order of judge.
+pub fn possible_visits(fair: Fair, project: Size) -> List<Visit> {
+  require project < fair.projects.size
+  claim every visit: Visit {
+    result.has(visit) == (visit.project == project and is_allowed(fair, visit))
+  }
+
+  wanted = fair.projects[project]
+  var visits = List<Visit>()
+  for j, judge in fair.judges {
+    invariant every visit: Visit {
+      visits.has(visit)
+        == (visit.project == project and visit.judge < j and is_allowed(fair, visit))
+    }
+
+    if not may_review(judge, wanted) { continue }
+    slots = judge.slots.filter(slot => wanted.slots.has(slot))
+    visits.append(slots.map(slot => Visit { judge: j, project, slot }))
+  }
+
+  visits
+}
