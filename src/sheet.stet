@@ -1,0 +1,115 @@
+// Reads the rows of the CSV files that organizers type, and the names and numbers in their cells.
+import csv
+import time
+import unicode
+import ./fair { Count }
+
+pub data Mistake { file: Text, line: Size, message: Text }
+
+pub type Row { file: Text, line: Size, cells: Map<Text, Text> }
+
+// Returns the rows below the header, without blank ones. Any column but these and "notes" is
+// refused, since it might hold conflicts of interest that the organizer thinks are being honored.
+pub fn rows(file: Str, text: Str, columns: [Str]) -> List<Row> {
+  read_rows(file, text, columns) catch csv.ParseError(e) {
+    fail Mistake { file, line: e.line, message: "{e.kind.message()}" }
+  }
+}
+
+fn read_rows(file: Str, text: Str, columns: [Str]) -> List<Row> {
+  var reader = csv.named_reader(text, ',')
+  reader.rename_columns(name => unicode.name_key(name))
+  header = Row { file, line: 1, cells: Map() }
+  for column in columns {
+    if not reader.names.any(name => name == column) {
+      fail header.mistake("there's no column called \"{column}\"")
+    }
+  }
+
+  for name in reader.names {
+    if name != "notes" and not columns.any(column => column == name) {
+      fail header.mistake("the column \"{name}\" isn't one of {columns.join(", ")} and notes")
+    }
+  }
+
+  var found = List<Row>()
+  while reader.next() {
+    var cells = Map<Text, Text>()
+    for at, name in reader.names { cells[name] = unicode.trim(reader.row[at]) }
+    if cells.any((_, cell) => not cell.is_empty()) {
+      found.push(Row { file, line: reader.line, cells })
+    }
+  }
+
+  found
+}
+
+pub fn Row.mistake(self, message: Str) -> Mistake { Mistake { file: @file, line: @line, message } }
+
+fn Row.cell(self, column: Str) -> Str {
+  @cells.get(column) else panic("only the columns that were asked for are read")
+}
+
+// Reads a cell that holds exactly one name.
+pub fn Row.name(self, column: Str) -> Text {
+  cell = @cell(column)
+  if cell.is_empty() { fail @mistake("\"{column}\" is blank") }
+  if cell.has(';') {
+    fail @mistake("\"{column}\" takes one name, with no semicolon")
+  }
+
+  cell
+}
+
+// Reads a cell that holds any number of names, with semicolons between them.
+pub fn Row.names(self, column: Str) -> List<Text> {
+  var names = List<Text>()
+  for part in @cell(column).split(';') {
+    name = unicode.trim(part)
+    if not name.is_empty() { names.push(name) }
+  }
+
+  names
+}
+
+pub fn Row.count(self, column: Str) -> Count {
+  if @cell(column).parse_digits(10) is some(number) and Count.of(number) is some(count) {
+    return count
+  }
+
+  fail @mistake("\"{column}\" has to be a whole number from 0 to 1,000,000,000")
+}
+
+// Spreadsheets save 09:30 as 9:30 or as 09:30:00, so those are read too.
+pub fn Row.time_of_day(self, column: Str) -> time.TimeOfDay {
+  cell = @cell(column)
+  padded: Text = if cell.find(':') == 1 { "0{cell}" } else { cell }
+  if time.TimeOfDay.parse(padded) is some(at) and at.second == 0 and at.ms == 0 { return at }
+  fail @mistake("\"{column}\" has to be a time on the 24-hour clock, such as 9:30 or 14:00")
+}
+
+// The names that one file introduces, for other files to refer to. Case doesn't matter.
+pub type Roster { file: Text, pub readonly names: List<Text> = [], positions: Map<Text, Size> }
+
+pub fn Roster.new(file: Str) -> Roster { Roster { file, positions: Map() } }
+
+pub fn Roster.add(edit self, row: Row, name: Str) {
+  key = unicode.name_key(name)
+  if @positions.has(key) { fail row.mistake("\"{name}\" is listed twice") }
+  @positions[key] = @names.size
+  @names.push(name)
+}
+
+// Returns the position of a name that the row refers to.
+pub fn Roster.find(self, row: Row, name: Str) -> Size {
+  @positions.get(unicode.name_key(name)) else fail row.mistake("\"{name}\" isn't in {@file}")
+}
+
+// Returns the positions of the names in a cell, in order and without repeats.
+pub fn Roster.find_all(self, row: Row, column: Str) -> List<Size> {
+  var found = List<Size>()
+  for name in row.names(column) { found.push(@find(row, name)) }
+  found.sort()
+  found.dedup()
+  found
+}

@@ -1,0 +1,45 @@
+fn row_with(cell: Str) -> Row { rows("a.csv", "x,notes\n{cell},note\n", ["x"])[0] }
+
+fn mistake_in(text: Str) -> Text {
+  _ = rows("a.csv", text, ["x", "y"]) catch e { return "{e.line}: {e.message}" }
+  "none"
+}
+
+test "a spreadsheet's export is read" {
+  found = rows("a.csv", "\u{feff}Y, X \r\n1,\"Lee, Ann\"\r\n,\r\n\r\n2, Bob \r\n", ["x", "y"])
+  expect found.map(row => (row.line, row.name("x"))) == [(2, "Lee, Ann"), (5, "Bob")]
+}
+
+test "a missing column, an unknown one and a ragged row are refused" {
+  expect mistake_in("") == `1: there's no column called "x"`
+  expect mistake_in("x\n") == `1: there's no column called "y"`
+  expect mistake_in("x,y,relatives\n") == `1: the column "relatives" isn't one of x, y and notes`
+  expect mistake_in("x,y\n1,2\n1,2,3\n").starts_with("3: ")
+}
+
+test "a cell holds one name or a list" {
+  expect row_with("a; b c;;").names("x") == ["a", "b c"]
+  expect row_with(each(" ", "a;b")).name("x") fails Mistake { line: 2, .. }
+}
+
+test "counts" {
+  expect row_with("0").count("x") == 0
+  expect row_with(each("", "-1", "2.5", "1000000001", "99999999999999999999"))
+    .count("x") fails Mistake { .. }
+}
+
+test "times" {
+  expect row_with(each("9:30", "09:30", "9:30:00")).time_of_day("x") == time.TimeOfDay.of(9, 30, 0)
+  expect row_with(each("", "9", "25:00", "9:30 PM", "9:30:15")).time_of_day("x") fails Mistake {
+    ..,
+  }
+}
+
+test "a roster ignores case, and refuses repeats and strangers" {
+  row = row_with("BOB; zoë; Bob")
+  var roster = Roster("people.csv")
+  for name in ["Zoe\u{308}", "Ann", "Bob"] { roster.add(row, name) }
+  expect roster.find_all(row, "x") == [0, 2]
+  expect roster.add(row, "ann") fails Mistake { message: `"ann" is listed twice`, .. }
+  expect roster.find(row, "Anne") fails Mistake { message: `"Anne" isn't in people.csv`, .. }
+}
