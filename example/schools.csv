@@ -1,0 +1,4 @@
+school
+Eastfield
+Northgate
+Westbrook

@@ -1,0 +1,5 @@
+student,schools
+Ada Okafor,Northgate
+Ben Ruiz,Eastfield
+Cleo Park,Westbrook
+Dev Shah,Westbrook

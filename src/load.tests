@@ -1,0 +1,87 @@
+import ./rules
+
+fn sample() -> Files {
+  Files {
+    slots: "slot,start,end\nLate,10:00,10:30\nEarly,9:30,10:00\n",
+    schools: "school\nNorth\nSouth\n",
+    students: "student,schools\nAda,north\nBen,South; North\n",
+    judges: "judge,subjects,slots,max_reviews,schools\nLin,Biology;art,ALL,3,\n",
+    projects: "project,subject,students,slots,reviews\nAnts,BIOLOGY,ben;Ada,late,1\n",
+    ties: "judge,student,tie\n",
+  }
+}
+
+// Returns the sample with one more row in a file.
+fn adding(file: Str, row: Str) -> Files {
+  var files = sample()
+  match file {
+    "slots" => files.slots += row
+    "schools" => files.schools += row
+    "students" => files.students += row
+    "judges" => files.judges += row
+    "projects" => files.projects += row
+    else => files.ties += row
+  }
+
+  files
+}
+
+fn refusal(file: Str, row: Str) -> Text {
+  _ = parse_fair(adding(file, row)) catch e { return "{e.file}:{e.line}: {e.message}" }
+  "accepted"
+}
+
+test "slots are put in order of time, and names are spelled one way" {
+  fair = parse_fair(sample())
+  expect fair.slots.map(slot => slot.name) == ["Early", "Late"]
+  expect fair.judges
+    == [Judge { name: "Lin", subjects: ["biology", "art"], slots: [0, 1], max_reviews: 3 }]
+  students: List<Student> = [
+    Student { name: "Ada", schools: ["North"] },
+    Student { name: "Ben", schools: ["North", "South"] },
+  ]
+
+  expect fair.projects
+    == [Project { name: "Ants", subject: "biology", students, slots: [1], reviews: 1 }]
+}
+
+fn last_judges_conflict(file: Str, row: Str) -> rules.Conflict? {
+  fair = parse_fair(adding(file, row))
+  rules.find_conflict(fair.judges[fair.judges.size - 1], fair.projects[0])
+}
+
+test "a conflict is found however its names are capitalized" {
+  expect last_judges_conflict("ties", "") is none
+  expect last_judges_conflict("ties", "LIN, ben ,Relative") == :relative("Ben")
+  expect last_judges_conflict("ties", "lin,ADA,mentor") == :mentor("Ada")
+  expect last_judges_conflict("judges", "Kim,biology,all,1, SOUTH") == :school("Ben", "South")
+}
+
+test "a slip that could hide a conflict is refused" {
+  expect refusal("ties", "Lyn,Ada,mentor") == `ties.csv:2: "Lyn" isn't in judges.csv`
+  expect refusal("ties", "Lin,Adda,mentor") == `ties.csv:2: "Adda" isn't in students.csv`
+  expect refusal("ties", "Lin,Ada,aunt") == `ties.csv:2: "tie" has to be relative or mentor`
+  expect refusal("judges", "Kim,art,all,1,Nort") == `judges.csv:3: "Nort" isn't in schools.csv`
+  expect refusal("judges", "LIN,art,all,1,") == `judges.csv:3: "LIN" is listed twice`
+  expect refusal("schools", "north") == `schools.csv:4: "north" is listed twice`
+  expect refusal("students", "Cy,Sud") == `students.csv:4: "Sud" isn't in schools.csv`
+  expect refusal("students", "Cy,") == "students.csv:4: a student needs a school"
+  expect refusal("students", "ada,South") == `students.csv:4: "ada" is listed twice`
+  expect refusal("projects", "Bees,art,Cy,all,1") == `projects.csv:3: "Cy" isn't in students.csv`
+  expect refusal("projects", "Bees,art,,all,1") == "projects.csv:3: a project needs a student"
+  expect refusal("projects", "ants,art,Ada,all,1") == `projects.csv:3: "ants" is listed twice`
+}
+
+test "slots have to be known, and apart" {
+  expect refusal("slots", "Mid,9:45,9:50") == `slots.csv:4: the slot "Mid" overlaps "Early"`
+  expect refusal("slots", "Long,8:00,11:00") == `slots.csv:3: the slot "Early" overlaps "Long"`
+  expect refusal("slots", "Noon,12:00,12:00") == "slots.csv:4: a slot has to end after it starts"
+  expect refusal("slots", "All,12:00,12:30") == `slots.csv:4: a slot can't be called "all"`
+  expect refusal("slots", "late,12:00,12:30") == `slots.csv:4: "late" is listed twice`
+  expect refusal("judges", "Kim,art,Noon,1,") == `judges.csv:3: "Noon" isn't in slots.csv`
+}
+
+test "any row is either read or refused" (cells: List<Text>) {
+  file = each("slots", "schools", "students", "judges", "projects", "ties")
+  _ = refusal(file, cells.join(","))
+}
