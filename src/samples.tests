@@ -1,4 +1,5 @@
 // Short ways for tests to build a fair.
+import random
 import time
 import ./fair { Count, Fair, Judge, Project, Slot, Student, Visit }
 
@@ -25,4 +26,37 @@ pub fn fair_of(slot_count: Size, judges: [Judge], projects: [Project]) -> Fair {
 
 pub fn visit(judge_at: Size, project_at: Size, slot: Size) -> Visit {
   Visit { judge: judge_at, project: project_at, slot }
+}
+
+// Builds a fair around a hidden schedule, with nothing to spare: every judge has to work their
+// maximum. Beyond what that schedule needs, a judge knows each subject and a project attends each
+// slot with the chance `slack`. Every project has a subject of its own.
+pub fn tight_fair(seed: u64, slot_count: Size, size: Size, slack: F64) -> Fair {
+  var rng = random.new(seed)
+  var judges = List.filled_by(size, j => Judge { ..judge("J{j}", [], 0), subjects: [] })
+  var projects = List.filled_by(size, p => Project { ..project("P{p}", [], 0), subject: "T{p}" })
+  for slot in 0..slot_count {
+    var order = List.filled_by(size, p => p)
+    rng.shuffle(edit order)
+    for j, p in order {
+      if judges[j].subjects.has(projects[p].subject) or rng.chance(0.2) { continue }
+      judges[j].subjects.push(projects[p].subject)
+      judges[j].slots.push(slot)
+      judges[j].max_reviews += 1
+      projects[p].slots.push(slot)
+      projects[p].reviews += 1
+    }
+  }
+
+  for edit entry in projects {
+    for slot in 0..slot_count {
+      if rng.chance(slack) { entry.slots.push_unique(slot) }
+    }
+
+    for edit expert in judges {
+      if rng.chance(slack) { expert.subjects.push_unique(entry.subject) }
+    }
+  }
+
+  fair_of(slot_count, judges, projects)
 }
