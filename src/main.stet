@@ -1,22 +1,36 @@
-// judges FOLDER
+// judges FOLDER [--effort N]
 import cli
 import io
 import system
 import ./load
+import ./report
 import ./sheet
+import ./solver
+
+// Effort is counted in work and not by the clock, so that a run gives the same answer anywhere.
+const work_per_effort = 100_000_000
+
+type Effort = Int where 0 <= it <= 1_000_000
 
 // Schedules a science fair's judges, with no conflicts of interest.
 data Options {
   // holds slots.csv, schools.csv, students.csv, judges.csv, projects.csv and ties.csv
   folder: cli.File,
+  effort: Effort = 20,  // how long to search before giving up, very roughly in seconds
 }
 
-Options is cli.Cli { folder as "FOLDER" }
+Options is cli.Cli { folder as "FOLDER", effort as "--effort N" }
 
 table Exit    | code: u8 {
   scheduled   | 0
   bad_input   | 2
+  gave_up     | 3
   output_lost | 4
+}
+
+table exit_for(outcome: solver.Outcome) -> Exit {
+  :scheduled(_) => :scheduled
+  :gave_up(_)   => :gave_up
 }
 
 fn read_files(folder: Path) -> load.Files {
@@ -41,7 +55,8 @@ fn main() -> u8 {
     return stop(:bad_input, "{e.file}, line {e.line}: {e.message}")
   }
 
-  text = "{fair.projects.size} projects, {fair.judges.size} judges\n"
+  outcome = solver.solve(fair, options.effort * work_per_effort)
+  text = report.describe(fair, outcome)
   io.write_stdout(text) catch e { return stop(:output_lost, "the output is incomplete: {e}") }
-  Exit.scheduled.code
+  exit_for(outcome).code
 }

@@ -10,9 +10,19 @@ fn with_example(scene: fn()) {
   })
 }
 
-test "the example is read" with scenarios {
+test "the example is scheduled" with scenarios {
   with_example(() => {
-    expect run_command("fair") == CommandResult { stdout: "3 projects, 4 judges\n" }
+    run = run_command("fair")
+    expect run.exit_code == 0 and run.stderr == ""
+    expect run.stdout.starts_with("SCHEDULED: 6 reviews of 3 projects, with 4 judges.\n")
+    expect run_command("fair") == run
+  })
+}
+
+test "a search that gives up says so, with its own exit code" with scenarios {
+  with_example(() => {
+    run = run_command("fair --effort 0")
+    expect run.exit_code == 3 and run.stdout.starts_with("UNDECIDED: ")
   })
 }
 

@@ -52,6 +52,8 @@ pub fn Placer.run(edit self, fair: Fair, work: Int) -> Bool {
   @waiting.is_empty()
 }
 
+pub fn Placer.short_projects(self) -> List<Size> { Set.of(@waiting).keys().sorted() }
+
 // Prefers a free visit, from the least busy judge. Next best is one that bumps the fewest others,
 // and of those the one that was tried longest ago, so that the search doesn't go in circles.
 fn Placer.choose(edit self, fair: Fair, project: Size) -> Size? {
