@@ -47,6 +47,17 @@ pub spec fn is_schedule(fair: Fair, visits: [Visit]) -> Bool {
     and (every project in 0..fair.projects.size { is_reviewed(fair, visits, project) })
 }
 
+// The visits break no rule and give these projects all their reviews, whatever the others get.
+pub spec fn serves(fair: Fair, projects: [Size], visits: [Visit]) -> Bool {
+  keeps_rules(fair, visits) and (every project in projects { is_reviewed(fair, visits, project) })
+}
+
+// These projects can't all get their reviews, even if every other project is dropped.
+pub spec fn cannot_be_served(fair: Fair, projects: [Size]) -> Bool {
+  (every project in projects { project < fair.projects.size })
+    and (every visits: List<Visit> { not serves(fair, projects, visits) })
+}
+
 pub type Conflict = school(student: Text, school: Text) | relative(Text) | mentor(Text)
 
 fn conflict_with(judge: Judge, student: Student) -> Conflict? {

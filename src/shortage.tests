@@ -1,0 +1,26 @@
+import ./samples { fair_of, judge, project }
+
+// Ann can give one review and Bob is there for one slot, but the projects need three.
+fn holds(projects: [Size], limits: [Limit]) -> Bool {
+  judges = [judge("Ann", [0, 1], 1), judge("Bob", [0], 9)]
+  fair = fair_of(2, judges, [project("Ants", [0, 1], 2), project("Bees", [0, 1], 1)])
+  open = rules.possible_visits(fair, 0) + rules.possible_visits(fair, 1)
+  Shortage { projects, limits }.holds(fair, open)
+}
+
+test "a true shortage holds" { expect holds([0, 1], [:workload(0), :judge_slot(1, 0)]) }
+
+test "it doesn't hold if some visit counts against none of its limits" {
+  expect not holds([0, 1], [:workload(0), :pairing(1, 0)])
+}
+
+test "it doesn't hold if the limits are enough" {
+  expect not holds([0], [:workload(0), :judge_slot(1, 0)])
+  expect not holds([0, 1], [:workload(0), :workload(1)])
+  expect not holds([], [])
+}
+
+test "it can't count a project twice, or one that doesn't exist" {
+  expect not holds([0, 0], [:workload(0), :judge_slot(1, 0)])
+  expect not holds([0, 1, 2], [:workload(0), :judge_slot(1, 0)])
+}
