@@ -30,5 +30,7 @@ pub data Project {
 // The slots are in order of time.
 pub data Fair { slots: List<Slot>, judges: List<Judge>, projects: List<Project> }
 
+pub fn Fair.every_project(self) -> List<Size> { List.filled_by(@projects.size, at => Size(at)) }
+
 // One judge reviews one project in one slot. Each is a position in the fair's lists.
 pub data Visit { judge: Size, project: Size, slot: Size }

@@ -144,3 +144,21 @@ pub fn possible_visits(fair: Fair, project: Size) -> List<Visit> {
 
   visits
 }
+
+// Lists every visit that any of these projects could get.
+pub fn visits_to(fair: Fair, projects: [Size]) -> List<Visit> {
+  claim every visit: Visit {
+    result.has(visit) == (projects.has(visit.project) and is_allowed(fair, visit))
+  }
+
+  var visits = List<Visit>()
+  for at, project in projects {
+    invariant every visit: Visit {
+      visits.has(visit) == (projects[..at].has(visit.project) and is_allowed(fair, visit))
+    }
+
+    visits.append(possible_visits(fair, project))
+  }
+
+  visits
+}

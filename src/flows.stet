@@ -1,0 +1,153 @@
+// Finds shortages with maximum flows. Scheduling is a hard problem, but it becomes a flow problem
+// if any one of the three rules against clashes is ignored. Reviews flow from each project, through
+// the other two kinds of limit, to a judge's workload. If too few get through, the limits at the
+// narrowest place are a shortage.
+import graph
+import ./fair { Fair, Visit }
+import ./rules
+import ./shortage { Limit, Shortage }
+
+// The rule that's ignored.
+pub type Relaxation = pairings | judge_slots | project_slots
+
+pub type Answer =
+  | short(List<Shortage>)  // At least one, and no two share a project.
+  | enough(List<Visit>)    // Every review is given, but the visits may break the ignored rule.
+
+// Returns the limits that a visit flows through: first on the project's side, and then the judge's.
+fn Relaxation.limits_on(self, visit: Visit) -> (Limit, Limit) {
+  Visit { judge, project, slot } = visit
+  match self {
+    :pairings => (:project_slot(project, slot), :judge_slot(judge, slot))
+    :judge_slots => (:project_slot(project, slot), :pairing(judge, project))
+    :project_slots => (:pairing(judge, project), :judge_slot(judge, slot))
+  }
+}
+
+const source = 0
+const sink = 1
+
+// This is more than can reach a visit's own edge, so the narrowest place is always at the limits.
+const unlimited = 2
+
+type Pipes {
+  node_count: Size = 2,
+  project_nodes: Map<Size, Size> = Map(),
+  limit_nodes: Map<Limit, Size> = Map(),
+  edges: List<(Int, Int)> = [],
+  capacities: List<u32> = [],
+  visit_edges: List<Size> = [],
+}
+
+fn Pipes.connect(edit self, from: Size, to: Size, capacity: Int) {
+  @edges.push((from, to))
+  @capacities.push(u32(capacity))
+}
+
+fn Pipes.add_project(edit self, fair: Fair, project: Size) {
+  @project_nodes[project] = @node_count
+  @connect(source, @node_count, fair.projects[project].reviews)
+  @node_count += 1
+}
+
+// Returns the limit's node, and whether it's new.
+fn Pipes.node_for(edit self, limit: Limit) -> (Size, Bool) {
+  if @limit_nodes.get(limit) is some(node) { return (node, false) }
+  @limit_nodes[limit] = @node_count
+  @node_count += 1
+  (@node_count - 1, true)
+}
+
+fn Pipes.add_visit(edit self, fair: Fair, visit: Visit, relaxation: Relaxation) {
+  (near_limit, far_limit) = relaxation.limits_on(visit)
+  (near, is_near_new) = @node_for(near_limit)
+  if is_near_new {
+    @connect(@project_node(visit.project), near, near_limit.capacity(fair))
+  }
+
+  (far, is_far_new) = @node_for(far_limit)
+  if is_far_new {
+    workload = Limit.workload(visit.judge)
+    (judge, is_judge_new) = @node_for(workload)
+    if is_judge_new { @connect(judge, sink, workload.capacity(fair)) }
+    @connect(far, judge, far_limit.capacity(fair))
+  }
+
+  @visit_edges.push(@edges.size)
+  @connect(near, far, unlimited)
+}
+
+fn Pipes.project_node(self, project: Size) -> Size {
+  @project_nodes.get(project) else panic("every open visit is to one of the projects")
+}
+
+// Returns the full limit that stops more reviews from flowing through this visit.
+fn Pipes.bottleneck(self, flow: graph.Flow, visit: Visit, relaxation: Relaxation) -> Limit {
+  (near, far) = relaxation.limits_on(visit)
+  if not @is_reached(flow, near) { return near }
+  if @is_reached(flow, :workload(visit.judge)) { :workload(visit.judge) } else { far }
+}
+
+fn Pipes.is_reached(self, flow: graph.Flow, limit: Limit) -> Bool {
+  flow.is_source_side[@limit_nodes.get(limit) else panic("a visit's limits have nodes")]
+}
+
+// Tries to give the projects their reviews from the open visits, which all have to be to them.
+pub fn relax(fair: Fair, projects: [Size], open: [Visit], relaxation: Relaxation) -> Answer {
+  var pipes = Pipes {}
+  for project in projects { pipes.add_project(fair, project) }
+  for visit in open { pipes.add_visit(fair, visit, relaxation) }
+  network = graph.Network.from_edges(pipes.node_count, pipes.edges)
+    else panic("a fair that fits in memory has fewer than 2^30 possible visits")
+  flow = network.max_flow(source, sink, pipes.capacities)
+
+  starved = projects.filter(project => flow.is_source_side[pipes.project_node(project)])
+  if starved.is_empty() {
+    var used = List<Visit>()
+    for at, visit in open {
+      if flow.edge_flows[pipes.visit_edges[at]] > 0 { used.push(visit) }
+    }
+
+    return :enough(used)
+  }
+
+  // Projects that compete for a limit belong to the same shortage.
+  var groups = graph.UnionFind.new(), first_user = Map<Limit, Size>()
+  for visit in open {
+    if not flow.is_source_side[pipes.project_node(visit.project)] { continue }
+    rival = first_user.get_or_insert(pipes.bottleneck(flow, visit, relaxation), visit.project)
+    _ = groups.union(rival, visit.project)
+  }
+
+  var shortages = Map<Size, Shortage>()
+  empty = Shortage { projects: [], limits: [] }
+  for project in starved {
+    shortages.get_or_insert(groups.find(project), empty).projects.push(project)
+  }
+
+  for limit, project in first_user {
+    shortages.get_or_insert(groups.find(project), empty).limits.push(limit)
+  }
+
+  :short(shortages.values())
+}
+
+// Returns shortages that share no project. If there are none, there may still be no schedule.
+pub fn find_shortages(fair: Fair) -> List<Shortage> {
+  // A project that's short even by itself is the easiest to explain. It can't meet a judge's other
+  // visits there, so this relaxation loses nothing.
+  var found = List<Shortage>()
+  for project in fair.every_project() {
+    open = rules.possible_visits(fair, project)
+    if relax(fair, [project], open, :judge_slots) is :short(own) { found.append(own) }
+  }
+
+  for relaxation in Relaxation.all {
+    named = Set.of(found.flat_map(shortage => shortage.projects))
+    rest = fair.every_project().filter(project => not named.has(project))
+    open = rules.visits_to(fair, rest)
+    if relax(fair, rest, open, relaxation) is :short(shared) { found.append(shared) }
+  }
+
+  found
+}
