@@ -23,6 +23,7 @@ Options is cli.Cli { folder as "FOLDER", effort as "--effort N" }
 
 table Exit    | code: u8 {
   scheduled   | 0
+  impossible  | 1
   bad_input   | 2
   gave_up     | 3
   output_lost | 4
@@ -30,6 +31,7 @@ table Exit    | code: u8 {
 
 table exit_for(outcome: solver.Outcome) -> Exit {
   :scheduled(_) => :scheduled
+  :short(_)     => :impossible
   :gave_up(_)   => :gave_up
 }
 

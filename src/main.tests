@@ -19,6 +19,24 @@ test "the example is scheduled" with scenarios {
   })
 }
 
+test "a conflict is honored even when that leaves no schedule" with scenarios {
+  with_example(() => {
+    write_file("fair/ties.csv", "judge,student,tie\nMr. Ruiz,Dev Shah,mentor\n")
+    run = run_command(each("fair", "fair --effort 0"))
+    expect run.exit_code == 1 and run.stdout.starts_with("IMPOSSIBLE: ")
+    expect run.stdout.ends_with("""
+      Shortage 1: 2 reviews are needed, but at most 1 can be given.
+        Projects:
+          Paper Bridges (physics) needs 2 reviews
+        What limits them:
+          1 review: Prof. Adams can give only one review to Paper Bridges
+        Judges of the subject who can't help:
+          Mr. Ruiz, for Paper Bridges: mentored Dev Shah
+
+      """)
+  })
+}
+
 test "a search that gives up says so, with its own exit code" with scenarios {
   with_example(() => {
     run = run_command("fair --effort 0")

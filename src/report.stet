@@ -3,11 +3,14 @@ import printf
 import time
 import unicode
 import ./fair { Fair, Project, Slot, Visit }
+import ./rules { Conflict }
+import ./shortage { Limit, Shortage }
 import ./solver { Outcome }
 
 pub fn describe(fair: Fair, outcome: Outcome) -> Text {
   lines = match outcome {
     :scheduled(visits) => schedule(fair, visits)
+    :short(shortages) => impossible(fair, shortages)
     :gave_up(stubborn) => undecided(fair, stubborn)
   }
 
@@ -45,6 +48,91 @@ fn timetable(fair: Fair, visits: [Visit], name: fn(Visit) -> Text) -> List<Text>
   })
 
   unicode.format_table(rows, []).lines().map(line => "  {line}")
+}
+
+fn impossible(fair: Fair, shortages: [Shortage]) -> List<Text> {
+  var lines: List<Text> = [
+    "IMPOSSIBLE: no schedule exists. Each shortage below is enough to rule one out,",
+    "and mending them may bring others to light.",
+  ]
+
+  for at, found in shortages {
+    needed = found.needed(fair).with_noun("review is", "reviews are")
+    available = found.available(fair)
+    lines.extend(["", "Shortage {at + 1}: {needed} needed, but at most {available} can be given."])
+    lines.append(section("Projects", found.projects.map(p => need(fair.projects[p]))))
+    lines.append(section("What limits them", limit_lines(fair, found.limits)))
+    lines.append(section("Judges of the subject who can't help", exclusions(fair, found.projects)))
+  }
+
+  lines
+}
+
+fn section(heading: Str, lines: [Text]) -> List<Text> {
+  if lines.is_empty() { return [] }
+  ["  {heading}:"] + lines.map(line => "    {line}")
+}
+
+fn need(project: Project) -> Text { "{title(project)} needs {reviews(project.reviews)}" }
+
+// Limits of one kind on one judge or project share a line, which begins with what they add up to.
+fn limit_lines(fair: Fair, limits: [Limit]) -> List<Text> {
+  if limits.is_empty() { return ["No judge can visit."] }
+  var lines = List<Text>()
+  for group in limits.sorted_by(limit => order(limit)).chunks_by(limit => order(limit).0) {
+    total = group.sum(limit => limit.capacity(fair))
+    parts = group.map(limit => wording(fair, limit).1).join(", ")
+    lines.push("{reviews(total)}: {wording(fair, group[0]).0}{parts}")
+  }
+
+  lines
+}
+
+// Returns the key of the limit's line, and its place in that line.
+table order(limit: Limit) -> ((Int, Int), Int) {
+  :workload(judge)             => ((0, judge), 0)
+  :judge_slot(judge, slot)     => ((1, judge), slot)
+  :pairing(judge, project)     => ((2, judge), project)
+  :project_slot(project, slot) => ((3, project), slot)
+}
+
+// Returns how the limit's line begins, and the limit's own part of it.
+fn wording(fair: Fair, limit: Limit) -> (Text, Text) {
+  match limit {
+    :workload(judge) => ("the maximum workload of ", fair.judges[judge].name)
+    :judge_slot(judge, slot) =>
+      ("{fair.judges[judge].name} can see one project per slot, in ", fair.slots[slot].name)
+    :pairing(judge, project) =>
+      ("{fair.judges[judge].name} can give only one review to ", fair.projects[project].name)
+    :project_slot(project, slot) =>
+      ("{fair.projects[project].name} can see one judge per slot, in ", fair.slots[slot].name)
+  }
+}
+
+// Says which judges know a project's subject but can't visit it, and why.
+fn exclusions(fair: Fair, projects: [Size]) -> List<Text> {
+  var lines = List<Text>()
+  for p in projects {
+    project = fair.projects[p]
+    for judge in fair.judges {
+      if not judge.subjects.has(project.subject) { continue }
+      if rules.find_conflict(judge, project) is some(conflict) {
+        lines.push("{judge.name}, for {project.name}: {conflict_text(conflict)}")
+      } else if not judge.slots.any(slot => project.slots.has(slot)) {
+        lines.push("{judge.name}, for {project.name}: no slot in common")
+      }
+    }
+  }
+
+  lines
+}
+
+fn conflict_text(conflict: Conflict) -> Text {
+  match conflict {
+    :school(student, school) => "shares {school} with {student}"
+    :relative(student) => "related to {student}"
+    :mentor(student) => "mentored {student}"
+  }
 }
 
 fn undecided(fair: Fair, stubborn: [Size]) -> List<Text> {

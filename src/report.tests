@@ -41,3 +41,53 @@ test "a name can't forge a line or drive the terminal" {
   text = describe(fair, :scheduled([visit(0, 0, 0)]))
   expect not text.contains("\nBob") and not text.contains("\u{1b}")
 }
+
+test "a shortage lists its projects and each kind of limit" {
+  judges = [judge("Ann", [0], 2), judge("Bob", [0, 1], 9), judge("Cy", [0], 9)]
+  fair = fair_of(2, judges, [project("Ants", [0, 1], 4), project("Bees", [0, 1], 3)])
+  limits: List<Limit> = [
+    :judge_slot(1, 1),
+    :project_slot(1, 0),
+    :pairing(2, 0),
+    :workload(0),
+    :judge_slot(1, 0),
+  ]
+  expect describe(fair, :short([Shortage { projects: [0, 1], limits }])) == """
+    IMPOSSIBLE: no schedule exists. Each shortage below is enough to rule one out,
+    and mending them may bring others to light.
+
+    Shortage 1: 7 reviews are needed, but at most 6 can be given.
+      Projects:
+        Ants (biology) needs 4 reviews
+        Bees (biology) needs 3 reviews
+      What limits them:
+        2 reviews: the maximum workload of Ann
+        2 reviews: Bob can see one project per slot, in S0, S1
+        1 review: Cy can give only one review to Ants
+        1 review: Bees can see one judge per slot, in S0
+
+    """
+}
+
+test "a shortage says why the subject's other judges can't help" {
+  var judges = ["Ann", "Bob", "Cy", "Dee", "Eve"].map(name => judge(name, [0], 1))
+  judges[0].schools = ["North"]
+  judges[1].relatives = ["Ants's student"]
+  judges[2].mentees = ["Ants's student"]
+  judges[3].slots = [1]
+  judges[4].subjects = ["physics"]
+  fair = fair_of(2, judges, [project("Ants", [0], 1)])
+  expect describe(fair, :short([Shortage { projects: [0], limits: [] }])).ends_with("""
+    Shortage 1: 1 review is needed, but at most 0 can be given.
+      Projects:
+        Ants (biology) needs 1 review
+      What limits them:
+        No judge can visit.
+      Judges of the subject who can't help:
+        Ann, for Ants: shares North with Ants's student
+        Bob, for Ants: related to Ants's student
+        Cy, for Ants: mentored Ants's student
+        Dee, for Ants: no slot in common
+
+    """)
+}
