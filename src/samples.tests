@@ -60,3 +60,10 @@ pub fn tight_fair(seed: u64, slot_count: Size, size: Size, slack: F64) -> Fair {
 
   fair_of(slot_count, judges, projects)
 }
+
+// A fair with no schedule and no shortage. Ants needs both judges, so it takes Bob's only review in
+// S0, and Ann in S1. That leaves Bees with neither.
+pub fn deadlocked_fair() -> Fair {
+  judges = [judge("Ann", [0, 1], 4), judge("Bob", [0, 2], 1)]
+  fair_of(3, judges, [project("Ants", [0, 1], 2), project("Bees", [1, 2], 1)])
+}

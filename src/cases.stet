@@ -1,0 +1,127 @@
+// A complete search, for the fairs that have no schedule although no shortage shows it. It splits
+// the possibilities in two, by whether some visit is made, until each case has a shortage.
+import ./fair { Fair, Visit }
+import ./flows { Relaxation }
+import ./rules
+import ./shortage { Limit }
+
+// The work that a case takes, and that each of its open visits adds.
+const case_work = 2_000
+const visit_work = 60
+
+pub type Verdict = served(List<Visit>) | refuted | unknown
+
+type Case { made: List<Visit> = [], skipped: List<Visit> = [] }
+
+spec fn Case.includes(self, visits: [Visit]) -> Bool {
+  (every visit in @made { visits.has(visit) })
+    and (every visit in @skipped { not visits.has(visit) })
+}
+
+fn Case.allows(self, visit: Visit) -> Bool {
+  not @skipped.has(visit) and @made.all(made => made == visit or not rules.clashes(made, visit))
+}
+
+fn Case.open_visits(self, fair: Fair, projects: [Size], possible: [Visit]) -> List<Visit> {
+  proved require every visit: Visit {
+    if projects.has(visit.project) and rules.is_allowed(fair, visit) { possible.has(visit) }
+  }
+
+  claim every visits: List<Visit> {
+    if rules.keeps_rules(fair, visits) and @includes(visits) {
+      shortage.stays_within(result, projects, visits)
+    }
+  }
+
+  open = possible.filter(visit => @allows(visit))
+  prove every visits: List<Visit> {
+    if rules.keeps_rules(fair, visits) and @includes(visits) {
+      every visit in visits { @allows(visit) }
+    }
+  }
+
+  open
+}
+
+// Decides whether these projects could all get their reviews if the others were dropped. It takes
+// what it does from `work`, and the verdict is unknown if that runs out.
+pub fn search(fair: Fair, projects: [Size], edit work: Int) -> Verdict {
+  require every project in projects { project < fair.projects.size }
+  claim if result is :refuted { rules.cannot_be_served(fair, projects) }
+
+  if work <= 0 { return :unknown }
+  possible = rules.visits_to(fair, projects)
+  var pending: List<Case> = [Case {}]
+  prove every visits: List<Visit> { pending[0].includes(visits) }
+  while not pending.is_empty() {
+    // No case that has a schedule in it is ever dropped.
+    invariant every visits: List<Visit> {
+      if rules.serves(fair, projects, visits) {
+        any case in pending { case.includes(visits) }
+      }
+    }
+
+    if work <= 0 { return :unknown }
+    case = pending.pop() else panic("a case is pending")
+    open = case.open_visits(fair, projects, possible)
+    work -= case_work
+      + open.size * visit_work
+      + possible.size * (case.made.size + case.skipped.size)
+    match examine(fair, projects, open) {
+      :dead_end => {}
+      :served(visits) => return :served(visits)
+      :split(visit) => {
+        pending.push(Case { ..case, skipped: case.skipped + [visit] })
+        pending.push(Case { ..case, made: case.made + [visit] })
+      }
+    }
+  }
+
+  :refuted
+}
+
+type Finding = dead_end | served(List<Visit>) | split(Visit)
+
+fn examine(fair: Fair, projects: [Size], open: [Visit]) -> Finding {
+  claim if result is :dead_end {
+    every visits: List<Visit> {
+      not (rules.serves(fair, projects, visits) and shortage.stays_within(open, projects, visits))
+    }
+  }
+
+  var contested = List<Visit>()
+  for relaxation in Relaxation.all {
+    match flows.relax(fair, projects, open, relaxation) {
+      :short(shortages) => {
+        found = shortages[0]
+        is_sound = found.holds(fair, open) and found.projects.all(project => projects.has(project))
+        if not is_sound { panic("a shortage that was found doesn't hold") }
+        return :dead_end
+      }
+      :enough(visits) => {
+        clashing = clashing_visits(visits)
+        if clashing.is_empty() { return :served(visits) }
+        contested.append(clashing)
+      }
+    }
+  }
+
+  // A visit that clashes with another leaves fewer open whether it's made or skipped, so the search
+  // ends. It ends sooner if the project has few other choices.
+  var choices = List.filled(fair.projects.size, 0)
+  for visit in open { choices[visit.project] += 1 }
+  :split(contested.min_by(visit => choices[visit.project]) else panic("some visits clash"))
+}
+
+fn clashing_visits(visits: [Visit]) -> List<Visit> {
+  var uses = Map<Limit, Int>()
+  for visit in visits {
+    for limit in shortage.limits_on(visit) {
+      if limit is not :workload(_) { uses.increment(limit) }
+    }
+  }
+
+  visits.filter(
+    visit => shortage.limits_on(visit).any(limit => uses.get(limit) is some(n) and n > 1)
+  )
+}
