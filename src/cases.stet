@@ -49,7 +49,6 @@ pub fn search(fair: Fair, projects: [Size], edit work: Int) -> Verdict {
   require every project in projects { project < fair.projects.size }
   claim if result is :refuted { rules.cannot_be_served(fair, projects) }
 
-  if work <= 0 { return :unknown }
   possible = rules.visits_to(fair, projects)
   var pending: List<Case> = [Case {}]
   prove every visits: List<Visit> { pending[0].includes(visits) }
@@ -61,12 +60,12 @@ pub fn search(fair: Fair, projects: [Size], edit work: Int) -> Verdict {
       }
     }
 
-    if work <= 0 { return :unknown }
     case = pending.pop() else panic("a case is pending")
     open = case.open_visits(fair, projects, possible)
-    work -= case_work
-      + open.size * visit_work
-      + possible.size * (case.made.size + case.skipped.size)
+    depth = case.made.size + case.skipped.size
+    needed = case_work + open.size * visit_work + possible.size * depth
+    if needed > work { return :unknown }
+    work -= needed
     match examine(fair, projects, open) {
       :dead_end => {}
       :served(visits) => return :served(visits)

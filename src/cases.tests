@@ -15,7 +15,7 @@ test "either of its projects could be served alone" {
 }
 
 test "running out of work isn't a refutation" {
-  expect verdict_on(deadlocked_fair(), [0, 1], each(0, 1)) == :unknown
+  expect verdict_on(deadlocked_fair(), [0, 1], each(0, 1, 3_000)) == :unknown
 }
 
 test "it finds a schedule where there's nothing to spare" (seed: u64) {

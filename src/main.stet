@@ -30,9 +30,9 @@ table Exit    | code: u8 {
 }
 
 table exit_for(outcome: solver.Outcome) -> Exit {
-  :scheduled(_) => :scheduled
-  :short(_)     => :impossible
-  :gave_up(_)   => :gave_up
+  :scheduled(_)               => :scheduled
+  :short(_) or :deadlocked(_) => :impossible
+  :gave_up(_)                 => :gave_up
 }
 
 fn read_files(folder: Path) -> load.Files {

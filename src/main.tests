@@ -37,6 +37,20 @@ test "a conflict is honored even when that leaves no schedule" with scenarios {
   })
 }
 
+test "a deadlock is only called impossible once the search has finished" with scenarios {
+  with_example(() => {
+    judges = "Ann,art,A;B,4,\nBob,art,A;C,1,\n"
+    projects = "Ants,art,Ada Okafor,A;B,2\nBees,art,Ben Ruiz,B;C,1\n"
+    write_file("fair/judges.csv", "judge,subjects,slots,max_reviews,schools\n{judges}")
+    write_file("fair/projects.csv", "project,subject,students,slots,reviews\n{projects}")
+    write_file("fair/ties.csv", "judge,student,tie\n")
+    finished = run_command("fair")
+    expect finished.exit_code == 1 and finished.stdout.starts_with("IMPOSSIBLE: ")
+    cut_short = run_command("fair --effort 0")
+    expect cut_short.exit_code == 3 and cut_short.stdout.starts_with("UNDECIDED: ")
+  })
+}
+
 test "a search that gives up says so, with its own exit code" with scenarios {
   with_example(() => {
     run = run_command("fair --effort 0")

@@ -11,6 +11,7 @@ pub fn describe(fair: Fair, outcome: Outcome) -> Text {
   lines = match outcome {
     :scheduled(visits) => schedule(fair, visits)
     :short(shortages) => impossible(fair, shortages)
+    :deadlocked(projects) => deadlock(fair, projects)
     :gave_up(stubborn) => undecided(fair, stubborn)
   }
 
@@ -66,6 +67,27 @@ fn impossible(fair: Fair, shortages: [Shortage]) -> List<Text> {
   }
 
   lines
+}
+
+fn deadlock(fair: Fair, projects: [Size]) -> List<Text> {
+  var lines: List<Text> = [
+    "IMPOSSIBLE: no schedule exists. These projects are short of judges who are free at the right",
+    "times. Every way to give them all their reviews fails, even if the other projects are dropped.",
+    "",
+  ]
+
+  for p in projects {
+    var offers = List<Text>()
+    for visits in rules.possible_visits(fair, p).chunks_by(visit => visit.judge) {
+      judge = fair.judges[visits[0].judge]
+      slots = visits.map(visit => fair.slots[visit.slot].name).join(", ")
+      offers.push("{judge.name} (at most {reviews(judge.max_reviews)} in all), in {slots}")
+    }
+
+    lines.append(section("{need(fair.projects[p])}, and can only get", offers))
+  }
+
+  lines + section("Judges of the subject who can't help", exclusions(fair, projects))
 }
 
 fn section(heading: Str, lines: [Text]) -> List<Text> {

@@ -1,4 +1,4 @@
-import ./samples { fair_of, judge, project, visit }
+import ./samples { deadlocked_fair, fair_of, judge, project, visit }
 
 test "each judge gets a timetable and each project a list, in order of time" {
   judges = [judge("Ann", [0, 1], 2), judge("Bob", [0, 1], 5), judge("Cy", [], 1)]
@@ -90,4 +90,19 @@ test "a shortage says why the subject's other judges can't help" {
         Dee, for Ants: no slot in common
 
     """)
+}
+
+test "a deadlock lists all that its projects could get" {
+  expect describe(deadlocked_fair(), :deadlocked([0, 1])) == """
+    IMPOSSIBLE: no schedule exists. These projects are short of judges who are free at the right
+    times. Every way to give them all their reviews fails, even if the other projects are dropped.
+
+      Ants (biology) needs 2 reviews, and can only get:
+        Ann (at most 4 reviews in all), in S0, S1
+        Bob (at most 1 review in all), in S0
+      Bees (biology) needs 1 review, and can only get:
+        Ann (at most 4 reviews in all), in S1
+        Bob (at most 1 review in all), in S2
+
+    """
 }

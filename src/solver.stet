@@ -1,4 +1,5 @@
 // Decides a fair. The searches only propose, and nothing is returned before it has been checked.
+import ./cases
 import ./fair { Fair, Visit }
 import ./flows
 import ./placer { Placer }
@@ -8,7 +9,10 @@ import ./shortage { Shortage }
 pub type Outcome =
   | scheduled(List<Visit>)
   | short(List<Shortage>)          // Impossible, as each of these shows.
+  | deadlocked(List<Size>)         // Impossible: no way to serve these projects together works.
   | gave_up(stubborn: List<Size>)  // Nothing is known. These projects were short at the end.
+
+const first_turn_work = 1_000_000
 
 // Gives up after about this much work. A unit is a look at one possible visit.
 pub fn solve(fair: Fair, work: Int) -> Outcome {
@@ -17,7 +21,8 @@ pub fn solve(fair: Fair, work: Int) -> Outcome {
     every found in shortages { rules.cannot_be_served(fair, found.projects) }
   }
 
-  claim if result is :short(_) {
+  claim if result is :deadlocked(projects) { rules.cannot_be_served(fair, projects) }
+  claim if result is :short(_) | :deadlocked(_) {
     every visits: List<Visit> { not rules.is_schedule(fair, visits) }
   }
 
@@ -28,9 +33,58 @@ pub fn solve(fair: Fair, work: Int) -> Outcome {
     return :short(shortages)
   }
 
-  var placer = Placer(fair)
-  if placer.run(fair, work) { return scheduled(fair, placer.board.visits()) }
-  :gave_up(placer.short_projects())
+  // The two searches take turns, which double in length, since either may be the one that can tell.
+  var placer = Placer(fair), left = work, turn = first_turn_work
+  loop {
+    turn = min(turn, left.ceil_div(2))
+    if placer.run(fair, turn) { return scheduled(fair, placer.board.visits()) }
+    if left <= 0 { return :gave_up(placer.short_projects()) }
+    suspects = fair.every_project().sorted_by(project => -placer.bumps[project])
+    if search_suspects(fair, suspects, turn) is some(outcome) { return outcome }
+    left -= 2 * turn
+    turn *= 2
+  }
+}
+
+// The complete search can only finish on a few projects, so it begins with the two most suspect,
+// and takes twice as many each time. If any of them can't be served together, there's no schedule.
+fn search_suspects(fair: Fair, suspects: [Size], work: Int) -> Outcome? {
+  claim result is none | some(:scheduled(_)) | some(:deadlocked(_))
+  claim if result is some(:scheduled(visits)) { rules.is_schedule(fair, visits) }
+  claim if result is some(:deadlocked(projects)) { rules.cannot_be_served(fair, projects) }
+
+  var left = work, count = 2
+  loop {
+    projects = suspects.first_items(count).sorted()
+    is_everyone = projects.size == suspects.size
+    var share = if is_everyone { left } else { left / 2 }
+    left -= share
+    match cases.search(fair, projects, edit share) {
+      :refuted => return :deadlocked(narrow(fair, projects, work))
+      :served(visits) if is_everyone => return scheduled(fair, visits)
+      :served(_) | :unknown => if is_everyone { return none }
+    }
+
+    left += share
+    count *= 2
+  }
+}
+
+// Leaves out each project without which the rest are still deadlocked, as far as the work allows.
+fn narrow(fair: Fair, projects: [Size], work: Int) -> List<Size> {
+  proved require rules.cannot_be_served(fair, projects)
+  claim rules.cannot_be_served(fair, result)
+
+  var culprits = copy projects
+  for project in projects {
+    invariant rules.cannot_be_served(fair, culprits)
+
+    others = culprits.filter(other => other != project)
+    var share = max(work / projects.size, first_turn_work)
+    if cases.search(fair, others, edit share) is :refuted { culprits = others }
+  }
+
+  culprits
 }
 
 fn scheduled(fair: Fair, take visits: List<Visit>) -> Outcome {
