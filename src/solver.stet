@@ -1,4 +1,5 @@
 // Decides a fair. The searches only propose, and nothing is returned before it has been checked.
+import ./balance
 import ./cases
 import ./fair { Fair, Visit }
 import ./flows
@@ -87,9 +88,10 @@ fn narrow(fair: Fair, projects: [Size], work: Int) -> List<Size> {
   culprits
 }
 
-fn scheduled(fair: Fair, take visits: List<Visit>) -> Outcome {
+fn scheduled(fair: Fair, found: [Visit]) -> Outcome {
   claim result is :scheduled(checked) and rules.is_schedule(fair, checked)
 
+  visits = balance.balance(fair, found)
   if not rules.check_schedule(fair, visits) { panic("the search's schedule breaks a rule") }
   :scheduled(visits)
 }

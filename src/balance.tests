@@ -1,0 +1,25 @@
+import ./fair { Judge }
+import ./samples { fair_of, judge, project, visit }
+
+const day: [Size; 6] = [0, 1, 2, 3, 4, 5]
+
+// Returns each judge's workload, after a schedule in which Ann reviews all six projects is
+// balanced.
+fn workloads_with(others: [Judge]) -> List<Int> {
+  fair = fair_of(6, [judge("Ann", day, 6)] + others, day.map(p => project("P{p}", day, 1)))
+  visits = balance(fair, day.map(p => visit(0, p, p)))
+  expect rules.check_schedule(fair, visits)
+  List.filled_by(fair.judges.size, j => Int(visits.count(one => one.judge == j)))
+}
+
+test "judges who are alike get the same work" {
+  expect workloads_with([judge("Bob", day, 6), judge("Cy", day, 6)]) == [2, 2, 2]
+}
+
+test "a judge's maximum and slots come first" {
+  expect workloads_with([judge("Bob", day, 1), judge("Cy", [3], 6)]) == [4, 1, 1]
+}
+
+test "a conflict comes first" {
+  expect workloads_with([Judge { ..judge("Bob", day, 6), schools: ["North"] }]) == [6, 0]
+}
