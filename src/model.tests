@@ -1,0 +1,136 @@
+// Compares the solver with trying everything, on small random fairs. The model is written from
+// SPEC.md, and calls none of the program's code.
+import random
+import ./cases
+import ./fair { Count, Fair, Judge, Project, Student, Visit }
+import ./samples { fair_of }
+import ./solver
+
+fn may_add(fair: Fair, booked: [Visit], visit: Visit) -> Bool {
+  judge = fair.judges[visit.judge]
+  project = fair.projects[visit.project]
+  for student in project.students {
+    if judge.schools.any(school => student.schools.has(school)) { return false }
+    if (judge.relatives + judge.mentees).has(student.name) { return false }
+  }
+
+  own = booked.filter(other => other.judge == visit.judge)
+  judge.subjects.has(project.subject)
+    and judge.slots.has(visit.slot)
+    and project.slots.has(visit.slot)
+    and own.size < judge.max_reviews
+    and own.all(other => other.slot != visit.slot and other.project != visit.project)
+    and booked.all(other => other.project != visit.project or other.slot != visit.slot)
+}
+
+// Tries each way to give the first of the projects a review from the judge `first` or a later one.
+fn can_serve(fair: Fair, projects: [Size], booked: [Visit] = [], first: Size = 0) -> Bool {
+  project = projects.first() else return true
+  if booked.count(visit => visit.project == project) == fair.projects[project].reviews {
+    return can_serve(fair, projects[1..], booked)
+  }
+
+  for judge in first..fair.judges.size {
+    for slot in 0..fair.slots.size {
+      visit = Visit { judge, project, slot }
+      if may_add(fair, booked, visit) and can_serve(fair, projects, booked + [visit], judge + 1) {
+        return true
+      }
+    }
+  }
+
+  false
+}
+
+fn is_schedule(fair: Fair, visits: [Visit]) -> Bool {
+  for at, visit in visits {
+    if not may_add(fair, visits[..at], visit) { return false }
+  }
+
+  for p, project in fair.projects {
+    if visits.count(visit => visit.project == p) != project.reviews { return false }
+  }
+
+  true
+}
+
+fn some_of<T: Copy>(edit rng: random.Rng, items: [T], chance: F64) -> List<T> {
+  var chosen = List<T>()
+  for item in items {
+    if rng.chance(chance) { chosen.push(item) }
+  }
+
+  chosen
+}
+
+fn random_fair(seed: u64) -> Fair {
+  var rng = random.new(seed)
+  slots: List<Size> = [0, 1, 2, 3]
+  subjects: List<Text> = ["art", "biology"]
+  schools: List<Text> = ["North", "South"]
+  names: List<Text> = ["Ada", "Ben", "Cleo"]
+  var judges = List<Judge>(), projects = List<Project>()
+  for j in 0..rng.between(3, 5) {
+    judges.push(Judge {
+      name: "J{j}",
+      subjects: some_of(edit rng, subjects, 0.9),
+      slots: some_of(edit rng, slots, 0.6),
+      max_reviews: Count(rng.between(0, 4)),
+      schools: some_of(edit rng, schools, 0.05),
+      relatives: some_of(edit rng, names, 0.03),
+      mentees: some_of(edit rng, names, 0.03),
+    })
+  }
+
+  for p in 0..rng.between(2, 4) {
+    var students = List<Student>()
+    for name in some_of(edit rng, names, 0.5) {
+      students.push(Student { name, schools: some_of(edit rng, schools, 0.5) })
+    }
+
+    projects.push(Project {
+      name: "P{p}",
+      subject: subjects[rng.below(2)],
+      students,
+      slots: some_of(edit rng, slots, 0.7),
+      reviews: Count(rng.between(1, 2)),
+    })
+  }
+
+  fair_of(slots.size, judges, projects)
+}
+
+test "every small fair is decided, and rightly" {
+  var scheduled = 0, short = 0, deadlocked = 0
+  for seed in 0..2_000 {
+    fair = random_fair(u64(seed))
+    match solver.solve(fair, 100_000_000) {
+      :scheduled(visits) => {
+        expect is_schedule(fair, visits)
+        scheduled += 1
+      }
+      :short(shortages) => {
+        for found in shortages { expect not can_serve(fair, found.projects) }
+        short += 1
+      }
+      :deadlocked(projects) => {
+        expect not can_serve(fair, projects)
+        for p in projects { expect can_serve(fair, projects.filter(other => other != p)) }
+        deadlocked += 1
+      }
+      :gave_up(_) => panic("gave up on seed {seed}")
+    }
+  }
+
+  expect scheduled > 500 and short > 500 and deadlocked > 0
+}
+
+test "the complete search agrees with the model by itself" (seed: u64) {
+  fair = random_fair(seed)
+  var work = 100_000_000
+  match cases.search(fair, fair.every_project(), edit work) {
+    :served(visits) => expect is_schedule(fair, visits)
+    :refuted => expect not can_serve(fair, fair.every_project())
+    :unknown => panic("gave up")
+  }
+}
