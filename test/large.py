@@ -1,0 +1,125 @@
+#!/usr/bin/env python3
+"""Runs the built program on a fair as large as an international one, and checks what it prints
+against the files, using none of the program's code."""
+import csv
+import os
+import random
+import re
+import subprocess
+from collections import Counter
+
+HEADERS = {
+    "slots": "slot,start,end",
+    "schools": "school",
+    "students": "student,schools",
+    "judges": "judge,subjects,slots,max_reviews,schools",
+    "projects": "project,subject,students,slots,reviews",
+    "ties": "judge,student,tie",
+}
+
+
+def clock(slot):
+    return f"{9 + slot // 4:02}:{slot % 4 * 15:02}"
+
+
+def make_fair(project_count=1500, judge_count=700, slot_count=24, subject_count=20, seed=1):
+    rng = random.Random(seed)
+    slots = [f"S{i}" for i in range(slot_count)]
+    schools = [f"School {i}" for i in range(25)]
+    subjects = [f"subject {i}" for i in range(subject_count)]
+    fair = {name: [] for name in HEADERS}
+    fair["slots"] = [[slot, clock(i), clock(i + 1)] for i, slot in enumerate(slots)]
+    fair["schools"] = [[school] for school in schools]
+    for p in range(project_count):
+        team = [f"Student {p}{letter}" for letter in "abc"[: rng.randint(1, 3)]]
+        fair["students"] += [[student, rng.sample(schools, 1)] for student in team]
+        free = rng.sample(slots, slot_count * 3 // 4)
+        fair["projects"].append([f"P{p}", rng.choice(subjects), team, free, rng.randint(3, 5)])
+    for j in range(judge_count):
+        free = rng.sample(slots, rng.randint(slot_count // 2, slot_count))
+        known = rng.sample(subjects, rng.randint(1, 3))
+        fair["judges"].append([f"J{j}", known, free, rng.randint(6, 12), rng.sample(schools, 2)])
+        for student, _ in rng.sample(fair["students"], project_count // 30):
+            fair["ties"].append([f"J{j}", student, rng.choice(["relative", "mentor"])])
+    return fair
+
+
+def run(fair):
+    os.makedirs("fair", exist_ok=True)
+    for name, rows in fair.items():
+        with open(f"fair/{name}.csv", "w", newline="") as file:
+            writer = csv.writer(file)
+            writer.writerow(HEADERS[name].split(","))
+            for row in rows:
+                writer.writerow(";".join(cell) if isinstance(cell, list) else cell for cell in row)
+    done = subprocess.run([os.environ["PROGRAM"], "fair"], capture_output=True, text=True)
+    assert done.stderr == "", done.stderr
+    return done.returncode, done.stdout
+
+
+def read_lists(text):
+    """Returns (owner, slot, other) for each line of each timetable in the text."""
+    found = []
+    for block in text.strip().split("\n\n"):
+        heading, *lines = block.split("\n")
+        for line in lines:
+            hours, slot, other = line.split()
+            assert hours == f"{clock(int(slot[1:]))}-{clock(int(slot[1:]) + 1)}"
+            found.append((heading.split()[0], slot, other))
+    return found
+
+
+def check_schedule(fair, output):
+    _, timetables, visitors = re.split("Judges' timetables|Projects' visitors", output)
+    visits = read_lists(timetables)
+    assert sorted(visits) == sorted((j, s, p) for p, s, j in read_lists(visitors))
+    for pair in (lambda j, s, p: (j, s), lambda j, s, p: (p, s), lambda j, s, p: (j, p)):
+        assert len({pair(*visit) for visit in visits}) == len(visits)
+
+    judges = {row[0]: row[1:] for row in fair["judges"]}
+    projects = {row[0]: row[1:] for row in fair["projects"]}
+    schools_of = dict(fair["students"])
+    ties = {(judge, student) for judge, student, _ in fair["ties"]}
+    workloads = Counter(judge for judge, _, _ in visits)
+    for judge, slot, project in visits:
+        known, judge_slots, most, schools = judges[judge]
+        subject, team, project_slots, _ = projects[project]
+        assert subject in known and slot in judge_slots and slot in project_slots
+        assert workloads[judge] <= most
+        for student in team:
+            assert (judge, student) not in ties and not set(schools) & set(schools_of[student])
+    assert Counter(p for _, _, p in visits) == {name: row[3] for name, row in projects.items()}
+
+
+def test_schedule():
+    fair = make_fair()
+    code, output = run(fair)
+    assert code == 0, output[:500]
+    check_schedule(fair, output)
+
+
+def test_shortage():
+    fair = make_fair()
+    for project in fair["projects"][:30]:
+        project[1] = "robots"
+    for j in range(8):
+        fair["judges"].append([f"R{j}", ["robots"], ["all"], 5, []])
+    code, output = run(fair)
+    assert code == 1 and "but at most 40 can be given" in output, output[:500]
+    assert re.findall(r"(\w+) \(.*\) needs", output) == [f"P{p}" for p in range(30)]
+
+
+def test_deadlock():
+    fair = make_fair()
+    fair["judges"].append(["Ann", ["art"], ["S0", "S1"], 4, []])
+    fair["judges"].append(["Bob", ["art"], ["S0", "S2"], 1, []])
+    fair["projects"].append(["Ants", "art", ["Student 0a"], ["S0", "S1"], 2])
+    fair["projects"].append(["Bees", "art", ["Student 1a"], ["S1", "S2"], 1])
+    code, output = run(fair)
+    assert code == 1 and re.findall(r"(\w+) \(.*\) needs", output) == ["Ants", "Bees"], output[:500]
+
+
+if __name__ == "__main__":
+    test_schedule()
+    test_shortage()
+    test_deadlock()
