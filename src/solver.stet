@@ -58,15 +58,17 @@ fn search_suspects(fair: Fair, suspects: [Size], work: Int) -> Outcome? {
   loop {
     projects = suspects.first_items(count).sorted()
     is_everyone = projects.size == suspects.size
-    var share = if is_everyone { left } else { left / 2 }
-    left -= share
-    match cases.search(fair, projects, edit share) {
+    share = if is_everyone { left } else { left / 2 }
+    var unspent = share
+    match cases.search(fair, projects, edit unspent) {
       :refuted => return :deadlocked(narrow(fair, projects, work))
       :served(visits) if is_everyone => return scheduled(fair, visits)
       :served(_) | :unknown => if is_everyone { return none }
     }
 
-    left += share
+    // If the work didn't stretch to one case, it won't with more projects.
+    if unspent == share { return none }
+    left -= share - unspent
     count *= 2
   }
 }
