@@ -63,7 +63,7 @@ fn impossible(fair: Fair, shortages: [Shortage]) -> List<Text> {
     lines.extend(["", "Shortage {at + 1}: {needed} needed, but at most {available} can be given."])
     lines.append(section("Projects", found.projects.map(p => need(fair.projects[p]))))
     lines.append(section("What limits them", limit_lines(fair, found.limits)))
-    lines.append(section("Judges of the subject who can't help", exclusions(fair, found.projects)))
+    lines.append(exclusions(fair, found.projects, found.limits))
   }
 
   lines
@@ -87,7 +87,7 @@ fn deadlock(fair: Fair, projects: [Size]) -> List<Text> {
     lines.append(section("{need(fair.projects[p])}, and can only get", offers))
   }
 
-  lines + section("Judges of the subject who can't help", exclusions(fair, projects))
+  lines + exclusions(fair, projects)
 }
 
 fn section(heading: Str, lines: [Text]) -> List<Text> {
@@ -131,13 +131,15 @@ fn wording(fair: Fair, limit: Limit) -> (Text, Text) {
   }
 }
 
-// Says which judges know a project's subject but can't visit it, and why.
-fn exclusions(fair: Fair, projects: [Size]) -> List<Text> {
+// Says which judges know a project's subject but can't visit it, and why. It leaves out those whose
+// whole workload is among the limits, since they would have nothing more to give anyway.
+fn exclusions(fair: Fair, projects: [Size], limits: [Limit] = []) -> List<Text> {
+  counted = Set.of(limits)
   var lines = List<Text>()
   for p in projects {
     project = fair.projects[p]
-    for judge in fair.judges {
-      if not judge.subjects.has(project.subject) { continue }
+    for j, judge in fair.judges {
+      if not judge.subjects.has(project.subject) or counted.has(:workload(j)) { continue }
       if rules.find_conflict(judge, project) is some(conflict) {
         lines.push("{judge.name}, for {project.name}: {conflict_text(conflict)}")
       } else if not judge.slots.any(slot => project.slots.has(slot)) {
@@ -146,7 +148,7 @@ fn exclusions(fair: Fair, projects: [Size]) -> List<Text> {
     }
   }
 
-  lines
+  section("Judges of the subject who can't help", lines)
 }
 
 fn conflict_text(conflict: Conflict) -> Text {

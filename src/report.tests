@@ -92,6 +92,13 @@ test "a shortage says why the subject's other judges can't help" {
     """)
 }
 
+test "a judge who is used to the full isn't also listed as unable to help" {
+  projects = [project("Ants", [0], 1), project("Bees", [1], 1)]
+  found = Shortage { projects: [0, 1], limits: [:workload(0)] }
+  text = describe(fair_of(2, [judge("Ann", [0], 1)], projects), :short([found]))
+  expect text.ends_with("1 review: the maximum workload of Ann\n")
+}
+
 test "a deadlock lists all that its projects could get" {
   expect describe(deadlocked_fair(), :deadlocked([0, 1])) == """
     IMPOSSIBLE: no schedule exists. These projects are short of judges who are free at the right
