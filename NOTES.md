@@ -19,3 +19,17 @@
 5. A fair is called impossible only if no schedule exists, and then the projects and shortages in
    the way are named. A search that gives up says that it gave up.
 6. A misspelled name in the files never hides a conflict of interest.
+
+## Other rules
+- Workloads are evened out by number of reviews, and not as a share of each maximum, until no single
+  review can go to a judge who has at least two fewer. That isn't always the most even schedule.
+- The same files and `--effort` always give the same output. With `--effort 0`, it only looks for
+  shortages.
+- All three kinds of answer go to standard output. Only mistakes go to standard error, and reading
+  stops at the first one.
+- All six files are required, even if ties.csv has only its header.
+- Subjects aren't listed anywhere, so a misspelled one is a subject of its own. That can cost a
+  project a judge, but can't cause a conflict.
+- A blank `slots` means no slots. A project may need 0 reviews, and a judge's maximum may be 0. Both
+  numbers can be up to 1,000,000,000.
+- One slot may start at the minute that another ends. No time is left for walking or breaks.
