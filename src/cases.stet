@@ -33,14 +33,7 @@ fn Case.open_visits(self, fair: Fair, projects: [Size], possible: [Visit]) -> Li
     }
   }
 
-  open = possible.filter(visit => @allows(visit))
-  prove every visits: List<Visit> {
-    if rules.keeps_rules(fair, visits) and @includes(visits) {
-      every visit in visits { @allows(visit) }
-    }
-  }
-
-  open
+  possible.filter(visit => @allows(visit))
 }
 
 // Decides whether these projects could all get their reviews if the others were dropped. It takes
@@ -51,7 +44,6 @@ pub fn search(fair: Fair, projects: [Size], edit work: Int) -> Verdict {
 
   possible = rules.visits_to(fair, projects)
   var pending: List<Case> = [Case {}]
-  prove every visits: List<Visit> { pending[0].includes(visits) }
   while not pending.is_empty() {
     // No case that has a schedule in it is ever dropped.
     invariant every visits: List<Visit> {

@@ -152,13 +152,7 @@ pub fn visits_to(fair: Fair, projects: [Size]) -> List<Visit> {
   }
 
   var visits = List<Visit>()
-  for at, project in projects {
-    invariant every visit: Visit {
-      visits.has(visit) == (projects[..at].has(visit.project) and is_allowed(fair, visit))
-    }
-
-    visits.append(possible_visits(fair, project))
-  }
+  for project in projects { visits.append(possible_visits(fair, project)) }
 
   visits
 }

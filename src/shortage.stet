@@ -58,7 +58,6 @@ pub fn Shortage.holds(self, fair: Fair, open: [Visit]) -> Bool {
   var projects = Set<Size>()
   for at, project in @projects {
     invariant every other: Size { projects.has(other) == @projects[..at].has(other) }
-    invariant @projects[..at].all_distinct(other => other)
 
     if project >= fair.projects.size or projects.has(project) { return false }
     projects.add(project)

@@ -80,6 +80,7 @@ fn narrow(fair: Fair, projects: [Size], work: Int) -> List<Size> {
 
   var culprits = copy projects
   for project in projects {
+    // A project is only left out once the rest have been refuted without it.
     invariant rules.cannot_be_served(fair, culprits)
 
     others = culprits.filter(other => other != project)

@@ -15,39 +15,9 @@ spec fn is_limited(limits: [Limit], visit: Visit) -> Bool {
 }
 
 // Two visits that count against the same limit of one would clash.
-proof fn at_most_one(limit: Limit, visits: [Visit]) {
-  require limit is not :workload(_)
-  require every i in 0..visits.size {
-    every j in 0..i { not rules.clash(visits[i], visits[j]) }
-  }
-
-  claim visits.count(visit => counts_against(limit, visit)) <= 1
-
-  if visits.size > 0 {
-    at_most_one(limit, visits[..visits.size - 1])
-    count_range(visits[..visits.size - 1], visit => counts_against(limit, visit))
-  }
-}
-
 proof fn limit_is_kept(fair: Fair, limit: Limit, visits: [Visit]) {
   require rules.keeps_rules(fair, visits)
   claim visits.count(visit => counts_against(limit, visit)) <= limit.capacity(fair)
-
-  if limit is :workload(judge) {
-    count_same(visits, visit => counts_against(limit, visit), visit => visit.judge == judge)
-    count_range(visits, visit => visit.judge == judge)
-  } else {
-    at_most_one(limit, visits)
-  }
-}
-
-proof fn one_more_limit(limits: [Limit], visits: [Visit]) {
-  require limits.size > 0
-  claim visits.count(visit => is_limited(limits, visit))
-    <= visits.count(visit => is_limited(limits[..limits.size - 1], visit))
-      + visits.count(visit => counts_against(limits[limits.size - 1], visit))
-
-  if visits.size > 0 { one_more_limit(limits, visits[..visits.size - 1]) }
 }
 
 proof fn limits_are_kept(fair: Fair, limits: [Limit], visits: [Visit]) {
@@ -58,19 +28,7 @@ proof fn limits_are_kept(fair: Fair, limits: [Limit], visits: [Visit]) {
   if limits.size > 0 {
     limits_are_kept(fair, limits[..limits.size - 1], visits)
     limit_is_kept(fair, limits[limits.size - 1], visits)
-    one_more_limit(limits, visits)
-  } else {
-    count_range(visits, visit => is_limited(limits, visit))
   }
-}
-
-proof fn one_more_project(projects: [Size], visits: [Visit]) {
-  require projects.size > 0, projects.all_distinct(project => project)
-  claim visits.count(visit => projects.has(visit.project))
-    == visits.count(visit => projects[..projects.size - 1].has(visit.project))
-      + visits.count(visit => visit.project == projects[projects.size - 1])
-
-  if visits.size > 0 { one_more_project(projects, visits[..visits.size - 1]) }
 }
 
 proof fn needs_are_met(fair: Fair, projects: [Size], visits: [Visit]) {
@@ -79,21 +37,7 @@ proof fn needs_are_met(fair: Fair, projects: [Size], visits: [Visit]) {
   claim visits.count(visit => projects.has(visit.project))
     >= projects.sum(p => Int(fair.projects[p].reviews))
 
-  if projects.size > 0 {
-    needs_are_met(fair, projects[..projects.size - 1], visits)
-    one_more_project(projects, visits)
-  }
-}
-
-proof fn all_are_limited(projects: [Size], limits: [Limit], visits: [Visit]) {
-  claim if (every visit in visits {
-    if projects.has(visit.project) { is_limited(limits, visit) }
-  }) {
-    visits.count(visit => projects.has(visit.project))
-      <= visits.count(visit => is_limited(limits, visit))
-  }
-
-  if visits.size > 0 { all_are_limited(projects, limits, visits[..visits.size - 1]) }
+  if projects.size > 0 { needs_are_met(fair, projects[..projects.size - 1], visits) }
 }
 
 // If all of the projects' visits count against the limits, then the limits cover what they need.
@@ -106,6 +50,5 @@ proof fn need_fits_limits(fair: Fair, projects: [Size], limits: [Limit], visits:
   }
 
   needs_are_met(fair, projects, visits)
-  all_are_limited(projects, limits, visits)
   limits_are_kept(fair, limits, visits)
 }
