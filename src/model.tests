@@ -42,6 +42,31 @@ fn can_serve(fair: Fair, projects: [Size], booked: [Visit] = [], first: Size = 0
   false
 }
 
+// Whether this many more reviews can be booked from among the visits on offer.
+fn can_give(fair: Fair, count: Int, offers: [Visit], booked: [Visit] = []) -> Bool {
+  if count <= 0 { return true }
+  for at, visit in offers {
+    if may_add(fair, booked, visit)
+        and can_give(fair, count - 1, offers[at + 1..], booked + [visit]) {
+      return true
+    }
+  }
+
+  false
+}
+
+// Lists each visit that these projects could get if nothing else were booked.
+fn offers_to(fair: Fair, projects: [Size]) -> List<Visit> {
+  var offers = List<Visit>()
+  for project in projects {
+    for judge in 0..fair.judges.size {
+      for slot in 0..fair.slots.size { offers.push(Visit { judge, project, slot }) }
+    }
+  }
+
+  offers.filter(visit => may_add(fair, [], visit))
+}
+
 fn is_schedule(fair: Fair, visits: [Visit]) -> Bool {
   for at, visit in visits {
     if not may_add(fair, visits[..at], visit) { return false }
@@ -110,7 +135,13 @@ test "every small fair is decided, and rightly" {
         scheduled += 1
       }
       :short(shortages) => {
-        for found in shortages { expect not can_serve(fair, found.projects) }
+        expect not shortages.is_empty()
+        for found in shortages {
+          expect not can_serve(fair, found.projects)
+          expect found.available(fair) < found.needed(fair)
+          expect not can_give(fair, found.available(fair) + 1, offers_to(fair, found.projects))
+        }
+
         short += 1
       }
       :deadlocked(projects) => {

@@ -58,7 +58,30 @@ pub spec fn cannot_be_served(fair: Fair, projects: [Size]) -> Bool {
     and (every visits: List<Visit> { not serves(fair, projects, visits) })
 }
 
+// These projects need this many reviews between them, with none of them counted twice.
+pub spec fn need_exactly(fair: Fair, projects: [Size], needed: Int) -> Bool {
+  projects.all_distinct(project => project)
+    and (every project in projects { project < fair.projects.size })
+    and needed == projects.sum(project => Int(fair.projects[project].reviews))
+}
+
+// No visits that keep the rules give these projects more than this many reviews between them.
+pub spec fn can_get_at_most(fair: Fair, projects: [Size], most: Int) -> Bool {
+  every visits: List<Visit> {
+    if keeps_rules(fair, visits) { visits.count(visit => projects.has(visit.project)) <= most }
+  }
+}
+
 pub type Conflict = school(student: Text, school: Text) | relative(Text) | mentor(Text)
+
+pub spec fn Conflict.is_between(self, judge: Judge, student: Student) -> Bool {
+  match self {
+    :school(name, school) =>
+      name == student.name and student.schools.has(school) and judge.schools.has(school)
+    :relative(name) => name == student.name and judge.relatives.has(name)
+    :mentor(name) => name == student.name and judge.mentees.has(name)
+  }
+}
 
 fn conflict_with(judge: Judge, student: Student) -> Conflict? {
   if student.schools.first_where(school => judge.schools.has(school)) is some(school) {
@@ -73,6 +96,9 @@ fn conflict_with(judge: Judge, student: Student) -> Conflict? {
 // Returns the first conflict of interest that keeps the judge from the project.
 pub fn find_conflict(judge: Judge, project: Project) -> Conflict? {
   claim (result is none) == is_impartial(judge, project)
+  claim if result is some(conflict) {
+    any student in project.students { conflict.is_between(judge, student) }
+  }
 
   for student in project.students {
     if conflict_with(judge, student) is some(conflict) { return conflict }

@@ -13,6 +13,26 @@ pub type Limit =
 
 pub data Shortage { projects: List<Size>, limits: List<Limit> }
 
+spec fn counts_against(limit: Limit, visit: Visit) -> Bool {
+  match limit {
+    :workload(judge) => visit.judge == judge
+    :pairing(judge, project) => visit.judge == judge and visit.project == project
+    :judge_slot(judge, slot) => visit.judge == judge and visit.slot == slot
+    :project_slot(project, slot) => visit.project == project and visit.slot == slot
+  }
+}
+
+spec fn is_limited(limits: [Limit], visit: Visit) -> Bool {
+  any limit in limits { counts_against(limit, visit) }
+}
+
+// Every visit that the projects could get counts against one of the limits.
+pub spec fn Shortage.is_explained(self, fair: Fair) -> Bool {
+  every visit: Visit {
+    if @projects.has(visit.project) and rules.is_allowed(fair, visit) { is_limited(@limits, visit) }
+  }
+}
+
 pub fn Limit.capacity(self, fair: Fair) -> Size {
   match self {
     :workload(judge) => fair.judges.get(judge)?.max_reviews else 0
@@ -43,6 +63,12 @@ pub spec fn stays_within(open: [Visit], projects: [Size], visits: [Visit]) -> Bo
   }
 }
 
+spec fn is_all_open(fair: Fair, projects: [Size], open: [Visit]) -> Bool {
+  every visit: Visit {
+    if projects.has(visit.project) and rules.is_allowed(fair, visit) { open.has(visit) }
+  }
+}
+
 // Checks that this really is a shortage, if the projects can only get the open visits.
 pub fn Shortage.holds(self, fair: Fair, open: [Visit]) -> Bool {
   claim if result {
@@ -55,9 +81,16 @@ pub fn Shortage.holds(self, fair: Fair, open: [Visit]) -> Bool {
     }
   }
 
+  claim if result { rules.need_exactly(fair, @projects, @needed(fair)) }
+  claim if result { @available(fair) < @needed(fair) }
+  claim if result and is_all_open(fair, @projects, open) {
+    @is_explained(fair) and rules.can_get_at_most(fair, @projects, @available(fair))
+  }
+
   var projects = Set<Size>()
   for at, project in @projects {
     invariant every other: Size { projects.has(other) == @projects[..at].has(other) }
+    invariant @projects[..at].all_distinct(other => other)
 
     if project >= fair.projects.size or projects.has(project) { return false }
     projects.add(project)
@@ -79,6 +112,10 @@ pub fn Shortage.holds(self, fair: Fair, open: [Visit]) -> Bool {
     if rules.serves(fair, @projects, visits) { not stays_within(open, @projects, visits) }
   } by {
     need_fits_limits(fair, @projects, @limits, visits)
+  }
+
+  prove if @is_explained(fair) { rules.can_get_at_most(fair, @projects, @available(fair)) } by {
+    limits_bound_reviews(fair, self)
   }
 
   true

@@ -15,6 +15,14 @@ pub type Outcome =
 
 const first_turn_work = 1_000_000
 
+pub spec fn is_true_shortage(fair: Fair, found: Shortage, needed: Int, most: Int) -> Bool {
+  not found.projects.is_empty()
+    and found.is_explained(fair)
+    and rules.need_exactly(fair, found.projects, needed)
+    and rules.can_get_at_most(fair, found.projects, most)
+    and most < needed
+}
+
 // Gives up after about this much work. A unit is a look at one possible visit.
 pub fn solve(fair: Fair, work: Int) -> Outcome {
   claim if result is :scheduled(visits) { rules.is_schedule(fair, visits) }
@@ -22,7 +30,18 @@ pub fn solve(fair: Fair, work: Int) -> Outcome {
     every found in shortages { rules.cannot_be_served(fair, found.projects) }
   }
 
-  claim if result is :deadlocked(projects) { rules.cannot_be_served(fair, projects) }
+  // "Impossible" always names what's in the way, and the figures that it gives are true.
+  claim if result is :short(shortages) {
+    not shortages.is_empty()
+      and (every found in shortages {
+        is_true_shortage(fair, found, found.needed(fair), found.available(fair))
+      })
+  }
+
+  claim if result is :deadlocked(projects) {
+    not projects.is_empty() and rules.cannot_be_served(fair, projects)
+  }
+
   claim if result is :short(_) | :deadlocked(_) {
     every visits: List<Visit> { not rules.is_schedule(fair, visits) }
   }
@@ -52,7 +71,9 @@ pub fn solve(fair: Fair, work: Int) -> Outcome {
 fn search_suspects(fair: Fair, suspects: [Size], work: Int) -> Outcome? {
   claim result is none | some(:scheduled(_)) | some(:deadlocked(_))
   claim if result is some(:scheduled(visits)) { rules.is_schedule(fair, visits) }
-  claim if result is some(:deadlocked(projects)) { rules.cannot_be_served(fair, projects) }
+  claim if result is some(:deadlocked(projects)) {
+    not projects.is_empty() and rules.cannot_be_served(fair, projects)
+  }
 
   var left = work, count = 2
   loop {
@@ -76,7 +97,7 @@ fn search_suspects(fair: Fair, suspects: [Size], work: Int) -> Outcome? {
 // Leaves out each project without which the rest are still deadlocked, as far as the work allows.
 fn narrow(fair: Fair, projects: [Size], work: Int) -> List<Size> {
   proved require rules.cannot_be_served(fair, projects)
-  claim rules.cannot_be_served(fair, result)
+  claim not result.is_empty() and rules.cannot_be_served(fair, result)
 
   var culprits = copy projects
   for project in projects {
@@ -88,6 +109,7 @@ fn narrow(fair: Fair, projects: [Size], work: Int) -> List<Size> {
     if cases.search(fair, others, edit share) is :refuted { culprits = others }
   }
 
+  prove if culprits.is_empty() { rules.serves(fair, culprits, List<Visit>()) }
   culprits
 }
 
@@ -101,6 +123,7 @@ fn scheduled(fair: Fair, found: [Visit]) -> Outcome {
 
 fn confirm(fair: Fair, found: Shortage) {
   claim rules.cannot_be_served(fair, found.projects)
+  claim is_true_shortage(fair, found, found.needed(fair), found.available(fair))
 
   open = rules.visits_to(fair, found.projects)
   if not found.holds(fair, open) { panic("a shortage that was found doesn't hold") }

@@ -1,19 +1,6 @@
 // Why a shortage rules out every schedule.
 part of shortage
 
-spec fn counts_against(limit: Limit, visit: Visit) -> Bool {
-  match limit {
-    :workload(judge) => visit.judge == judge
-    :pairing(judge, project) => visit.judge == judge and visit.project == project
-    :judge_slot(judge, slot) => visit.judge == judge and visit.slot == slot
-    :project_slot(project, slot) => visit.project == project and visit.slot == slot
-  }
-}
-
-spec fn is_limited(limits: [Limit], visit: Visit) -> Bool {
-  any limit in limits { counts_against(limit, visit) }
-}
-
 // Two visits that count against the same limit of one would clash.
 proof fn limit_is_kept(fair: Fair, limit: Limit, visits: [Visit]) {
   require rules.keeps_rules(fair, visits)
@@ -51,4 +38,18 @@ proof fn need_fits_limits(fair: Fair, projects: [Size], limits: [Limit], visits:
 
   needs_are_met(fair, projects, visits)
   limits_are_kept(fair, limits, visits)
+}
+
+proof fn limits_bound_reviews(fair: Fair, found: Shortage) {
+  require found.is_explained(fair)
+  claim rules.can_get_at_most(fair, found.projects, found.limits.sum(limit => limit.capacity(fair)))
+
+  prove every visits: List<Visit> {
+    if rules.keeps_rules(fair, visits) {
+      visits.count(visit => found.projects.has(visit.project))
+        <= found.limits.sum(limit => limit.capacity(fair))
+    }
+  } by {
+    limits_are_kept(fair, found.limits, visits)
+  }
 }
