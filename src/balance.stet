@@ -1,31 +1,87 @@
 // Evens out the judges' workloads in a finished schedule.
+part proofs/balance
+
 import ./board { Board }
 import ./fair { Fair, Visit }
 import ./rules
 
+// The visits as they were when a round began. Only the proof uses them.
+type RoundStart = ProofOnly<List<Visit>>
+
 // Hands reviews over, one at a time, until none can go to a judge who has at least two fewer. That
 // ends, since each handover lowers the sum of the workloads' squares.
 pub fn balance(fair: Fair, visits: [Visit]) -> List<Visit> {
+  claim rules.is_even(fair, result)
+
   var board = Board(fair)
   for visit in visits { board.book(visit) }
   loop {
+    spec before = board.by_project.flat_map(own => own)
+    proof board.shows_joined_visits()
     var has_changed = false
-    for project in fair.every_project() {
-      possible = rules.possible_visits(fair, project)
-      for visit in copy board.by_project[project] {
-        if hand_over(fair, edit board, visit, possible) { has_changed = true }
+    for project in 0..fair.projects.size {
+      invariant has_changed or board.shows(before)
+      invariant has_changed or every visit in before {
+        if visit.project < project { is_settled(fair, before, visit) }
       }
+
+      if balance_project(fair, edit board, project, proof_only(before)) { has_changed = true }
     }
 
-    if not has_changed { return board.visits() }
+    if not has_changed {
+      balanced = board.visits()
+      proof settled_is_even(fair, board, before, balanced)
+      return balanced
+    }
   }
 }
 
+// Returns whether any of the project's reviews was handed over.
+fn balance_project(fair: Fair, edit board: Board, project: Size, before: RoundStart) -> Bool {
+  claim if (old board).shows(before) and not result {
+    board.shows(before)
+      and (every visit in before { visit.project != project or is_settled(fair, before, visit) })
+  }
+
+  possible = rules.possible_visits(fair, project)
+  booked = copy board.by_project[project]
+  proof board.lists_visits_to(project)
+  var has_changed = false
+  for at, visit in booked {
+    invariant if (old board).shows(before) and not has_changed {
+      board.shows(before) and (every seen in booked[..at] { is_settled(fair, before, seen) })
+    }
+
+    if hand_over(fair, edit board, visit, possible, before) { has_changed = true }
+  }
+
+  has_changed
+}
+
 // Replaces the visit with one from the least busy judge who can take it, if that's more even.
-fn hand_over(fair: Fair, edit board: Board, visit: Visit, possible: [Visit]) -> Bool {
+fn hand_over(
+  fair: Fair,
+  edit board: Board,
+  visit: Visit,
+  possible: [Visit],
+  before: RoundStart,
+) -> Bool {
+  proved require every other: Visit {
+    if other.project == visit.project and rules.is_allowed(fair, other) { possible.has(other) }
+  }
+
+  claim if (old board).shows(before) and not result {
+    board.shows(before) and is_settled(fair, before, visit)
+  }
+
   board.cancel(visit)
   var best = visit
-  for other in possible {
+  for at, other in possible {
+    invariant best == visit or board.workload(best.judge) < board.workload(visit.judge)
+    invariant if (old board).shows(before) and best == visit {
+      every seen in possible[..at] { not can_take_over(fair, before, visit, seen) }
+    }
+
     is_lighter = board.workload(other.judge) < board.workload(best.judge)
     if is_lighter and has_room(fair, board, other) { best = other }
   }
@@ -35,6 +91,11 @@ fn hand_over(fair: Fair, edit board: Board, visit: Visit, possible: [Visit]) -> 
 }
 
 fn has_room(fair: Fair, board: Board, visit: Visit) -> Bool {
+  claim result
+    or board.workload(visit.judge) >= fair.judges[visit.judge].max_reviews
+    or any other: Visit { board.has(other) and rules.clash(visit, other) }
+
+  proof board.lists_visits_to(visit.project)
   board.workload(visit.judge) < fair.judges[visit.judge].max_reviews
     and board.host(visit.judge, visit.slot) is none
     and not board.by_project[visit.project].any(other => rules.clashes(visit, other))

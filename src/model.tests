@@ -3,7 +3,8 @@
 import random
 import ./cases
 import ./fair { Count, Fair, Judge, Project, Student, Visit }
-import ./samples { fair_of }
+import ./placer { Placer }
+import ./samples { fair_of, tight_fair }
 import ./solver
 
 fn may_add(fair: Fair, booked: [Visit], visit: Visit) -> Bool {
@@ -79,6 +80,20 @@ fn is_schedule(fair: Fair, visits: [Visit]) -> Bool {
   true
 }
 
+// Whether any one review could go to a judge who has at least two fewer.
+fn can_be_evened(fair: Fair, visits: [Visit]) -> Bool {
+  workloads = List.filled_by(fair.judges.size, j => visits.count(visit => visit.judge == j))
+  for visit in visits {
+    rest = visits.filter(other => other != visit)
+    for offer in offers_to(fair, [visit.project]) {
+      is_lighter = workloads[offer.judge] + 2 <= workloads[visit.judge]
+      if is_lighter and may_add(fair, rest, offer) { return true }
+    }
+  }
+
+  false
+}
+
 fn some_of<T: Copy>(edit rng: random.Rng, items: [T], chance: F64) -> List<T> {
   var chosen = List<T>()
   for item in items {
@@ -132,6 +147,7 @@ test "every small fair is decided, and rightly" {
     match solver.solve(fair, 100_000_000) {
       :scheduled(visits) => {
         expect is_schedule(fair, visits)
+        expect not can_be_evened(fair, visits)
         scheduled += 1
       }
       :short(shortages) => {
@@ -154,6 +170,27 @@ test "every small fair is decided, and rightly" {
   }
 
   expect scheduled > 500 and short > 500 and deadlocked > 0
+}
+
+test "the solver evens out schedules that the search leaves uneven" {
+  var uneven = 0
+  for seed in 0..100 {
+    var fair = tight_fair(u64(seed), 4, 8, 0.3)
+    for edit judge in fair.judges {
+      judge.slots = [0, 1, 2, 3]
+      judge.max_reviews += 1
+    }
+
+    var placer = Placer(fair)
+    expect placer.run(fair, 1_000_000)
+    uneven += Int(can_be_evened(fair, placer.board.visits()))
+    outcome = solver.solve(fair, 100_000_000)
+    expect outcome is :scheduled(visits)
+      and is_schedule(fair, visits)
+      and not can_be_evened(fair, visits)
+  }
+
+  expect uneven > 20
 }
 
 test "the complete search agrees with the model by itself" (seed: u64) {

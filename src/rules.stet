@@ -47,6 +47,22 @@ pub spec fn is_schedule(fair: Fair, visits: [Visit]) -> Bool {
     and (every project in 0..fair.projects.size { is_reviewed(fair, visits, project) })
 }
 
+pub spec fn workload(visits: [Visit], judge: Int) -> Int {
+  visits.count(visit => visit.judge == judge)
+}
+
+// Giving any one review to a judge who has at least two fewer, in any slot, would break a rule.
+pub spec fn is_even(fair: Fair, visits: [Visit]) -> Bool {
+  every at, visit in visits {
+    every other: Visit {
+      if other.project == visit.project
+          and workload(visits, other.judge) + 2 <= workload(visits, visit.judge) {
+        not keeps_rules(fair, visits.with_item_at(at, other))
+      }
+    }
+  }
+}
+
 // The visits break no rule and give these projects all their reviews, whatever the others get.
 pub spec fn serves(fair: Fair, projects: [Size], visits: [Visit]) -> Bool {
   keeps_rules(fair, visits) and (every project in projects { is_reviewed(fair, visits, project) })

@@ -26,6 +26,7 @@ pub spec fn is_true_shortage(fair: Fair, found: Shortage, needed: Int, most: Int
 // Gives up after about this much work. A unit is a look at one possible visit.
 pub fn solve(fair: Fair, work: Int) -> Outcome {
   claim if result is :scheduled(visits) { rules.is_schedule(fair, visits) }
+  claim if result is :scheduled(visits) { rules.is_even(fair, visits) }
   claim if result is :short(shortages) {
     every found in shortages { rules.cannot_be_served(fair, found.projects) }
   }
@@ -71,6 +72,7 @@ pub fn solve(fair: Fair, work: Int) -> Outcome {
 fn search_suspects(fair: Fair, suspects: [Size], work: Int) -> Outcome? {
   claim result is none | some(:scheduled(_)) | some(:deadlocked(_))
   claim if result is some(:scheduled(visits)) { rules.is_schedule(fair, visits) }
+  claim if result is some(:scheduled(visits)) { rules.is_even(fair, visits) }
   claim if result is some(:deadlocked(projects)) {
     not projects.is_empty() and rules.cannot_be_served(fair, projects)
   }
@@ -115,6 +117,7 @@ fn narrow(fair: Fair, projects: [Size], work: Int) -> List<Size> {
 
 fn scheduled(fair: Fair, found: [Visit]) -> Outcome {
   claim result is :scheduled(checked) and rules.is_schedule(fair, checked)
+  claim result is :scheduled(balanced) and rules.is_even(fair, balanced)
 
   visits = balance.balance(fair, found)
   if not rules.check_schedule(fair, visits) { panic("the search's schedule breaks a rule") }

@@ -1,0 +1,49 @@
+// Why a schedule is even once a whole round has handed nothing over.
+part of balance
+
+spec fn can_take_over(fair: Fair, visits: [Visit], visit: Visit, other: Visit) -> Bool {
+  rules.is_allowed(fair, other)
+    and other.project == visit.project
+    and rules.workload(visits, other.judge) + 2 <= rules.workload(visits, visit.judge)
+    and rules.workload(visits, other.judge) < fair.judges[other.judge].max_reviews
+    and (every kept in visits { kept == visit or not rules.clash(other, kept) })
+}
+
+spec fn is_settled(fair: Fair, visits: [Visit], visit: Visit) -> Bool {
+  every other: Visit { not can_take_over(fair, visits, visit, other) }
+}
+
+// What has to be true of `other`, if it can replace the visit at this position.
+proof fn replacement_has_room(fair: Fair, visits: [Visit], at: Int, other: Visit) {
+  require 0 <= at < visits.size, other.judge != visits[at].judge
+  require rules.keeps_rules(fair, visits.with_item_at(at, other))
+  claim rules.is_allowed(fair, other)
+  claim rules.workload(visits, other.judge) < fair.judges[other.judge].max_reviews
+  claim every kept in visits { kept == visits[at] or not rules.clash(other, kept) }
+
+  changed = visits.with_item_at(at, other)
+  prove changed[at] == other
+  prove rules.workload(changed, other.judge) == rules.workload(visits, other.judge) + 1
+  prove every i in 0..visits.size { i == at or not rules.clash(other, visits[i]) } by {
+    prove i == at or changed[i] == visits[i]
+  }
+}
+
+// A round may reorder the visits, so `before` and `after` needn't be the same list.
+proof fn settled_is_even(fair: Fair, board: Board, before: [Visit], after: [Visit]) {
+  require board.shows(before), board.shows(after)
+  require every visit in before { is_settled(fair, before, visit) }
+  claim rules.is_even(fair, after)
+
+  prove every at, visit in after {
+    every other: Visit {
+      if other.project == visit.project
+          and rules.workload(after, other.judge) + 2 <= rules.workload(after, visit.judge)
+          and rules.keeps_rules(fair, after.with_item_at(at, other)) {
+        before.has(visit) and can_take_over(fair, before, visit, other)
+      }
+    }
+  } by {
+    replacement_has_room(fair, after, at, other)
+  }
+}
