@@ -46,12 +46,22 @@ fn read_rows(file: Str, text: Str, columns: [Str]) -> List<Row> {
 
 pub fn Row.mistake(self, message: Str) -> Mistake { Mistake { file: @file, line: @line, message } }
 
+pub spec fn is_same_name(a: Str, b: Str) -> Bool { unicode.name_key(a) == unicode.name_key(b) }
+
+pub spec fn Row.text(self, column: Str) -> Str { @cells.get(column) else "" }
+
+pub spec fn Row.lists(self, column: Str, name: Str) -> Bool {
+  any item in @names(column) { is_same_name(item, name) }
+}
+
 fn Row.cell(self, column: Str) -> Str {
   @cells.get(column) else panic("only the columns that were asked for are read")
 }
 
 // Reads a cell that holds exactly one name.
 pub fn Row.name(self, column: Str) -> Text {
+  claim if succeeds { result == @text(column) }
+
   cell = @cell(column)
   if cell.is_empty() { fail @mistake("\"{column}\" is blank") }
   if cell.has(';') {
@@ -63,6 +73,9 @@ pub fn Row.name(self, column: Str) -> Text {
 
 // Reads a cell that holds any number of names, with semicolons between them.
 pub fn Row.names(self, column: Str) -> List<Text> {
+  claim result
+    == @cell(column).split(';').map(part => unicode.trim(part)).filter(name => not name.is_empty())
+
   var names = List<Text>()
   for part in @cell(column).split(';') {
     name = unicode.trim(part)
@@ -73,6 +86,8 @@ pub fn Row.names(self, column: Str) -> List<Text> {
 }
 
 pub fn Row.count(self, column: Str) -> Count {
+  claim if succeeds { parsed_int(@text(column)) == result }
+
   if @cell(column).parse_digits(10) is some(number) and Count.of(number) is some(count) {
     return count
   }
@@ -90,10 +105,19 @@ pub fn Row.time_of_day(self, column: Str) -> time.TimeOfDay {
 
 // The names that one file introduces, for other files to refer to. Case doesn't matter.
 pub type Roster { file: Text, pub readonly names: List<Text> = [], positions: Map<Text, Size> }
+  claim every at, name in @names { @positions.get(unicode.name_key(name)) == at }
+  claim every key, at in @positions { at < @names.size and unicode.name_key(@names[at]) == key }
+
+pub spec fn is_among(name: Str, names: [Text]) -> Bool {
+  any other in names { is_same_name(name, other) }
+}
 
 pub fn Roster.new(file: Str) -> Roster { Roster { file, positions: Map() } }
 
 pub fn Roster.add(edit self, row: Row, name: Str) {
+  claim fails == is_among(name, old @names)
+  claim if succeeds { @names == old @names + [name] }
+
   key = unicode.name_key(name)
   if @positions.has(key) { fail row.mistake("\"{name}\" is listed twice") }
   @positions[key] = @names.size
@@ -102,11 +126,21 @@ pub fn Roster.add(edit self, row: Row, name: Str) {
 
 // Returns the position of a name that the row refers to.
 pub fn Roster.find(self, row: Row, name: Str) -> Size {
+  claim succeeds == is_among(name, @names)
+  claim if succeeds { result < @names.size and is_same_name(name, @names[result]) }
+
   @positions.get(unicode.name_key(name)) else fail row.mistake("\"{name}\" isn't in {@file}")
 }
 
 // Returns the positions of the names in a cell, in order and without repeats.
 pub fn Roster.find_all(self, row: Row, column: Str) -> List<Size> {
+  claim succeeds == every item in row.names(column) { is_among(item, @names) }
+  claim if succeeds {
+    every at: Size {
+      result.has(at) == (at < @names.size and row.lists(column, @names[at]))
+    }
+  }
+
   var found = List<Size>()
   for name in row.names(column) { found.push(@find(row, name)) }
   found.sort()

@@ -17,6 +17,11 @@ test "a missing column, an unknown one and a ragged row are refused" {
   expect mistake_in("x,y\n1,2\n1,2,3\n").starts_with("3: ")
 }
 
+test "a repeated column or an open quote is refused, since either could hide a cell" {
+  expect mistake_in(each("x,y,x\n1,2,3\n", "x,y, X\n1,2,3\n")).starts_with("1: ")
+  expect mistake_in("x,y,notes\n1,2,\"oops\n3,4,\n").starts_with("2: ")
+}
+
 test "a cell holds one name or a list" {
   expect row_with("a; b c;;").names("x") == ["a", "b c"]
   expect row_with(each(" ", "a;b")).name("x") fails Mistake { line: 2, .. }
@@ -32,6 +37,17 @@ test "times" {
   expect row_with(each("9:30", "09:30", "9:30:00")).time_of_day("x") == time.TimeOfDay.of(9, 30, 0)
   expect row_with(each("", "9", "25:00", "9:30 PM", "9:30:15")).time_of_day("x") fails Mistake {
     ..,
+  }
+}
+
+test "every minute of the day is read, with or without a leading zero" {
+  for hour in 0..24 {
+    for minute in 0..60 {
+      for typed in ["{hour}", hour.zero_pad(2)] {
+        row = row_with("{typed}:{minute.zero_pad(2)}")
+        expect row.time_of_day("x") == time.TimeOfDay.of(hour, minute, 0)
+      }
+    }
   }
 }
 
