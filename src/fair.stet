@@ -7,6 +7,17 @@ pub type Count = Int where 0 <= it <= 1_000_000_000
 // One slot is the time for one review. No two of a fair's slots overlap.
 pub data Slot { name: Text, start: time.TimeOfDay, end: time.TimeOfDay }
 
+pub spec fn Slot.covers(self, ms: Int) -> Bool {
+  @start.ms_since_midnight() <= ms < @end.ms_since_midnight()
+}
+
+// Each slot ends after it starts, and no later than the next ones start.
+pub spec fn are_in_sequence(slots: [Slot]) -> Bool {
+  every at, slot in slots {
+    slot.start < slot.end and (every earlier in 0..at { slots[earlier].end <= slot.start })
+  }
+}
+
 pub data Student { name: Text, schools: List<Text> }
 
 pub data Judge {

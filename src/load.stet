@@ -1,7 +1,8 @@
 // Builds a Fair from the organizer's files. Each school, student, judge and slot is introduced in
 // one file and looked up from the others, so a misspelling is refused and can't hide a conflict.
 import unicode
-import ./fair { Fair, Judge, Project, Slot, Student }
+import ./fair { Fair, Judge, Project, Slot, Student, are_in_sequence }
+import ./reading
 import ./sheet { Roster, Row }
 
 // The text of each file.
@@ -14,6 +15,24 @@ pub data Files {
   ties: Text,
 }
 
+fn Files.slot_rows(self) -> List<Row> { sheet.rows("slots.csv", @slots, ["slot", "start", "end"]) }
+
+fn Files.school_rows(self) -> List<Row> { sheet.rows("schools.csv", @schools, ["school"]) }
+
+fn Files.student_rows(self) -> List<Row> {
+  sheet.rows("students.csv", @students, ["student", "schools"])
+}
+
+fn Files.judge_rows(self) -> List<Row> {
+  sheet.rows("judges.csv", @judges, ["judge", "subjects", "slots", "max_reviews", "schools"])
+}
+
+fn Files.project_rows(self) -> List<Row> {
+  sheet.rows("projects.csv", @projects, ["project", "subject", "students", "slots", "reviews"])
+}
+
+fn Files.tie_rows(self) -> List<Row> { sheet.rows("ties.csv", @ties, ["judge", "student", "tie"]) }
+
 type Tie = relative | mentor
 
 type Names { slots: Roster, schools: Roster, students: Roster, judges: Roster }
@@ -21,6 +40,9 @@ type Names { slots: Roster, schools: Roster, students: Roster, judges: Roster }
 const every_slot = "all"
 
 pub fn parse_fair(files: Files) -> Fair {
+  claim if succeeds { are_in_sequence(result.slots) }
+  claim if succeeds { reading.are_slots(result.slots, files.slot_rows()) }
+
   var names = Names {
     slots: Roster("slots.csv"),
     schools: Roster("schools.csv"),
@@ -28,20 +50,25 @@ pub fn parse_fair(files: Files) -> Fair {
     judges: Roster("judges.csv"),
   }
 
-  slots = parse_slots(files.slots, edit names)
-  for row in sheet.rows("schools.csv", files.schools, ["school"]) {
-    names.schools.add(row, row.name("school"))
-  }
+  slots = parse_slots(files.slot_rows(), edit names)
+  for row in files.school_rows() { names.schools.add(row, row.name("school")) }
 
-  students = parse_students(files.students, edit names)
-  var judges = parse_judges(files.judges, edit names)
-  add_ties(files.ties, names, edit judges)
-  Fair { slots, judges, projects: parse_projects(files.projects, names, students) }
+  students = parse_students(files.student_rows(), edit names)
+  var judges = parse_judges(files.judge_rows(), edit names)
+  add_ties(files.tie_rows(), names, edit judges)
+  Fair { slots, judges, projects: parse_projects(files.project_rows(), names, students) }
 }
 
-fn parse_slots(text: Str, edit names: Names) -> List<Slot> {
+fn parse_slots(rows: [Row], edit names: Names) -> List<Slot> {
+  claim if succeeds { are_in_sequence(result) and reading.are_slots(result, rows) }
+  claim if succeeds {
+    names.slots.names == old names.slots.names + result.map(slot => slot.name)
+  }
+
   var listed = List<(Slot, Row)>()
-  for row in sheet.rows("slots.csv", text, ["slot", "start", "end"]) {
+  for at, row in rows {
+    invariant listed.size == at and every i in 0..at { reading.is_slot(listed[i].0, rows[i]) }
+
     slot = Slot {
       name: row.name("slot"),
       start: row.time_of_day("start"),
@@ -55,7 +82,10 @@ fn parse_slots(text: Str, edit names: Names) -> List<Slot> {
 
   listed.sort_by(((slot, _)) => slot.start.ms_since_midnight())
   var slots = List<Slot>()
-  for (slot, row) in listed {
+  for at, (slot, row) in listed {
+    invariant are_in_sequence(slots) and slots == listed[..at].map(pair => pair.0)
+    invariant names.slots.names == old names.slots.names + slots.map(one => one.name)
+
     names.slots.add(row, slot.name)
 
     // With overlapping slots, a judge could be sent to two places at once.
@@ -69,9 +99,9 @@ fn parse_slots(text: Str, edit names: Names) -> List<Slot> {
   slots
 }
 
-fn parse_students(text: Str, edit names: Names) -> List<Student> {
+fn parse_students(rows: [Row], edit names: Names) -> List<Student> {
   var students = List<Student>()
-  for row in sheet.rows("students.csv", text, ["student", "schools"]) {
+  for row in rows {
     student = Student { name: row.name("student"), schools: schools_in(row, names) }
     if student.schools.is_empty() { fail row.mistake("a student needs a school") }
     names.students.add(row, student.name)
@@ -81,10 +111,9 @@ fn parse_students(text: Str, edit names: Names) -> List<Student> {
   students
 }
 
-fn parse_judges(text: Str, edit names: Names) -> List<Judge> {
+fn parse_judges(rows: [Row], edit names: Names) -> List<Judge> {
   var judges = List<Judge>()
-  columns = ["judge", "subjects", "slots", "max_reviews", "schools"]
-  for row in sheet.rows("judges.csv", text, columns) {
+  for row in rows {
     name = row.name("judge")
     names.judges.add(row, name)
     judges.push(Judge {
@@ -99,8 +128,8 @@ fn parse_judges(text: Str, edit names: Names) -> List<Judge> {
   judges
 }
 
-fn add_ties(text: Str, names: Names, edit judges: List<Judge>) {
-  for row in sheet.rows("ties.csv", text, ["judge", "student", "tie"]) {
+fn add_ties(rows: [Row], names: Names, edit judges: List<Judge>) {
+  for row in rows {
     edit judge = judges[names.judges.find(row, row.name("judge"))]
     student = names.students.names[names.students.find(row, row.name("student"))]
     tie = Tie.from_name(unicode.name_key(row.name("tie")))
@@ -112,10 +141,9 @@ fn add_ties(text: Str, names: Names, edit judges: List<Judge>) {
   }
 }
 
-fn parse_projects(text: Str, names: Names, students: [Student]) -> List<Project> {
+fn parse_projects(rows: [Row], names: Names, students: [Student]) -> List<Project> {
   var projects = List<Project>(), titles = Roster("projects.csv")
-  columns = ["project", "subject", "students", "slots", "reviews"]
-  for row in sheet.rows("projects.csv", text, columns) {
+  for row in rows {
     name = row.name("project")
     titles.add(row, name)
     team = names.students.find_all(row, "students")

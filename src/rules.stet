@@ -1,6 +1,6 @@
 // What makes a schedule right. The spec functions say so in the terms of SPEC.md, and the code
 // below them is proved against those.
-import ./fair { Fair, Judge, Project, Student, Visit }
+import ./fair { Fair, Judge, Project, Student, Visit, are_in_sequence }
 
 pub spec fn is_impartial(judge: Judge, project: Project) -> Bool {
   every student in project.students {
@@ -45,6 +45,22 @@ pub spec fn is_reviewed(fair: Fair, visits: [Visit], project: Int) -> Bool {
 pub spec fn is_schedule(fair: Fair, visits: [Visit]) -> Bool {
   keeps_rules(fair, visits)
     and (every project in 0..fair.projects.size { is_reviewed(fair, visits, project) })
+}
+
+// The rules only compare slots' positions. This is why that's enough to keep a judge from being in
+// two places at one moment on the clock, and a project from having two judges.
+pub proof fn nobody_is_booked_twice_at_once(
+  fair: Fair,
+  visits: [Visit],
+  i: Size,
+  j: Size,
+  ms: Int,
+) {
+  require are_in_sequence(fair.slots), keeps_rules(fair, visits), j < i < visits.size
+  require visits[i].judge == visits[j].judge or visits[i].project == visits[j].project
+  claim if fair.slots.get(visits[i].slot) is some(a) and fair.slots.get(visits[j].slot) is some(b) {
+    not (a.covers(ms) and b.covers(ms))
+  }
 }
 
 pub spec fn workload(visits: [Visit], judge: Int) -> Int {
