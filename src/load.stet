@@ -1,8 +1,11 @@
 // Builds a Fair from the organizer's files. Each school, student, judge and slot is introduced in
 // one file and looked up from the others, so a misspelling is refused and can't hide a conflict.
+part proofs/load
+
 import unicode
 import ./fair { Fair, Judge, Project, Slot, Student, are_in_sequence }
 import ./reading
+import ./rules
 import ./sheet { Roster, Row }
 
 // The text of each file.
@@ -33,6 +36,17 @@ fn Files.project_rows(self) -> List<Row> {
 
 fn Files.tie_rows(self) -> List<Row> { sheet.rows("ties.csv", @ties, ["judge", "student", "tie"]) }
 
+pub spec fn Files.rows(self) -> reading.Rows fails sheet.Mistake {
+  reading.Rows {
+    slots: @slot_rows(),
+    schools: @school_rows(),
+    students: @student_rows(),
+    judges: @judge_rows(),
+    projects: @project_rows(),
+    ties: @tie_rows(),
+  }
+}
+
 type Tie = relative | mentor
 
 type Names { slots: Roster, schools: Roster, students: Roster, judges: Roster }
@@ -41,7 +55,8 @@ const every_slot = "all"
 
 pub fn parse_fair(files: Files) -> Fair {
   claim if succeeds { are_in_sequence(result.slots) }
-  claim if succeeds { reading.are_slots(result.slots, files.slot_rows()) }
+  claim if succeeds { files.rows().describe(result) }
+  claim if succeeds { files.rows().have_no_strangers() }
 
   var names = Names {
     slots: Roster("slots.csv"),
@@ -51,12 +66,17 @@ pub fn parse_fair(files: Files) -> Fair {
   }
 
   slots = parse_slots(files.slot_rows(), edit names)
-  for row in files.school_rows() { names.schools.add(row, row.name("school")) }
-
+  add_schools(files.school_rows(), edit names)
   students = parse_students(files.student_rows(), edit names)
   var judges = parse_judges(files.judge_rows(), edit names)
+  spec untied = judges
   add_ties(files.tie_rows(), names, edit judges)
-  Fair { slots, judges, projects: parse_projects(files.project_rows(), names, students) }
+  proof ties_leave_the_rest(judges, untied, files.judge_rows(), names)
+  projects = parse_projects(files.project_rows(), names, students)
+  fair = Fair { slots, judges, projects }
+  proof reading_is_true(fair, files.rows(), names, students)
+  proof strangers_are_refused(fair, files.rows(), names, students)
+  fair
 }
 
 fn parse_slots(rows: [Row], edit names: Names) -> List<Slot> {
@@ -99,9 +119,27 @@ fn parse_slots(rows: [Row], edit names: Names) -> List<Slot> {
   slots
 }
 
+fn add_schools(rows: [Row], edit names: Names) {
+  proved require names.schools.names.is_empty()
+  claim if succeeds { are_names(names.schools.names, rows, "school") }
+
+  for at, row in rows {
+    invariant are_names(names.schools.names, rows[..at], "school")
+
+    names.schools.add(row, row.name("school"))
+  }
+}
+
 fn parse_students(rows: [Row], edit names: Names) -> List<Student> {
+  proved require names.students.names.is_empty()
+  claim if succeeds { are_names(names.students.names, rows, "student") }
+  claim if succeeds { are_students(result, rows, names.schools.names) }
+
   var students = List<Student>()
-  for row in rows {
+  for at, row in rows {
+    invariant are_names(names.students.names, rows[..at], "student")
+    invariant are_students(students, rows[..at], names.schools.names)
+
     student = Student { name: row.name("student"), schools: schools_in(row, names) }
     if student.schools.is_empty() { fail row.mistake("a student needs a school") }
     names.students.add(row, student.name)
@@ -112,8 +150,20 @@ fn parse_students(rows: [Row], edit names: Names) -> List<Student> {
 }
 
 fn parse_judges(rows: [Row], edit names: Names) -> List<Judge> {
+  proved require names.judges.names.is_empty()
+  claim if succeeds { are_names(names.judges.names, rows, "judge") }
+  claim if succeeds {
+    are_judges(result, rows, names.slots.names, names.schools.names)
+  }
+
+  claim if succeeds { have_no_ties(result) }
+
   var judges = List<Judge>()
-  for row in rows {
+  for at, row in rows {
+    invariant are_names(names.judges.names, rows[..at], "judge")
+    invariant are_judges(judges, rows[..at], names.slots.names, names.schools.names)
+    invariant have_no_ties(judges)
+
     name = row.name("judge")
     names.judges.add(row, name)
     judges.push(Judge {
@@ -129,7 +179,21 @@ fn parse_judges(rows: [Row], edit names: Names) -> List<Judge> {
 }
 
 fn add_ties(rows: [Row], names: Names, edit judges: List<Judge>) {
-  for row in rows {
+  proved require have_no_ties(judges), names.judges.names == judges.map(judge => judge.name)
+  claim differ_only_in_ties(judges, old judges)
+  claim if succeeds {
+    every judge in judges { has_ties(judge, rows, names.students.names) }
+  }
+
+  claim if succeeds {
+    every row in rows { is_known_tie(row, names) }
+  }
+
+  for at, row in rows {
+    invariant differ_only_in_ties(judges, old judges)
+    invariant every one in judges { has_ties(one, rows[..at], names.students.names) }
+    invariant every seen in rows[..at] { is_known_tie(seen, names) }
+
     edit judge = judges[names.judges.find(row, row.name("judge"))]
     student = names.students.names[names.students.find(row, row.name("student"))]
     tie = Tie.from_name(unicode.name_key(row.name("tie")))
@@ -142,16 +206,25 @@ fn add_ties(rows: [Row], names: Names, edit judges: List<Judge>) {
 }
 
 fn parse_projects(rows: [Row], names: Names, students: [Student]) -> List<Project> {
+  proved require names.students.names == students.map(student => student.name)
+  claim if succeeds { are_projects(result, rows, names.slots.names, students) }
+  claim if succeeds {
+    every row in rows { is_known_team(row, names) }
+  }
+
   var projects = List<Project>(), titles = Roster("projects.csv")
-  for row in rows {
+  for p, row in rows {
+    invariant are_projects(projects, rows[..p], names.slots.names, students)
+    invariant every seen in rows[..p] { is_known_team(seen, names) }
+
     name = row.name("project")
     titles.add(row, name)
-    team = names.students.find_all(row, "students")
+    team = team_in(row, names, students)
     if team.is_empty() { fail row.mistake("a project needs a student") }
     projects.push(Project {
       name,
       subject: unicode.name_key(row.name("subject")),
-      students: team.map(at => students[at]),
+      students: team,
       slots: slots_in(row, names),
       reviews: row.count("reviews"),
     })
@@ -160,14 +233,25 @@ fn parse_projects(rows: [Row], names: Names, students: [Student]) -> List<Projec
   projects
 }
 
+fn team_in(row: Row, names: Names, students: [Student]) -> List<Student> {
+  proved require names.students.names == students.map(student => student.name)
+  claim if succeeds { is_team(result, row, students) and is_known_team(row, names) }
+
+  names.students.find_all(row, "students").map(at => students[at])
+}
+
 // Returns the row's schools as schools.csv spells them.
 fn schools_in(row: Row, names: Names) -> List<Text> {
+  claim if succeeds { are_schools(result, row, names.schools.names) }
+
   names.schools.find_all(row, "schools").map(at => names.schools.names[at])
 }
 
 fn is_every_slot(name: Str) -> Bool { unicode.name_key(name) == every_slot }
 
 fn slots_in(row: Row, names: Names) -> List<Size> {
+  claim if succeeds { reading.are_attended(result, row, names.slots.names) }
+
   if row.names("slots") is [only] and is_every_slot(only) {
     return List.filled_by(names.slots.names.size, at => Size(at))
   }

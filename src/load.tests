@@ -1,5 +1,3 @@
-import ./rules
-
 fn sample() -> Files {
   Files {
     slots: "slot,start,end\nLate,10:00,10:30\nEarly,9:30,10:00\n",

@@ -51,6 +51,7 @@ pub spec fn is_same_name(a: Str, b: Str) -> Bool { unicode.name_key(a) == unicod
 pub spec fn Row.text(self, column: Str) -> Str { @cells.get(column) else "" }
 
 pub spec fn Row.lists(self, column: Str, name: Str) -> Bool {
+  opaque
   any item in @names(column) { is_same_name(item, name) }
 }
 
