@@ -1,3 +1,5 @@
+import ./drawn { Typist, draw }
+
 fn sample() -> Files {
   Files {
     slots: "slot,start,end\nLate,10:00,10:30\nEarly,9:30,10:00\n",
@@ -82,4 +84,55 @@ test "slots have to be known, and apart" {
 test "any row is either read or refused" (cells: List<Text>) {
   file = each("slots", "schools", "students", "judges", "projects", "ties")
   _ = refusal(file, cells.join(","))
+}
+
+test "a drawn fair is read back exactly, however untidily it's typed" {
+  for seed in 0..500 {
+    original = draw(u64(seed))
+    var typist = Typist(u64(seed))
+    expect parse_fair(typist.files(original)) == original.fair
+  }
+}
+
+test "a misspelling is refused wherever it is" (seed: u64) {
+  original = draw(seed)
+  var careful = Typist(seed)
+  expect parse_fair(careful.files(original)) == original.fair
+  for slip in 0..careful.references {
+    var careless = Typist(seed, slip)
+    expect parse_fair(careless.files(original)) fails mistake
+      and mistake.message.contains("x\" isn't in ")
+  }
+}
+
+test "any three slots are accepted exactly when each has some time and none is shared" {
+  var spans = List<(Int, Int)>()
+  for start in 8..12 {
+    for end in 9..13 { spans.push((start, end)) }
+  }
+
+  for a in spans {
+    for b in spans {
+      for c in spans { check_slots([a, b, c]) }
+    }
+  }
+}
+
+fn check_slots(spans: [(Int, Int)]) {
+  var files = Files { ..sample(), slots: "slot,start,end\n" }
+  for at, (start, end) in spans {
+    files.slots += "{["Early", "Mid", "Late"][at]},{start}:00,{end}:00\n"
+  }
+
+  var are_apart = spans.all(((start, end)) => start < end)
+  for hour in 0..24 {
+    if spans.count(((start, end)) => start <= hour < end) > 1 { are_apart = false }
+  }
+
+  if are_apart {
+    expect parse_fair(files).slots.map(slot => (Int(slot.start.hour), Int(slot.end.hour)))
+      == spans.sorted()
+  } else {
+    expect parse_fair(files) fails sheet.Mistake { file: "slots.csv", .. }
+  }
 }

@@ -4,7 +4,7 @@ import random
 import ./cases
 import ./fair { Count, Fair, Judge, Project, Student, Visit }
 import ./placer { Placer }
-import ./samples { fair_of, tight_fair }
+import ./samples { fair_of, some_of, tight_fair }
 import ./solver
 
 fn may_add(fair: Fair, booked: [Visit], visit: Visit) -> Bool {
@@ -92,15 +92,6 @@ fn can_be_evened(fair: Fair, visits: [Visit]) -> Bool {
   }
 
   false
-}
-
-fn some_of<T: Copy>(edit rng: random.Rng, items: [T], chance: F64) -> List<T> {
-  var chosen = List<T>()
-  for item in items {
-    if rng.chance(chance) { chosen.push(item) }
-  }
-
-  chosen
 }
 
 fn random_fair(seed: u64) -> Fair {

@@ -28,6 +28,15 @@ pub fn visit(judge_at: Size, project_at: Size, slot: Size) -> Visit {
   Visit { judge: judge_at, project: project_at, slot }
 }
 
+pub fn some_of<T: Copy>(edit rng: random.Rng, items: [T], chance: F64) -> List<T> {
+  var chosen = List<T>()
+  for item in items {
+    if rng.chance(chance) { chosen.push(item) }
+  }
+
+  chosen
+}
+
 // Builds a fair around a hidden schedule, with nothing to spare: every judge has to work their
 // maximum. Beyond what that schedule needs, a judge knows each subject and a project attends each
 // slot with the chance `slack`. Every project has a subject of its own.

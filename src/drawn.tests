@@ -1,0 +1,166 @@
+// Draws small fairs, and types them into files as untidily as an organizer may.
+import csv
+import random
+import time
+import unicode
+import ./fair { Count, Fair, Judge, Project, Slot, Student }
+import ./load { Files }
+import ./samples { some_of }
+
+const slot_names: List<Text> = ["Opening", "Mid-morning", "3", "Après-midi"]
+const schools: List<Text> = ["North", "North High", "St. Mary's, East", "École Sud", "West"]
+const student_names: List<Text> = ["Ada", "Ada Lee", "Zoë", "Park, Cleo", "Dev \"D\" Shah"]
+const judge_names: List<Text> = ["Dr. Lin", "Ruiz, José", "Ada", "O'Neil", "李明"]
+const project_names: List<Text> = ["Ants", "Ants, Revisited", "\"Why\" Bees", "Café Waste"]
+const subjects: List<Text> = ["art", "earth science"]
+
+// Some of the students may be on no project.
+pub data Drawn { fair: Fair, students: List<Student> }
+
+pub fn draw(seed: u64) -> Drawn {
+  var rng = random.new(seed)
+  slots = draw_slots(edit rng)
+  day = List.filled_by(slots.size, at => Size(at))
+  var students = List<Student>(), judges = List<Judge>(), projects = List<Project>()
+  for name in student_names {
+    attended = some_of(edit rng, schools, 0.15) + [schools[rng.below(schools.size)]]
+    students.push(Student { name, schools: schools.filter(school => attended.has(school)) })
+  }
+
+  for name in judge_names[..rng.between(3, 5)] {
+    judges.push(Judge {
+      name,
+      subjects: some_of(edit rng, subjects, 0.9),
+      slots: some_of(edit rng, day, 0.6),
+      max_reviews: Count(rng.between(0, 4)),
+      schools: some_of(edit rng, schools, 0.07),
+      relatives: some_of(edit rng, student_names, 0.05),
+      mentees: some_of(edit rng, student_names, 0.05),
+    })
+  }
+
+  for name in project_names[..rng.between(2, 4)] {
+    team = some_of(edit rng, students, 0.2) + [students[rng.below(students.size)]]
+    projects.push(Project {
+      name,
+      subject: subjects[rng.below(subjects.size)],
+      students: students.filter(student => team.has(student)),
+      slots: some_of(edit rng, day, 0.7),
+      reviews: if rng.chance(0.05) { 0 } else { Count(rng.between(1, 2)) },
+    })
+  }
+
+  Drawn { fair: Fair { slots, judges, projects }, students }
+}
+
+fn draw_slots(edit rng: random.Rng) -> List<Slot> {
+  var slots = List<Slot>(), start = rng.between(0, 14 * 60)
+  for name in slot_names {
+    end = start + rng.between(1, 60)
+    slots.push(Slot { name, start: at_minute(start), end: at_minute(end) })
+    start = end + if rng.chance(0.5) { 0 } else { rng.between(1, 60) }
+  }
+
+  slots
+}
+
+fn at_minute(minute: Int) -> time.TimeOfDay {
+  time.TimeOfDay.from_ms_since_midnight(minute * 60_000)
+}
+
+// Types names in any case, and lists, columns and slots in any order.
+pub type Typist {
+  rng: random.Rng,
+  slip: Int?,                        // The reference to misspell, counting from 0.
+  pub readonly references: Int = 0,  // How many times a name from another file has been typed.
+}
+
+pub fn Typist.new(seed: u64, slip: Int? = none) -> Typist { Typist { rng: random.new(seed), slip } }
+
+pub fn Typist.files(edit self, drawn: Drawn) -> Files {
+  fair = drawn.fair
+  var slots = List<List<Text>>(), students = List<List<Text>>(), judges = List<List<Text>>()
+  var projects = List<List<Text>>(), ties = List<List<Text>>()
+  for slot in fair.slots {
+    slots.push([slot.name, @clock(slot.start), @clock(slot.end)])
+  }
+
+  @rng.shuffle(edit slots)
+  for student in drawn.students { students.push([student.name, @list(student.schools)]) }
+  for judge in fair.judges {
+    known = @untidy(judge.subjects.join("; "))
+    free = @slot_list(fair, judge.slots)
+    judges.push([judge.name, known, free, "{judge.max_reviews}", @list(judge.schools)])
+    for (kind, tied) in [("relative", judge.relatives), ("mentor", judge.mentees)] {
+      for student in tied {
+        ties.push([@refer(judge.name), @refer(student), @untidy(kind)])
+      }
+    }
+  }
+
+  for project in fair.projects {
+    team = @list(project.students.map(student => student.name))
+    free = @slot_list(fair, project.slots)
+    projects.push([project.name, @untidy(project.subject), team, free, "{project.reviews}"])
+  }
+
+  Files {
+    slots: @sheet(["slot", "start", "end"], slots),
+    schools: @sheet(["school"], schools.map(school => List.filled(1, school))),
+    students: @sheet(["student", "schools"], students),
+    judges: @sheet(["judge", "subjects", "slots", "max_reviews", "schools"], judges),
+    projects: @sheet(["project", "subject", "students", "slots", "reviews"], projects),
+    ties: @sheet(["judge", "student", "tie"], ties),
+  }
+}
+
+fn Typist.untidy(edit self, name: Str) -> Text {
+  match @rng.below(5) {
+    0 => unicode.upper(name)
+    1 => unicode.lower(name)
+    2 => " {name}\u{a0}"
+    3 => name.replace("é", "e\u{301}").replace("ë", "e\u{308}")
+    else => name
+  }
+}
+
+fn Typist.refer(edit self, name: Str) -> Text {
+  is_slip = @slip == @references
+  @references += 1
+  if is_slip { "{name}x" } else { @untidy(name) }
+}
+
+// A list may repeat an item, or have a blank one.
+fn Typist.list(edit self, names: [Text]) -> Text {
+  var items = List<Text>()
+  for name in names { items.push(@refer(name)) }
+  items.append(some_of(edit @rng, names + [""], 0.1))
+  @rng.shuffle(edit items)
+  items.join(";")
+}
+
+fn Typist.slot_list(edit self, fair: Fair, slots: [Size]) -> Text {
+  if slots.size == fair.slots.size and @rng.chance(0.5) { return @untidy("all") }
+  @list(slots.map(at => fair.slots[at].name))
+}
+
+fn Typist.clock(edit self, at: time.TimeOfDay) -> Text {
+  seconds = if @rng.chance(0.3) { ":00" } else { "" }
+  "{at.hour.zero_pad(@rng.between(1, 2))}:{at.minute.zero_pad(2)}{seconds}"
+}
+
+fn Typist.sheet(edit self, columns: List<Text>, rows: [List<Text>]) -> Text {
+  var order = List.filled_by(columns.size + @rng.below(2), at => at)
+  @rng.shuffle(edit order)
+  var writer = csv.Writer.for_programs(',', if @rng.chance(0.5) { :crlf } else { :lf })
+  header = columns + ["notes"]
+  writer.write_row(order.map(at => @untidy(header[at])))
+  for row in rows {
+    if @rng.chance(0.1) { writer.write_row(List.filled(order.size, Text())) }
+    cells = row + ["Ask Ada, or\nDr. Lin; North"]
+    writer.write_row(order.map(at => cells[at]))
+  }
+
+  mark = if @rng.chance(0.3) { "\u{feff}" } else { "" }
+  "{mark}{writer.take_text()}"
+}
