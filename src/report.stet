@@ -23,32 +23,81 @@ fn schedule(fair: Fair, visits: [Visit]) -> List<Text> {
   projects = fair.projects.size.with_noun("project", "projects")
   judges = fair.judges.size.with_noun("judge", "judges")
   var lines: List<Text> = ["SCHEDULED: {reviews(visits.size)} of {projects}, with {judges}."]
-  in_order = visits.sorted_by(visit => visit.slot)
-
   lines.extend(["", "Judges' timetables"])
-  for j, judge in fair.judges {
-    own = in_order.filter(visit => visit.judge == j)
-    lines.extend(["", "{judge.name} ({reviews(own.size)}, at most {judge.max_reviews})"])
-    lines.append(timetable(fair, own, visit => fair.projects[visit.project].name))
-  }
+  for timetable in judge_timetables(fair, visits) { lines.append(timetable.lines()) }
 
   lines.extend(["", "Projects' visitors"])
-  for p, project in fair.projects {
-    own = in_order.filter(visit => visit.project == p)
-    students = project.students.map(student => student.name).join(", ")
-    lines.extend(["", "{title(project)}, by {students}"])
-    lines.append(timetable(fair, own, visit => fair.judges[visit.judge].name))
-  }
-
+  for timetable in visitor_lists(fair, visits) { lines.append(timetable.lines()) }
   lines
 }
 
-fn timetable(fair: Fair, visits: [Visit], name: fn(Visit) -> Text) -> List<Text> {
-  rows: List<List<Text>> = visits.map(visit => {
-    [hours(fair.slots[visit.slot]), fair.slots[visit.slot].name, name(visit)]
-  })
+// A judge's or a project's day. Each entry names the project or the judge that they meet.
+data Timetable { heading: Text, entries: List<Entry> }
+data Entry { slot: Slot, name: Text }
 
-  unicode.format_table(rows, []).lines().map(line => "  {line}")
+// Each judge has a timetable under their name, with an entry for each of their visits and no
+// others.
+fn judge_timetables(fair: Fair, visits: [Visit]) -> List<Timetable> {
+  claim result.size == fair.judges.size
+  claim every j, timetable in result { timetable.heading.starts_with("{fair.judges[j].name} (") }
+  claim every j, timetable in result {
+    own = visits.sorted_by(visit => visit.slot).filter(visit => visit.judge == j)
+    timetable.entries.size == own.size
+      and (every at, entry in timetable.entries {
+        fair.slots.get(own[at].slot) == entry.slot
+          and fair.projects.get(own[at].project)?.name == entry.name
+      })
+  }
+
+  in_order = visits.sorted_by(visit => visit.slot)
+  var timetables = List<Timetable>()
+  for j, judge in fair.judges {
+    own = in_order.filter(visit => visit.judge == j)
+    timetables.push(Timetable {
+      heading: "{judge.name} ({reviews(own.size)}, at most {judge.max_reviews})",
+      entries: own.map(visit => Entry {
+        slot: fair.slots[visit.slot],
+        name: fair.projects[visit.project].name,
+      }),
+    })
+  }
+
+  timetables
+}
+
+// The same for each project.
+fn visitor_lists(fair: Fair, visits: [Visit]) -> List<Timetable> {
+  claim result.size == fair.projects.size
+  claim every p, timetable in result { timetable.heading.starts_with("{fair.projects[p].name} (") }
+  claim every p, timetable in result {
+    own = visits.sorted_by(visit => visit.slot).filter(visit => visit.project == p)
+    timetable.entries.size == own.size
+      and (every at, entry in timetable.entries {
+        fair.slots.get(own[at].slot) == entry.slot
+          and fair.judges.get(own[at].judge)?.name == entry.name
+      })
+  }
+
+  in_order = visits.sorted_by(visit => visit.slot)
+  var timetables = List<Timetable>()
+  for p, project in fair.projects {
+    own = in_order.filter(visit => visit.project == p)
+    students = project.students.map(student => student.name).join(", ")
+    timetables.push(Timetable {
+      heading: "{title(project)}, by {students}",
+      entries: own.map(visit => Entry {
+        slot: fair.slots[visit.slot],
+        name: fair.judges[visit.judge].name,
+      }),
+    })
+  }
+
+  timetables
+}
+
+fn Timetable.lines(self) -> List<Text> {
+  rows: List<List<Text>> = @entries.map(entry => [hours(entry.slot), entry.slot.name, entry.name])
+  ["", @heading] + unicode.format_table(rows, []).lines().map(line => "  {line}")
 }
 
 fn impossible(fair: Fair, shortages: [Shortage]) -> List<Text> {
