@@ -5,13 +5,13 @@ import time
 import unicode
 import ./fair { Count, Fair, Judge, Project, Slot, Student }
 import ./load { Files }
-import ./samples { some_of }
+import ./samples { deadlocked_fair, some_of }
 
 const slot_names: List<Text> = ["Opening", "Mid-morning", "3", "Après-midi"]
 const schools: List<Text> = ["North", "North High", "St. Mary's, East", "École Sud", "West"]
 const student_names: List<Text> = ["Ada", "Ada Lee", "Zoë", "Park, Cleo", "Dev \"D\" Shah"]
 const judge_names: List<Text> = ["Dr. Lin", "Ruiz, José", "Ada", "O'Neil", "李明"]
-const project_names: List<Text> = ["Ants", "Ants, Revisited", "\"Why\" Bees", "Café Waste"]
+const project_names: List<Text> = ["Ants", "1,000 Ants", "\"Why\" Bees", "Café Waste"]
 const subjects: List<Text> = ["art", "earth science"]
 
 // Some of the students may be on no project.
@@ -51,6 +51,32 @@ pub fn draw(seed: u64) -> Drawn {
   }
 
   Drawn { fair: Fair { slots, judges, projects }, students }
+}
+
+// Deadlocks are too rare to be drawn, so this puts one in the first two judges and projects. The
+// other judges know their subject too, but have a tie to each. Other troubles may still come first.
+pub fn draw_with_deadlock(seed: u64) -> Drawn {
+  var drawn = draw(seed)
+  edit fair = drawn.fair
+  for at, judge in deadlocked_fair().judges {
+    fair.judges[at] = Judge { ..judge, name: fair.judges[at].name }
+  }
+
+  for at, project in deadlocked_fair().projects {
+    fair.projects[at] = Project {
+      ..project,
+      name: fair.projects[at].name,
+      students: fair.projects[at].students,
+    }
+  }
+
+  for edit judge in fair.judges[2..] {
+    judge.subjects.push(fair.projects[0].subject)
+    judge.relatives.push(fair.projects[0].students[0].name)
+    judge.mentees.push(fair.projects[1].students[0].name)
+  }
+
+  drawn
 }
 
 fn draw_slots(edit rng: random.Rng) -> List<Slot> {

@@ -25,7 +25,7 @@ fn may_add(fair: Fair, booked: [Visit], visit: Visit) -> Bool {
 }
 
 // Tries each way to give the first of the projects a review from the judge `first` or a later one.
-fn can_serve(fair: Fair, projects: [Size], booked: [Visit] = [], first: Size = 0) -> Bool {
+pub fn can_serve(fair: Fair, projects: [Size], booked: [Visit] = [], first: Size = 0) -> Bool {
   project = projects.first() else return true
   if booked.count(visit => visit.project == project) == fair.projects[project].reviews {
     return can_serve(fair, projects[1..], booked)
@@ -44,7 +44,7 @@ fn can_serve(fair: Fair, projects: [Size], booked: [Visit] = [], first: Size = 0
 }
 
 // Whether this many more reviews can be booked from among the visits on offer.
-fn can_give(fair: Fair, count: Int, offers: [Visit], booked: [Visit] = []) -> Bool {
+pub fn can_give(fair: Fair, count: Int, offers: [Visit], booked: [Visit] = []) -> Bool {
   if count <= 0 { return true }
   for at, visit in offers {
     if may_add(fair, booked, visit)
@@ -57,7 +57,7 @@ fn can_give(fair: Fair, count: Int, offers: [Visit], booked: [Visit] = []) -> Bo
 }
 
 // Lists each visit that these projects could get if nothing else were booked.
-fn offers_to(fair: Fair, projects: [Size]) -> List<Visit> {
+pub fn offers_to(fair: Fair, projects: [Size]) -> List<Visit> {
   var offers = List<Visit>()
   for project in projects {
     for judge in 0..fair.judges.size {
@@ -68,7 +68,7 @@ fn offers_to(fair: Fair, projects: [Size]) -> List<Visit> {
   offers.filter(visit => may_add(fair, [], visit))
 }
 
-fn is_schedule(fair: Fair, visits: [Visit]) -> Bool {
+pub fn is_schedule(fair: Fair, visits: [Visit]) -> Bool {
   for at, visit in visits {
     if not may_add(fair, visits[..at], visit) { return false }
   }
@@ -81,7 +81,7 @@ fn is_schedule(fair: Fair, visits: [Visit]) -> Bool {
 }
 
 // Whether any one review could go to a judge who has at least two fewer.
-fn can_be_evened(fair: Fair, visits: [Visit]) -> Bool {
+pub fn can_be_evened(fair: Fair, visits: [Visit]) -> Bool {
   workloads = List.filled_by(fair.judges.size, j => visits.count(visit => visit.judge == j))
   for visit in visits {
     rest = visits.filter(other => other != visit)

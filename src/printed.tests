@@ -1,0 +1,249 @@
+// Takes drawn fairs from their files to the printed answer, then reads that answer as an organizer
+// would, and checks all that it says against the fair that was drawn.
+import ./drawn { Drawn, Typist, draw, draw_with_deadlock }
+import ./fair { Fair, Judge, Project, Visit }
+import ./load
+import ./model
+import ./report
+import ./solver
+
+// Matches the text against a pattern, and returns the part that each * stands for.
+fn match_fields(text: Str, pattern: Str) -> List<Text>? {
+  pieces = pattern.split('*').list()
+  var rest = try text.strip_prefix(pieces[0]), found = List<Text>()
+  for piece in pieces[1..pieces.size - 1] {
+    (field, after) = rest.cut_text(piece)
+    found.push(field)
+    rest = try after
+  }
+
+  found.push(try rest.strip_suffix(pieces[pieces.size - 1]))
+  found
+}
+
+fn fields_in(line: Str, pattern: Str) -> List<Text> {
+  match_fields(line, pattern) else panic("\"{line}\" doesn't match \"{pattern}\"")
+}
+
+fn number(text: Str) -> Int {
+  text.cut(' ').0.to_int() else panic("\"{text}\" isn't a number")
+}
+
+fn judge_called(fair: Fair, name: Str) -> Size {
+  fair.judges.find_where(judge => judge.name == name) else panic("no judge is called {name}")
+}
+
+fn project_called(fair: Fair, name: Str) -> Size {
+  fair.projects.find_where(project => project.name == name)
+    else panic("no project is called {name}")
+}
+
+fn slot_called(fair: Fair, name: Str) -> Size {
+  fair.slots.find_where(slot => slot.name == name) else panic("no slot is called {name}")
+}
+
+fn slots_called(fair: Fair, names: Str) -> List<Size> {
+  names.split_text(", ").map(name => slot_called(fair, name))
+}
+
+// Returns the lines below a heading, without their indentation.
+fn section(text: Str, heading: Str) -> List<Text> {
+  below = text.cut_text("  {heading}:\n").1 else return []
+  var lines = List<Text>()
+  for line in below.lines() { lines.push(line.strip_prefix("    ") else break) }
+  lines
+}
+
+// Returns each line's slot and name.
+fn read_timetable(fair: Fair, lines: [Str]) -> List<(Size, Text)> {
+  var entries = List<(Size, Text)>()
+  for line in lines {
+    cells = fields_in(line, "  *-*  *  *")
+    at = slot_called(fair, cells[2])
+    expect "{fair.slots[at].start}".first_bytes(5) == cells[0]
+    expect "{fair.slots[at].end}".first_bytes(5) == cells[1]
+    entries.push((at, cells[3].trim()))
+  }
+
+  expect entries.is_sorted()
+  entries
+}
+
+fn check_schedule(fair: Fair, text: Str) {
+  parts = fields_in(
+    text,
+    "SCHEDULED: * of *, with *.\n\nJudges' timetables\n\n*\n\nProjects' visitors\n\n*\n",
+  )
+  timetables = parts[3].split_text("\n\n").map(block => block.lines())
+  lists = parts[4].split_text("\n\n").map(block => block.lines())
+  expect timetables.size == fair.judges.size and lists.size == fair.projects.size
+
+  var visits = List<Visit>(), visitors = List<Visit>()
+  for judge, lines in timetables {
+    heading = fields_in(lines[0], "* (*, at most *)")
+    expect heading[0] == fair.judges[judge].name and number(heading[1]) == lines.size - 1
+    expect number(heading[2]) == fair.judges[judge].max_reviews
+    for (slot, name) in read_timetable(fair, lines[1..]) {
+      visits.push(Visit { judge, project: project_called(fair, name), slot })
+    }
+  }
+
+  for project, lines in lists {
+    own = fair.projects[project]
+    expect fields_in(lines[0], "* (*), by *")
+      == [own.name, own.subject, own.students.map(one => one.name).join(", ")]
+    for (slot, name) in read_timetable(fair, lines[1..]) {
+      visitors.push(Visit { judge: judge_called(fair, name), project, slot })
+    }
+  }
+
+  expect parts[..3].map(part => number(part)) == [visits.size, fair.projects.size, fair.judges.size]
+  expect model.is_schedule(fair, visits) and not model.can_be_evened(fair, visits)
+  expect visitors.size == visits.size and Set.of(visitors) == Set.of(visits)
+}
+
+// Reads "Ants (art) needs 2 reviews", and returns the project.
+fn read_need(fair: Fair, line: Str) -> Size {
+  parts = fields_in(line, "* (*) needs *")
+  at = project_called(fair, parts[0])
+  expect parts[1] == fair.projects[at].subject and number(parts[2]) == fair.projects[at].reviews
+  at
+}
+
+// Returns how many reviews a limit allows, and removes the offers that count against it.
+fn apply_limit(fair: Fair, limit: Str, edit offers: List<Visit>) -> Int {
+  if match_fields(limit, "the maximum workload of *") is some([name]) {
+    judge = judge_called(fair, name)
+    offers.retain(offer => offer.judge != judge)
+    return fair.judges[judge].max_reviews
+  }
+
+  if match_fields(limit, "* can see one project per slot, in *") is some([name, listed]) {
+    slots = slots_called(fair, listed)
+    offers.retain(offer => offer.judge != judge_called(fair, name) or not slots.has(offer.slot))
+    return slots.size
+  }
+
+  if match_fields(limit, "* can see one judge per slot, in *") is some([name, listed]) {
+    slots = slots_called(fair, listed)
+    offers.retain(offer => offer.project != project_called(fair, name) or not slots.has(offer.slot))
+    return slots.size
+  }
+
+  parts = fields_in(limit, "* can give only one review to *")
+  projects = parts[1].split_text(", ").map(name => project_called(fair, name))
+  offers.retain(
+    offer => offer.judge != judge_called(fair, parts[0]) or not projects.has(offer.project)
+  )
+  projects.size
+}
+
+// Returns the shortage's projects.
+fn check_shortage(fair: Fair, text: Str) -> List<Size> {
+  figures = fields_in(text.lines()[0], "Shortage *: * needed, but at most * can be given.")
+  (needed, most) = (number(figures[1]), number(figures[2]))
+  projects = section(text, "Projects").map(line => read_need(fair, line))
+  expect most < needed and needed == projects.sum(p => Int(fair.projects[p].reviews))
+
+  var offers = model.offers_to(fair, projects), total = 0
+  expect not model.can_give(fair, most + 1, offers)
+  for line in section(text, "What limits them") {
+    if line == "No judge can visit." and offers.is_empty() { continue }
+    parts = fields_in(line, "*: *")
+    allowed = apply_limit(fair, parts[1], edit offers)
+    expect number(parts[0]) == allowed
+    total += allowed
+  }
+
+  expect total == most and offers.is_empty()
+  check_reasons(fair, projects, text)
+  projects
+}
+
+// Returns every true reason why the judge can't visit the project.
+fn true_reasons(judge: Judge, project: Project) -> List<Text> {
+  var reasons = List<Text>()
+  for student in project.students {
+    for school in student.schools {
+      if judge.schools.has(school) { reasons.push("shares {school} with {student.name}") }
+    }
+
+    if judge.relatives.has(student.name) { reasons.push("related to {student.name}") }
+    if judge.mentees.has(student.name) { reasons.push("mentored {student.name}") }
+  }
+
+  if project.slots.all(slot => not judge.slots.has(slot)) { reasons.push("no slot in common") }
+  reasons
+}
+
+// Each judge of the subject who can't visit gets one true reason, unless they're used to the full.
+fn check_reasons(fair: Fair, projects: [Size], text: Str) {
+  lines = section(text, "Judges of the subject who can't help")
+  limits = section(text, "What limits them")
+  var expected = 0
+  for project in projects.map(p => fair.projects[p]) {
+    for judge in fair.judges.filter(one => one.subjects.has(project.subject)) {
+      reasons = true_reasons(judge, project)
+      is_full = limits.any(limit => limit.ends_with("workload of {judge.name}"))
+      if reasons.is_empty() or is_full { continue }
+      expect reasons.any(reason => lines.has("{judge.name}, for {project.name}: {reason}"))
+      expected += 1
+    }
+  }
+
+  expect lines.size == expected
+}
+
+fn check_deadlock(fair: Fair, text: Str) {
+  var projects = List<Size>(), offers = List<Visit>()
+  for heading in text.lines() {
+    some([need]) = match_fields(heading, "  *, and can only get:") else continue
+    project = read_need(fair, need)
+    projects.push(project)
+    for line in section(text, "{need}, and can only get") {
+      parts = fields_in(line, "* (at most * in all), in *")
+      judge = judge_called(fair, parts[0])
+      expect number(parts[1]) == fair.judges[judge].max_reviews
+      if fair.judges[judge].max_reviews == 0 { continue }
+      for slot in slots_called(fair, parts[2]) { offers.push(Visit { judge, project, slot }) }
+    }
+  }
+
+  expect not model.can_serve(fair, projects) and offers == model.offers_to(fair, projects)
+  check_reasons(fair, projects, text)
+}
+
+// Returns the answer that it checked.
+fn check_answer(original: Drawn, seed: u64) -> Text {
+  var typist = Typist(seed)
+  loaded = load.parse_fair(typist.files(original))
+  text = report.describe(loaded, solver.solve(loaded, 100_000_000))
+  if not text.starts_with("IMPOSSIBLE: ") {
+    check_schedule(original.fair, text)
+  } else if text.cut_text("\n\n").1 is some(body) and body.starts_with("Shortage 1: ") {
+    named =
+      body.split_text("\n\n").map(one => check_shortage(original.fair, one)).flat_map(own => own)
+    expect Set.of(named).size == named.size
+  } else {
+    check_deadlock(original.fair, text)
+  }
+
+  text
+}
+
+test "all that's printed about a drawn fair is true" (seed: u64) {
+  _ = check_answer(draw(seed), seed)
+  _ = check_answer(draw_with_deadlock(seed), seed)
+}
+
+test "that goes for every kind of answer, limit and reason" {
+  var answers = List<Text>()
+  for seed in u64(0)..2_000 { answers.push(check_answer(draw(seed), seed)) }
+  for seed in u64(0)..200 { answers.push(check_answer(draw_with_deadlock(seed), seed)) }
+  outcomes = ["SCHEDULED", "Shortage 2", "can only get", "No judge can visit"]
+  limits = ["maximum workload", "one project per slot", "one judge per slot", "only one review"]
+  reasons = [": shares ", ": related to ", ": mentored ", "no slot in common"]
+  for phrase in outcomes[..] + limits + reasons {
+    expect answers.count(text => text.contains(phrase)) >= 20
+  }
+}
