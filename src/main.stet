@@ -51,6 +51,33 @@ fn stop(exit: Exit, message: Str) -> u8 {
 }
 
 fn main() -> u8 {
+  // The solver gets the fair that's in the files, and all that's printed is its answer's report.
+  claim before load.parse_fair(given) { last read_files returned read and given == read }
+  claim before solver.solve(given, _) { last load.parse_fair returned read and given == read }
+  claim before report.describe(given, shown) {
+    last solver.solve(solved, _) returned answer and given == solved and shown == answer
+  }
+
+  claim before io.write_stdout(bytes) {
+    last report.describe returned words and bytes == words.bytes
+  }
+
+  claim never uses Stdout except [io.write_stdout, cli.read, cli.report]  // cli prints the help.
+
+  // The exit code matches the answer, unless the files were refused or the output was lost.
+  claim if read_files called and solver.solve never called { result == 2 }
+  claim every solver.solve returned answer {
+    if io.write_stdout returned _ {
+      result == match answer {
+        :scheduled(_) => 0
+        :short(_) | :deadlocked(_) => 1
+        :gave_up(_) => 3
+      }
+    } else {
+      result == 4
+    }
+  }
+
   options = cli.read<Options>("judges") catch e { return cli.report(e) }
   files = read_files(options.folder.path()) catch e { return stop(:bad_input, "{e}") }
   fair = load.parse_fair(files) catch sheet.Mistake(e) {
