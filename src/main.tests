@@ -69,3 +69,15 @@ test "bad input is refused, with its file and line" with scenarios {
     expect run_command("fair") == CommandResult { exit_code: 2, stderr: misspelled }
   })
 }
+
+test "each of the six files is required" with scenarios {
+  absent = example[each(0..6)].0
+  scenarios.run(main, autostart: false, () => {
+    for (name, contents) in example {
+      if name != absent { write_file("fair/{name}", contents) }
+    }
+
+    missing = "judges: \"fair/{absent}\": no such file or folder\n"
+    expect run_command("fair") == CommandResult { exit_code: 2, stderr: missing }
+  })
+}

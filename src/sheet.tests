@@ -29,6 +29,7 @@ test "a cell holds one name or a list" {
 
 test "counts" {
   expect row_with("0").count("x") == 0
+  expect row_with("1000000000").count("x") == 1_000_000_000
   expect row_with(each("", "-1", "2.5", "1000000001", "99999999999999999999"))
     .count("x") fails Mistake { .. }
 }
