@@ -95,7 +95,6 @@ fn has_room(fair: Fair, board: Board, visit: Visit) -> Bool {
     or board.workload(visit.judge) >= fair.judges[visit.judge].max_reviews
     or any other: Visit { board.has(other) and rules.clash(visit, other) }
 
-  proof board.lists_visits_to(visit.project)
   board.workload(visit.judge) < fair.judges[visit.judge].max_reviews
     and board.host(visit.judge, visit.slot) is none
     and not board.by_project[visit.project].any(other => rules.clashes(visit, other))

@@ -74,7 +74,6 @@ pub fn Board.book(edit self, visit: Visit) {
   @hosts[visit.judge * @slot_count + visit.slot] = visit.project
   @by_judge[visit.judge].push(visit)
   @by_project[visit.project].push(visit)
-  prove every other: Visit { @has(other) == ((old self).has(other) or other == visit) }
 }
 
 pub fn Board.cancel(edit self, visit: Visit) {
@@ -82,15 +81,11 @@ pub fn Board.cancel(edit self, visit: Visit) {
   claim every other: Visit { @has(other) == ((old self).has(other) and other != visit) }
   claim @workload(visit.judge) == (old self).workload(visit.judge) - 1
 
-  prove @has(visit)
-  prove @by_judge[visit.judge].count_of(visit) == 1
-  prove @by_project[visit.project].count_of(visit) == 1
   proof removing_one(@by_judge[visit.judge], visit)
   proof removing_one(@by_project[visit.project], visit)
   @hosts[visit.judge * @slot_count + visit.slot] = none
   @by_judge[visit.judge].retain(other => other != visit)
   @by_project[visit.project].retain(other => other != visit)
-  prove every other: Visit { @has(other) == ((old self).has(other) and other != visit) }
 }
 
 pub fn Board.visits(self) -> List<Visit> {

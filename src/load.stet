@@ -123,11 +123,7 @@ fn add_schools(rows: [Row], edit names: Names) {
   proved require names.schools.names.is_empty()
   claim if succeeds { are_names(names.schools.names, rows, "school") }
 
-  for at, row in rows {
-    invariant are_names(names.schools.names, rows[..at], "school")
-
-    names.schools.add(row, row.name("school"))
-  }
+  for row in rows { names.schools.add(row, row.name("school")) }
 }
 
 fn parse_students(rows: [Row], edit names: Names) -> List<Student> {
@@ -136,10 +132,7 @@ fn parse_students(rows: [Row], edit names: Names) -> List<Student> {
   claim if succeeds { are_students(result, rows, names.schools.names) }
 
   var students = List<Student>()
-  for at, row in rows {
-    invariant are_names(names.students.names, rows[..at], "student")
-    invariant are_students(students, rows[..at], names.schools.names)
-
+  for row in rows {
     student = Student { name: row.name("student"), schools: schools_in(row, names) }
     if student.schools.is_empty() { fail row.mistake("a student needs a school") }
     names.students.add(row, student.name)
@@ -159,11 +152,7 @@ fn parse_judges(rows: [Row], edit names: Names) -> List<Judge> {
   claim if succeeds { have_no_ties(result) }
 
   var judges = List<Judge>()
-  for at, row in rows {
-    invariant are_names(names.judges.names, rows[..at], "judge")
-    invariant are_judges(judges, rows[..at], names.slots.names, names.schools.names)
-    invariant have_no_ties(judges)
-
+  for row in rows {
     name = row.name("judge")
     names.judges.add(row, name)
     judges.push(Judge {

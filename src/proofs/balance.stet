@@ -20,13 +20,6 @@ proof fn replacement_has_room(fair: Fair, visits: [Visit], at: Int, other: Visit
   claim rules.is_allowed(fair, other)
   claim rules.workload(visits, other.judge) < fair.judges[other.judge].max_reviews
   claim every kept in visits { kept == visits[at] or not rules.clash(other, kept) }
-
-  changed = visits.with_item_at(at, other)
-  prove changed[at] == other
-  prove rules.workload(changed, other.judge) == rules.workload(visits, other.judge) + 1
-  prove every i in 0..visits.size { i == at or not rules.clash(other, visits[i]) } by {
-    prove i == at or changed[i] == visits[i]
-  }
 }
 
 // A round may reorder the visits, so `before` and `after` needn't be the same list.

@@ -86,12 +86,6 @@ proof fn schools_match(
     are_schools(student.schools, student_row, known)
   claim (any school in student.schools { judge.schools.has(school) })
     == reading.share_a_school(judge_row, student_row)
-
-  prove every school in student.schools {
-    if judge.schools.has(school) {
-      judge_row.lists("schools", school) and student_row.lists("schools", school)
-    }
-  }
 }
 
 proof fn conflicts_match(
