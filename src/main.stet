@@ -65,7 +65,7 @@ fn main() -> u8 {
   claim never uses Stdout except [io.write_stdout, cli.read, cli.report]  // cli prints the help.
 
   // The exit code matches the answer, unless the files were refused or the output was lost.
-  claim if read_files called and solver.solve never called { result == 2 }
+  claim if cli.read<Options> returned _ and solver.solve never called { result == 2 }
   claim every solver.solve returned answer {
     if io.write_stdout returned _ {
       result == match answer {
