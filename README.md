@@ -50,6 +50,19 @@ turns with a complete search that tries to rule one out for the hardest projects
 projects, 700 judges and 24 slots takes about 2 seconds and 150 MB.
 
 ## How sure it is
+The proofs are about runs that finish. They begin at the rows and cells of the files, and end just
+before the answer is laid out as text.
+
+### Reading the files
+If the files are accepted, these are proved (src/reading.stet, src/load.stet):
+- The fair has a slot, judge or project for each row, with the subjects, slots and numbers in it.
+- A judge has a conflict with a project exactly when the rows give them a school or a tie in common
+  with one of its students.
+- Every school, student and judge that a row names is in its own file. A slip that spells another
+  listed name can't be noticed.
+- The slots are in order of time, and none overlap.
+
+### A schedule
 These rules are checked on every run before anything is printed, and the check is proved to pass
 exactly the schedules that keep them (src/rules.stet):
 - Nobody reviews a project if they share a school with any of its students, are related to one or
@@ -58,14 +71,36 @@ exactly the schedules that keep them (src/rules.stet):
 - No judge or project is booked twice in a slot, or in one that they can't attend.
 - No judge goes over their maximum.
 
-It's proved that when the solver answers "impossible", no schedule exists, and that each group of
-projects it names can't get its reviews even if all the others are dropped (src/solver.stet). That
-proof rests on a check of each shortage, which runs on every call. If either check ever failed, the
-program would crash and print no answer.
+These are proved, and need no check:
+- No single review could go to a judge who has at least two fewer, in any slot, without breaking a
+  rule (src/solver.stet).
+- The timetable that's drawn up for each judge, and the list for each project, has their name and
+  exactly their visits, in order of time (src/report.stet). Laying those out is only tested.
 
-These are only tested:
-- Reading the files, which includes matching names and refusing slots that overlap.
-- Printing the answer, which includes the numbers and reasons in a shortage, and the exit code.
-- That the searches reach an answer. They match trying everything on 2,000 small fairs, but the
-  problem is NP-hard, and a fair with almost nothing to spare can end as UNDECIDED.
-- That workloads are evened out.
+### "Impossible"
+When the solver gives this answer, these are proved (src/solver.stet):
+- No schedule exists.
+- It names at least one group of projects, and each group can't get its reviews even if all the
+  others are dropped. The groups are shortages, or else one deadlock, which has no figures.
+- A shortage's "needed" is what its projects need, and its "at most" is less than that.
+- Nothing that keeps the rules gives them more than "at most", though the best may be fewer still.
+  Every visit that they could get counts against one of the shortage's limits.
+
+Those proofs rest on a check of each shortage, which runs on every call. If it or the check of a
+schedule ever failed, the program would crash and print no answer.
+
+### The command
+It's proved that the solver gets the fair that was read, that nothing but the report on its answer
+or the help goes to standard output, and that the exit code matches the answer (src/main.stet).
+
+### Only tested
+- **From files to cells:** opening the six files, splitting CSV, reading times of day, which
+  spellings count as the same name, and that good files are accepted. 500 drawn fairs are typed into
+  untidy files and have to read back exactly, down to each team's names and each kind of tie.
+- **From the answer to text:** its first word, the layout of timetables, and the wording of figures,
+  limits and reasons. What's printed for 2,200 drawn fairs is read back and checked against the
+  fair, by trying everything (src/printed.tests). A separate script checks a very large schedule.
+- **That the searches reach an answer,** and that evening out ends. They match trying everything on
+  2,000 small fairs, but the problem is NP-hard, and a fair with almost nothing to spare can end as
+  UNDECIDED.
+- **That the same files and `--effort` give the same output.**
