@@ -81,3 +81,32 @@ test "each of the six files is required" with scenarios {
     expect run_command("fair") == CommandResult { exit_code: 2, stderr: missing }
   })
 }
+
+test "a school that's pasted in a second time can't hide a conflict" with scenarios {
+  pasted = each("St. Mary’s", "St.\u{a0}Mary's", "St.  Mary's", "St. Mary's\u{200b}")
+  with_example(() => {
+    write_pair(judge: "Kim,art,all,1,{pasted}", project: "Ants,art,Ada,all,1")
+    run = run_command("fair")
+    expect run.exit_code == 1 and run.stdout.contains("Kim, for Ants: shares St. Mary's with Ada")
+
+    write_file("fair/schools.csv", "school\nSt. Mary's\n{pasted}\n")
+    twice = run_command("fair")
+    expect twice.exit_code == 2 and twice.stderr.ends_with("is listed twice\n")
+  })
+}
+
+test "a no-break space in a subject doesn't make a fair impossible" with scenarios {
+  with_example(() => {
+    write_pair(judge: "Kim,earth\u{a0}science,all,1,", project: "Rocks,earth science,Ada,all,1")
+    expect run_command("fair").stdout.starts_with("SCHEDULED: 1 review ")
+  })
+}
+
+// Leaves the fair with one judge and one project. Its only student is Ada, of St. Mary's.
+fn write_pair(judge: Str, project: Str) {
+  write_file("fair/schools.csv", "school\nSt. Mary's\n")
+  write_file("fair/students.csv", "student,schools\nAda,St. Mary's\n")
+  write_file("fair/judges.csv", "judge,subjects,slots,max_reviews,schools\n{judge}\n")
+  write_file("fair/projects.csv", "project,subject,students,slots,reviews\n{project}\n")
+  write_file("fair/ties.csv", "judge,student,tie\n")
+}
