@@ -8,7 +8,7 @@ import ./load { Files }
 import ./samples { deadlocked_fair, some_of }
 
 const slot_names: List<Text> = ["Opening", "Mid-morning", "3", "Après-midi"]
-const schools: List<Text> = ["North", "North High", "St. Mary's, East", "École Sud", "West"]
+const schools: List<Text> = ["North", "North High", "St. Mary's, East", "École Sud", "West", "Işık"]
 const student_names: List<Text> = ["Ada", "Ada Lee", "Zoë", "Park, Cleo", "Dev \"D\" Shah"]
 const judge_names: List<Text> = ["Dr. Lin", "Ruiz, José", "Ada", "O'Neil", "李明"]
 const project_names: List<Text> = ["Ants", "1,000 Ants", "\"Why\" Bees", "Café Waste"]
@@ -94,7 +94,7 @@ fn at_minute(minute: Int) -> time.TimeOfDay {
   time.TimeOfDay.from_ms_since_midnight(minute * 60_000)
 }
 
-// Types names in any case, and lists, columns and slots in any order.
+// Types names as any of their lookalikes, and lists, columns and slots in any order.
 pub type Typist {
   rng: random.Rng,
   slip: Int?,                        // The reference to misspell, counting from 0.
@@ -140,14 +140,31 @@ pub fn Typist.files(edit self, drawn: Drawn) -> Files {
   }
 }
 
+// Returns what keyboards, word processors and pasting make of a name. A reader would take each of
+// these for the name itself.
+pub fn lookalikes(name: Str) -> List<Text> {
+  [
+    name,
+    unicode.upper(name),
+    unicode.upper(name.replace("i", "İ")),
+    unicode.lower(name),
+    unicode.nfd(name),
+    " {name}\u{a0}",
+    name.replace(" ", "  "),
+    name.replace(" ", "\u{a0}"),
+    name.replace(" ", "\t"),
+    name.replace(" ", " \u{200b} "),
+    "\u{200e}{name}\u{feff}",
+    name.replace("r", "r\u{ad}"),
+    name.replace("'", "’").replace("\"", "”").replace("-", "–"),
+    name.replace("'", "´").replace("\"", "“").replace("-", "\u{2011}"),
+    name.replace("A", "Ａ").replace("3", "３").replace(" ", "\u{3000}"),
+  ]
+}
+
 fn Typist.untidy(edit self, name: Str) -> Text {
-  match @rng.below(5) {
-    0 => unicode.upper(name)
-    1 => unicode.lower(name)
-    2 => " {name}\u{a0}"
-    3 => name.replace("é", "e\u{301}").replace("ë", "e\u{308}")
-    else => name
-  }
+  spellings = lookalikes(name)
+  spellings[@rng.below(spellings.size)]
 }
 
 fn Typist.refer(edit self, name: Str) -> Text {

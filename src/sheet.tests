@@ -1,3 +1,5 @@
+import ./drawn
+
 fn row_with(cell: Str) -> Row { rows("a.csv", "x,notes\n{cell},note\n", ["x"])[0] }
 
 fn mistake_in(text: Str) -> Text {
@@ -59,4 +61,33 @@ test "a roster ignores case, and refuses repeats and strangers" {
   expect roster.find_all(row, "x") == [0, 2]
   expect roster.add(row, "ann") fails Mistake { message: `"ann" is listed twice`, .. }
   expect roster.find(row, "Anne") fails Mistake { message: `"Anne" isn't in people.csv`, .. }
+}
+
+test "names that look alike are one name, and names that don't stay apart" {
+  names = [
+    "St. Mary's",
+    "St. Marys",
+    "Li Na",
+    "Lina",
+    "Li-Na",
+    "René",
+    "Rene",
+    "Işık Lisesi",
+    "Dev \"D\" Shah",
+    "A3",
+    "李明",
+    "李朋",
+  ]
+
+  row = row_with("x")
+  var roster = Roster("people.csv")
+  for name in names { roster.add(row, name) }
+  for at, name in names {
+    for once in drawn.lookalikes(name) {
+      for twice in drawn.lookalikes(once) {
+        expect roster.find(row, twice) == at
+        expect roster.add(row, twice) fails Mistake { .. }
+      }
+    }
+  }
 }
