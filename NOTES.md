@@ -30,6 +30,7 @@
 - All six files are required, even if ties.csv has only its header.
 - Subjects aren't listed anywhere, so a misspelled one is a subject of its own. That can cost a
   project a judge, but can't cause a conflict.
+- The Turkish İ and ı count as i. Subjects are printed as they're compared, in plain lower case.
 - A blank `slots` means no slots. A project may need 0 reviews, and a judge's maximum may be 0. Both
   numbers can be up to 1,000,000,000.
 - One slot may start at the minute that another ends. No time is left for walking or breaks.

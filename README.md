@@ -29,7 +29,8 @@ Put six CSV files in a folder, in UTF-8 and with commas between cells. Copy exam
 | ties.csv | `judge`, `student`, `tie` (`relative` or `mentor`) |
 
 - Put semicolons between the items of a list, as in `biology; chemistry`. `slots` may be `all`.
-- Case doesn't matter. Two people with the same name need something to tell them apart.
+- Case doesn't matter. Nor do extra spaces, invisible characters, full-width letters or the style of
+  quotes and dashes, but accents do. Two people with the same name need something to tell them apart.
 - A school, student, judge or slot has to be in its own file before another file can name it, so a
   misspelling is refused and doesn't hide a conflict. List each school once, under one name.
 - Any file may also have a `notes` column, which is ignored. Other columns are refused.

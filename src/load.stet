@@ -2,11 +2,11 @@
 // one file and looked up from the others, so a misspelling is refused and can't hide a conflict.
 part proofs/load
 
-import unicode
 import ./fair { Fair, Judge, Project, Slot, Student, are_in_sequence }
 import ./reading
 import ./rules
 import ./sheet { Roster, Row }
+import ./spelling
 
 // The text of each file.
 pub data Files {
@@ -157,7 +157,7 @@ fn parse_judges(rows: [Row], edit names: Names) -> List<Judge> {
     names.judges.add(row, name)
     judges.push(Judge {
       name,
-      subjects: row.names("subjects").map(subject => unicode.name_key(subject)),
+      subjects: row.names("subjects").map(subject => spelling.key(subject)),
       slots: slots_in(row, names),
       max_reviews: row.count("max_reviews"),
       schools: schools_in(row, names),
@@ -185,7 +185,7 @@ fn add_ties(rows: [Row], names: Names, edit judges: List<Judge>) {
 
     edit judge = judges[names.judges.find(row, row.name("judge"))]
     student = names.students.names[names.students.find(row, row.name("student"))]
-    tie = Tie.from_name(unicode.name_key(row.name("tie")))
+    tie = Tie.from_name(spelling.key(row.name("tie")))
       else fail row.mistake("\"tie\" has to be relative or mentor")
     match tie {
       :relative => judge.relatives.push(student)
@@ -212,7 +212,7 @@ fn parse_projects(rows: [Row], names: Names, students: [Student]) -> List<Projec
     if team.is_empty() { fail row.mistake("a project needs a student") }
     projects.push(Project {
       name,
-      subject: unicode.name_key(row.name("subject")),
+      subject: spelling.key(row.name("subject")),
       students: team,
       slots: slots_in(row, names),
       reviews: row.count("reviews"),
@@ -236,7 +236,7 @@ fn schools_in(row: Row, names: Names) -> List<Text> {
   names.schools.find_all(row, "schools").map(at => names.schools.names[at])
 }
 
-fn is_every_slot(name: Str) -> Bool { unicode.name_key(name) == every_slot }
+fn is_every_slot(name: Str) -> Bool { spelling.key(name) == every_slot }
 
 fn slots_in(row: Row, names: Names) -> List<Size> {
   claim if succeeds { reading.are_attended(result, row, names.slots.names) }

@@ -1,8 +1,8 @@
 // What it means for a fair to be a true reading of the files' rows. load.stet is proved against it.
-import unicode
 import ./fair { Fair, Judge, Project, Slot }
 import ./rules
 import ./sheet { Row, is_same_name }
+import ./spelling
 
 pub data Rows {
   slots: List<Row>,
@@ -33,7 +33,7 @@ pub spec fn are_slots(slots: [Slot], rows: [Row]) -> Bool {
 
 // These are the positions of the slots that the row lists, or of all the slots if it says "all".
 pub spec fn are_attended(positions: [Size], row: Row, slots: [Text]) -> Bool {
-  is_all = row.names("slots") is [only] and unicode.name_key(only) == "all"
+  is_all = row.names("slots") is [only] and spelling.key(only) == "all"
   every at: Size {
     positions.has(at) == (at < slots.size and (is_all or row.lists("slots", slots[at])))
   }

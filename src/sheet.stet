@@ -3,6 +3,7 @@ import csv
 import time
 import unicode
 import ./fair { Count }
+import ./spelling
 
 pub data Mistake { file: Text, line: Size, message: Text }
 
@@ -18,7 +19,7 @@ pub fn rows(file: Str, text: Str, columns: [Str]) -> List<Row> {
 
 fn read_rows(file: Str, text: Str, columns: [Str]) -> List<Row> {
   var reader = csv.named_reader(text, ',')
-  reader.rename_columns(name => unicode.name_key(name))
+  reader.rename_columns(name => spelling.key(name))
   header = Row { file, line: 1, cells: Map() }
   for column in columns {
     if not reader.names.any(name => name == column) {
@@ -36,7 +37,7 @@ fn read_rows(file: Str, text: Str, columns: [Str]) -> List<Row> {
   while reader.next() {
     var cells = Map<Text, Text>()
     for at, name in reader.names { cells[name] = unicode.trim(reader.row[at]) }
-    if cells.any((_, cell) => not cell.is_empty()) {
+    if cells.any((_, cell) => not spelling.is_blank(cell)) {
       found.push(Row { file, line: reader.line, cells })
     }
   }
@@ -46,7 +47,7 @@ fn read_rows(file: Str, text: Str, columns: [Str]) -> List<Row> {
 
 pub fn Row.mistake(self, message: Str) -> Mistake { Mistake { file: @file, line: @line, message } }
 
-pub spec fn is_same_name(a: Str, b: Str) -> Bool { unicode.name_key(a) == unicode.name_key(b) }
+pub spec fn is_same_name(a: Str, b: Str) -> Bool { spelling.key(a) == spelling.key(b) }
 
 pub spec fn Row.text(self, column: Str) -> Str { @cells.get(column) else "" }
 
@@ -64,7 +65,7 @@ pub fn Row.name(self, column: Str) -> Text {
   claim if succeeds { result == @text(column) }
 
   cell = @cell(column)
-  if cell.is_empty() { fail @mistake("\"{column}\" is blank") }
+  if spelling.is_blank(cell) { fail @mistake("\"{column}\" is blank") }
   if cell.has(';') {
     fail @mistake("\"{column}\" takes one name, with no semicolon")
   }
@@ -74,13 +75,15 @@ pub fn Row.name(self, column: Str) -> Text {
 
 // Reads a cell that holds any number of names, with semicolons between them.
 pub fn Row.names(self, column: Str) -> List<Text> {
-  claim result
-    == @cell(column).split(';').map(part => unicode.trim(part)).filter(name => not name.is_empty())
+  claim result == @cell(column)
+    .split(';')
+    .map(part => unicode.trim(part))
+    .filter(name => not spelling.is_blank(name))
 
   var names = List<Text>()
   for part in @cell(column).split(';') {
     name = unicode.trim(part)
-    if not name.is_empty() { names.push(name) }
+    if not spelling.is_blank(name) { names.push(name) }
   }
 
   names
@@ -104,10 +107,10 @@ pub fn Row.time_of_day(self, column: Str) -> time.TimeOfDay {
   fail @mistake("\"{column}\" has to be a time on the 24-hour clock, such as 9:30 or 14:00")
 }
 
-// The names that one file introduces, for other files to refer to. Case doesn't matter.
+// The names that one file introduces, for other files to refer to in any equivalent spelling.
 pub type Roster { file: Text, pub readonly names: List<Text> = [], positions: Map<Text, Size> }
-  claim every at, name in @names { @positions.get(unicode.name_key(name)) == at }
-  claim every key, at in @positions { at < @names.size and unicode.name_key(@names[at]) == key }
+  claim every at, name in @names { @positions.get(spelling.key(name)) == at }
+  claim every key, at in @positions { at < @names.size and spelling.key(@names[at]) == key }
 
 pub spec fn is_among(name: Str, names: [Text]) -> Bool {
   any other in names { is_same_name(name, other) }
@@ -119,7 +122,7 @@ pub fn Roster.add(edit self, row: Row, name: Str) {
   claim fails == is_among(name, old @names)
   claim if succeeds { @names == old @names + [name] }
 
-  key = unicode.name_key(name)
+  key = spelling.key(name)
   if @positions.has(key) { fail row.mistake("\"{name}\" is listed twice") }
   @positions[key] = @names.size
   @names.push(name)
@@ -130,7 +133,7 @@ pub fn Roster.find(self, row: Row, name: Str) -> Size {
   claim succeeds == is_among(name, @names)
   claim if succeeds { result < @names.size and is_same_name(name, @names[result]) }
 
-  @positions.get(unicode.name_key(name)) else fail row.mistake("\"{name}\" isn't in {@file}")
+  @positions.get(spelling.key(name)) else fail row.mistake("\"{name}\" isn't in {@file}")
 }
 
 // Returns the positions of the names in a cell, in order and without repeats.

@@ -29,6 +29,12 @@ test "a cell holds one name or a list" {
   expect row_with(each(" ", "a;b")).name("x") fails Mistake { line: 2, .. }
 }
 
+test "what's invisible is blank" {
+  expect row_with("a;\u{200b}").names("x") == ["a"]
+  expect row_with("\u{200e}\u{feff}").name("x") fails Mistake { message: `"x" is blank`, .. }
+  expect rows("a.csv", "x,y\n\u{200b},\n", ["x", "y"]).is_empty()
+}
+
 test "counts" {
   expect row_with("0").count("x") == 0
   expect row_with("1000000000").count("x") == 1_000_000_000

@@ -23,13 +23,13 @@ spec fn are_students(students: [Student], rows: [Row], schools: [Text]) -> Bool 
 // All but the judge's ties, which are in a file of their own.
 spec fn is_judge(judge: Judge, row: Row, slots: [Text], schools: [Text]) -> Bool {
   reading.is_judge(judge, row, slots)
-    and judge.subjects == row.names("subjects").map(subject => unicode.name_key(subject))
+    and judge.subjects == row.names("subjects").map(subject => spelling.key(subject))
     and are_schools(judge.schools, row, schools)
 }
 
 spec fn is_project(project: Project, row: Row, slots: [Text], students: [Student]) -> Bool {
   reading.is_project(project, row, slots)
-    and project.subject == unicode.name_key(row.text("subject"))
+    and project.subject == spelling.key(row.text("subject"))
     and is_team(project.students, row, students)
 }
 
@@ -126,8 +126,8 @@ proof fn conflicts_match(
 }
 
 proof fn subjects_match(judge: Judge, judge_row: Row, subject: Str) {
-  require judge.subjects == judge_row.names("subjects").map(item => unicode.name_key(item))
-  claim judge.subjects.has(unicode.name_key(subject)) == judge_row.lists("subjects", subject)
+  require judge.subjects == judge_row.names("subjects").map(item => spelling.key(item))
+  claim judge.subjects.has(spelling.key(subject)) == judge_row.lists("subjects", subject)
 }
 
 proof fn ties_leave_the_rest(tied: [Judge], judges: [Judge], rows: [Row], names: Names) {

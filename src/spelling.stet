@@ -1,0 +1,27 @@
+// Decides which spellings are the same name. If one school could pass for two, a judge could be
+// sent to a student of their own, so a difference that a reader wouldn't notice doesn't count.
+import unicode
+
+// Ignores case, invisible characters, the kind and amount of space between words, full-width
+// letters and the style of quotes and dashes. Accents count.
+pub fn key(name: Str) -> Text {
+  var visible = ""
+  for char in name.chars {
+    if not unicode.is_default_ignorable(char) { visible.push_char(plain(char)) }
+  }
+
+  // Turkish pairs i with İ and ı with I, so case can only be ignored if all four are one letter.
+  folded = unicode.name_key(unicode.nfkc(visible)).replace("i\u{307}", "i").replace("ı", "i")
+  unicode.words(folded).join(" ")
+}
+
+pub fn is_blank(name: Str) -> Bool { key(name).is_empty() }
+
+fn plain(char: Char) -> Char {
+  match char {
+    '‘' | '’' | 'ʻ' | 'ʼ' | '`' | '´' => '\''
+    '“' | '”' | '„' => '"'
+    '\u{2010}'..='\u{2015}' | '\u{2212}' => '-'  // Hyphens, dashes and the minus sign.
+    else => char
+  }
+}
