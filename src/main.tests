@@ -110,3 +110,20 @@ fn write_pair(judge: Str, project: Str) {
   write_file("fair/projects.csv", "project,subject,students,slots,reviews\n{project}\n")
   write_file("fair/ties.csv", "judge,student,tie\n")
 }
+
+test "ditto marks in the notes can't swallow a tie" with scenarios {
+  with_example(() => {
+    write_file(
+      "fair/ties.csv",
+      """
+        judge,student,tie,notes
+        Mr. Ruiz,Ben Ruiz,relative,told us by email
+        Prof. Adams,Cleo Park,mentor,"
+        Mr. Ruiz,Dev Shah,mentor,"
+
+        """,
+    )
+    run = run_command("fair")
+    expect run.exit_code == 2 and run.stderr.starts_with("judges: ties.csv, line 3: a quote ")
+  })
+}
