@@ -24,6 +24,38 @@ test "a repeated column or an open quote is refused, since either could hide a c
   expect mistake_in("x,y,notes\n1,2,\"oops\n3,4,\n").starts_with("2: ")
 }
 
+test "whatever is typed in the notes, every row is read or the file is refused" {
+  notes_at = each(0..3)
+  line_end = each("\n", "\r\n", "\n\n")
+  notes = ["", "ok", `"`, `"oops`, `12"`, `"a, b"`, `"a, b`]
+  typed = [("a", "1"), ("b", "2"), ("c", "3")]
+  for first in notes {
+    for second in notes {
+      for third in notes {
+        var text = ""
+        for at, note in ["notes", first, second, third] {
+          (x, y) = if at == 0 { ("x", "y") } else { typed[at - 1] }
+          var cells: List<Text> = [x, y]
+          cells.insert(notes_at, note)
+          text += "{cells.join(",")}{line_end}"
+        }
+
+        found = rows("a.csv", text, ["x", "y"]) catch _ {
+          expect text.lines().any(line => line.count("\"") == 1)
+          continue
+        }
+
+        expect found.map(row => "{row.name("x")}{row.name("y")}") == ["a1", "b2", "c3"]
+      }
+    }
+  }
+}
+
+test "a note may have line breaks and commas" {
+  note = each("Ask Ada, Ben, Cy or\nDee", "Ask Ada\nor Ben, by Monday", "Ask Ada\n")
+  expect rows("a.csv", "x,y,notes\n1,2,\"{note}\"\n3,4,\n", ["x", "y"]).size == 2
+}
+
 test "a cell holds one name or a list" {
   expect row_with("a; b c;;").names("x") == ["a", "b c"]
   expect row_with(each(" ", "a;b")).name("x") fails Mistake { line: 2, .. }
