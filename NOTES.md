@@ -28,6 +28,8 @@
 - All three kinds of answer go to standard output. Only mistakes go to standard error, and reading
   stops at the first one.
 - All six files are required, even if ties.csv has only its header.
+- A quoted cell may have line breaks. But if each of its row's lines has the commas of a whole row,
+  that's refused as stray quotes, except in schools.csv.
 - Subjects aren't listed anywhere, so a misspelled one is a subject of its own. That can cost a
   project a judge, but can't cause a conflict.
 - The Turkish İ and ı count as i. Subjects are printed as they're compared, in plain lower case.

@@ -35,6 +35,12 @@ fn read_rows(file: Str, text: Str, columns: [Str]) -> List<Row> {
 
   var found = List<Row>()
   while reader.next() {
+    // In a bare list of names, any note with a comma looks like a row. Nothing is at stake there,
+    // since a name that's lost is refused wherever it's used.
+    if columns.size > 1 and hides_rows(reader.row) {
+      fail Mistake { file, line: reader.line, message: "a quote here takes in the row below it" }
+    }
+
     var cells = Map<Text, Text>()
     for at, name in reader.names { cells[name] = unicode.trim(reader.row[at]) }
     if cells.any((_, cell) => not spelling.is_blank(cell)) {
@@ -43,6 +49,14 @@ fn read_rows(file: Str, text: Str, columns: [Str]) -> List<Row> {
   }
 
   found
+}
+
+// Two stray quotes, such as ditto marks, are valid CSV, and make one cell of all that's between
+// them. Unlike a note with a line break, that leaves a whole row's commas on each of the lines.
+fn hides_rows(cells: [Text]) -> Bool {
+  outline = cells.map(cell => if cell.has('\n') { cell[..] } else { "" }).join(",")
+  lines = outline.lines().filter(line => not line.is_blank())
+  lines.size > 1 and lines.all(line => line.count(",") >= cells.size - 1)
 }
 
 pub fn Row.mistake(self, message: Str) -> Mistake { Mistake { file: @file, line: @line, message } }
