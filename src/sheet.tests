@@ -19,6 +19,12 @@ test "a missing column, an unknown one and a ragged row are refused" {
   expect mistake_in("x,y\n1,2\n1,2,3\n").starts_with("3: ")
 }
 
+test "a mistake in the header is reported on the header's line" {
+  blank_lines = each(0..3)
+  header = each("x", "x,y,z", "x,y,x", "x,y, X")
+  expect mistake_in("{"\n".repeat(blank_lines)}{header}\n").starts_with("{blank_lines + 1}: ")
+}
+
 test "a repeated column or an open quote is refused, since either could hide a cell" {
   expect mistake_in(each("x,y,x\n1,2,3\n", "x,y, X\n1,2,3\n")).starts_with("1: ")
   expect mistake_in("x,y,notes\n1,2,\"oops\n3,4,\n").starts_with("2: ")
