@@ -20,7 +20,7 @@ pub fn rows(file: Str, text: Str, columns: [Str]) -> List<Row> {
 fn read_rows(file: Str, text: Str, columns: [Str]) -> List<Row> {
   var reader = csv.named_reader(text, ',')
   reader.rename_columns(name => spelling.key(name))
-  header = Row { file, line: 1, cells: Map() }
+  header = Row { file, line: reader.line, cells: Map() }
   for column in columns {
     if not reader.names.any(name => name == column) {
       fail header.mistake("there's no column called \"{column}\"")
