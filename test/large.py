@@ -119,7 +119,30 @@ def test_deadlock():
     assert code == 1 and re.findall(r"(\w+) \(.*\) needs", output) == ["Ants", "Bees"], output[:500]
 
 
+def add_chain(fair, length):
+    """Adds a deadlock that needs every one of its projects, and returns their names. The links are
+    one judge short, so they take one of Bob's two reviews, and Ants and Bees need both."""
+    fair["judges"].append(["Ann", ["art"], ["S0", "S1"], 4, []])
+    fair["judges"].append(["Bob", ["art", "craft 0"], ["S0", "S2", "S3"], 2, []])
+    fair["projects"].append(["Ants", "art", ["Student 0a"], ["S0", "S1"], 2])
+    fair["projects"].append(["Bees", "art", ["Student 1a"], ["S1", "S2"], 1])
+    for i in range(length):
+        fair["projects"].append([f"Link{i}", f"craft {i}", ["Student 2a"], ["S3"], 1])
+    for i in range(1, length):
+        fair["judges"].append([f"C{i}", [f"craft {i - 1}", f"craft {i}"], ["S3"], 1, []])
+    return ["Ants", "Bees"] + [f"Link{i}" for i in range(length)]
+
+
+def test_long_deadlock():
+    fair = make_fair()
+    culprits = add_chain(fair, 35)
+    code, output = run(fair)
+    named = re.findall(r"(\w+) \(.*\) needs", output)
+    assert code == 1 and named == culprits, f"{len(named)} named, {len(culprits)} at fault"
+
+
 if __name__ == "__main__":
     test_schedule()
     test_shortage()
     test_deadlock()
+    test_long_deadlock()
