@@ -76,3 +76,20 @@ pub fn deadlocked_fair() -> Fair {
   judges = [judge("Ann", [0, 1], 4), judge("Bob", [0, 2], 1)]
   fair_of(3, judges, [project("Ants", [0, 1], 2), project("Bees", [1, 2], 1)])
 }
+
+// The same deadlock, but Bob has two reviews, and a chain of projects with one judge too few takes
+// one of them. Without any one project there's a schedule.
+pub fn chained_fair(length: Size) -> Fair {
+  Fair { judges: pair, projects: rivals, .. } = deadlocked_fair()
+  bob = Judge { ..judge("Bob", [0, 2, 3], 2), subjects: ["biology", "craft 0"] }
+  var judges: List<Judge> = [pair[0], bob], projects = rivals
+  for i in 0..length {
+    projects.push(Project { ..project("Link{i}", [3], 1), subject: "craft {i}" })
+  }
+
+  for i in 1..length {
+    judges.push(Judge { ..judge("C{i}", [3], 1), subjects: ["craft {i - 1}", "craft {i}"] })
+  }
+
+  fair_of(4, judges, projects)
+}

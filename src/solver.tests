@@ -1,4 +1,6 @@
-import ./samples { deadlocked_fair, fair_of, judge, project, tight_fair }
+import random
+import ./fair { Judge, Project }
+import ./samples { chained_fair, deadlocked_fair, fair_of, judge, project, tight_fair }
 
 const plenty = 100_000_000
 
@@ -16,6 +18,25 @@ test "a deadlock in a larger fair is narrowed to the projects in it" {
   fair.judges.append(deadlocked_fair().judges)
   fair.projects.append(deadlocked_fair().projects)
   expect solve(fair, plenty) == :deadlocked([30, 31])
+}
+
+test "exactly the projects in a deadlock are named, however many choices the others have" {
+  length = each(1, 3, 8, 15, 40)
+  (judge_count, slot_count) = each((3, 20), (20, 10), (70, 24))
+  stuck = chained_fair(Size(length))
+  day = List.filled_by(Size(slot_count), at => Size(at))
+  var fair = fair_of(day.size, stuck.judges, stuck.projects), rng = random.new(u64(length))
+  for j in 0..judge_count {
+    fair.judges.push(Judge { ..judge("J{j}", day, 20), subjects: ["art"] })
+  }
+
+  for p in 0..24 {
+    fair.projects.push(Project { ..project("P{p}", day, 2), subject: "art" })
+  }
+
+  rng.shuffle(edit fair.projects)
+  culprits = fair.every_project().filter(p => stuck.projects.has(fair.projects[p]))
+  expect solve(fair, plenty) == :deadlocked(culprits)
 }
 
 test "narrowing drops a project that has nothing to do with it" {
