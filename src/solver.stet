@@ -61,7 +61,7 @@ pub fn solve(fair: Fair, work: Int) -> Outcome {
     if placer.run(fair, turn) { return scheduled(fair, placer.board.visits()) }
     if left <= 0 { return :gave_up(placer.short_projects()) }
     suspects = fair.every_project().sorted_by(project => -placer.bumps[project])
-    if search_suspects(fair, suspects, turn) is some(outcome) { return outcome }
+    if search_suspects(fair, suspects, turn, left) is some(outcome) { return outcome }
     left -= 2 * turn
     turn *= 2
   }
@@ -69,7 +69,8 @@ pub fn solve(fair: Fair, work: Int) -> Outcome {
 
 // The complete search can only finish on a few projects, so it begins with the two most suspect,
 // and takes twice as many each time. If any of them can't be served together, there's no schedule.
-fn search_suspects(fair: Fair, suspects: [Size], work: Int) -> Outcome? {
+// That ends the run, so all the `spare` work can then go to finding which of them are at fault.
+fn search_suspects(fair: Fair, suspects: [Size], work: Int, spare: Int) -> Outcome? {
   claim result is none | some(:scheduled(_)) | some(:deadlocked(_))
   claim if result is some(:scheduled(visits)) { rules.is_schedule(fair, visits) }
   claim if result is some(:scheduled(visits)) { rules.is_even(fair, visits) }
@@ -84,7 +85,7 @@ fn search_suspects(fair: Fair, suspects: [Size], work: Int) -> Outcome? {
     share = if is_everyone { left } else { left / 2 }
     var unspent = share
     match cases.search(fair, projects, edit unspent) {
-      :refuted => return :deadlocked(narrow(fair, projects, work))
+      :refuted => return :deadlocked(narrow(fair, projects, work, spare))
       :served(visits) if is_everyone => return scheduled(fair, visits)
       :served(_) | :unknown => if is_everyone { return none }
     }
@@ -97,18 +98,28 @@ fn search_suspects(fair: Fair, suspects: [Size], work: Int) -> Outcome? {
 }
 
 // Leaves out each project without which the rest are still deadlocked, as far as the work allows.
-fn narrow(fair: Fair, projects: [Size], work: Int) -> List<Size> {
+// A try may need as much work as finding the deadlock did, so it leaves out large batches first.
+fn narrow(fair: Fair, projects: [Size], work_per_try: Int, work: Int) -> List<Size> {
   proved require rules.cannot_be_served(fair, projects)
   claim not result.is_empty() and rules.cannot_be_served(fair, result)
 
-  var culprits = copy projects
-  for project in projects {
+  var culprits = copy projects, batch_size = projects.size, left = work
+  while batch_size > 1 {
     // A project is only left out once the rest have been refuted without it.
     invariant rules.cannot_be_served(fair, culprits)
 
-    others = culprits.filter(other => other != project)
-    var share = max(work / projects.size, first_turn_work)
-    if cases.search(fair, others, edit share) is :refuted { culprits = others }
+    batch_size /= 2
+    candidates = copy culprits
+    for batch in candidates.chunks(batch_size) {
+      invariant rules.cannot_be_served(fair, culprits)
+
+      if left <= 0 { break }
+      others = culprits.filter(other => not batch.has(other))
+      share = min(work_per_try, left)
+      var unspent = share
+      if cases.search(fair, others, edit unspent) is :refuted { culprits = others }
+      left -= share - unspent
+    }
   }
 
   prove if culprits.is_empty() { rules.serves(fair, culprits, List<Visit>()) }

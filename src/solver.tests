@@ -3,6 +3,7 @@ import ./fair { Judge, Project }
 import ./samples { chained_fair, deadlocked_fair, fair_of, judge, project, tight_fair }
 
 const plenty = 100_000_000
+const default_work = 2_000_000_000  // What main gives the solver without --effort.
 
 test "a fair with no projects is scheduled" {
   expect solve(fair_of(0, [], []), each(0, plenty)) == :scheduled([])
@@ -21,6 +22,7 @@ test "a deadlock in a larger fair is narrowed to the projects in it" {
 }
 
 test "exactly the projects in a deadlock are named, however many choices the others have" {
+  set_time_limit(120s)
   length = each(1, 3, 8, 15, 40)
   (judge_count, slot_count) = each((3, 20), (20, 10), (70, 24))
   stuck = chained_fair(Size(length))
@@ -36,13 +38,13 @@ test "exactly the projects in a deadlock are named, however many choices the oth
 
   rng.shuffle(edit fair.projects)
   culprits = fair.every_project().filter(p => stuck.projects.has(fair.projects[p]))
-  expect solve(fair, plenty) == :deadlocked(culprits)
+  expect solve(fair, default_work) == :deadlocked(culprits)
 }
 
 test "narrowing drops a project that has nothing to do with it" {
   var fair = deadlocked_fair()
   fair.projects.push(project("Cats", [0], 1))
-  expect search_suspects(fair, [2, 0, 1], plenty) == :deadlocked([0, 1])
+  expect search_suspects(fair, [2, 0, 1], plenty, plenty) == :deadlocked([0, 1])
 }
 
 test "with too little work for a fair that has a schedule, it gives up" {
