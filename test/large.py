@@ -44,7 +44,7 @@ def make_fair(project_count=1500, judge_count=700, slot_count=24, subject_count=
     return fair
 
 
-def run(fair):
+def run(fair, *options):
     os.makedirs("fair", exist_ok=True)
     for name, rows in fair.items():
         with open(f"fair/{name}.csv", "w", newline="") as file:
@@ -52,7 +52,8 @@ def run(fair):
             writer.writerow(HEADERS[name].split(","))
             for row in rows:
                 writer.writerow(";".join(cell) if isinstance(cell, list) else cell for cell in row)
-    done = subprocess.run([os.environ["PROGRAM"], "fair"], capture_output=True, text=True)
+    command = [os.environ["PROGRAM"], "fair", *options]
+    done = subprocess.run(command, capture_output=True, text=True)
     assert done.stderr == "", done.stderr
     return done.returncode, done.stdout
 
@@ -141,8 +142,32 @@ def test_long_deadlock():
     assert code == 1 and named == culprits, f"{len(named)} named, {len(culprits)} at fault"
 
 
+def seconds_searching(fair):
+    """Returns the processor time that --effort 1 adds to reading the fair and finding shortages."""
+    times = [os.times().children_user]
+    for effort in "01":
+        code, _ = run(fair, "--effort", effort)
+        assert code in (0, 1, 3)
+        times.append(os.times().children_user)
+    return (times[2] - times[1]) - (times[1] - times[0])
+
+
+def long_chain():
+    fair = make_fair(project_count=3, judge_count=100, subject_count=3)
+    add_chain(fair, 1500)
+    return fair
+
+
+def test_effort():
+    """A unit of effort is very roughly a second. The rest is room for a slow machine."""
+    for make in [long_chain]:
+        seconds = seconds_searching(make())
+        assert seconds < 10, f"{make.__name__} took {seconds:.0f} s"
+
+
 if __name__ == "__main__":
     test_schedule()
     test_shortage()
     test_deadlock()
     test_long_deadlock()
+    test_effort()
