@@ -158,9 +158,33 @@ def long_chain():
     return fair
 
 
+def chain_among_idle_judges():
+    fair = make_fair(project_count=3, judge_count=10_000)
+    add_chain(fair, 500)
+    return fair
+
+
+def chain_in_a_large_fair():
+    fair = make_fair()
+    add_chain(fair, 140)
+    return fair
+
+
+def crowded_chain():
+    """Each link can get any of the chain's judges, in any of 21 slots."""
+    fair = make_fair(project_count=3, judge_count=100, subject_count=3)
+    add_chain(fair, 150)
+    free = [slot for slot, _, _ in fair["slots"][3:]]
+    for project in fair["projects"][-150:]:
+        project[1], project[3] = "craft 0", free
+    for judge in fair["judges"][-149:]:
+        judge[1], judge[2] = ["craft 0"], free
+    return fair
+
+
 def test_effort():
     """A unit of effort is very roughly a second. The rest is room for a slow machine."""
-    for make in [long_chain]:
+    for make in (chain_among_idle_judges, long_chain, chain_in_a_large_fair, crowded_chain):
         seconds = seconds_searching(make())
         assert seconds < 10, f"{make.__name__} took {seconds:.0f} s"
 
