@@ -55,7 +55,10 @@ pub fn search(fair: Fair, projects: [Size], edit work: Int) -> Verdict {
     case = pending.pop() else panic("a case is pending")
     open = case.open_visits(fair, projects, possible)
     depth = case.made.size + case.skipped.size
-    needed = case_work + open.size * visit_work + possible.size * depth
+
+    // The first case also pays for listing the visits, which tried every judge for each project.
+    listing = if depth == 0 { projects.size * fair.judges.size } else { 0 }
+    needed = listing + case_work + open.size * visit_work + possible.size * depth
     if needed > work { return :unknown }
     work -= needed
     match examine(fair, projects, open) {

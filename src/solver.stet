@@ -113,11 +113,11 @@ fn narrow(fair: Fair, projects: [Size], work_per_try: Int, work: Int) -> List<Si
     for batch in candidates.chunks(batch_size) {
       invariant rules.cannot_be_served(fair, culprits)
 
-      if left <= 0 { break }
       others = culprits.filter(other => not batch.has(other))
       share = min(work_per_try, left)
       var unspent = share
       if cases.search(fair, others, edit unspent) is :refuted { culprits = others }
+      if unspent == share { break }  // What's left doesn't stretch to one case.
       left -= share - unspent
     }
   }
