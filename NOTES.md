@@ -9,6 +9,14 @@
   whom a colleague mentored.
 - **Should a fair that can't be fully scheduled get a partial timetable?** It doesn't here, so that
   nobody hands out one that leaves a project short.
+- **Should subjects be listed in a file of their own?** They aren't, so a misspelled one is a subject
+  of its own, and so is `"art, music"` with a comma for the semicolon. That can't cause a conflict,
+  but it can cost a project its judges, and the report then says only "No judge can visit."
+- **Should nearly equal names be refused?** They aren't. If schools.csv lists both "St. Mary's" and
+  "St Marys", or one name in Latin and in Cyrillic letters that look alike, they're two schools, and
+  a judge from one may review the other's students.
+- **Should slots at night be refused?** They aren't, so `1:00` for one in the afternoon is put first,
+  as 01:00, and isn't seen to overlap 12:50-13:10. The latest end is 23:59, as 24:00 is refused.
 
 ## Rules that must always hold
 1. Nobody reviews a project if they share a school with any of its students, are related to one or
@@ -18,7 +26,7 @@
 4. No judge gets more reviews than their maximum.
 5. A fair is called impossible only if no schedule exists, and then the projects and shortages in
    the way are named. A search that gives up says that it gave up.
-6. A misspelled name in the files never hides a conflict of interest.
+6. A name that isn't in its own file is refused, so that a misspelling doesn't hide a conflict.
 
 ## Other rules
 - Workloads are evened out by number of reviews, and not as a share of each maximum, until no single
@@ -32,8 +40,6 @@
 - All six files are required, even if ties.csv has only its header.
 - A quoted cell may have line breaks. But if each of its row's lines has the commas of a whole row,
   that's refused as stray quotes, except in schools.csv.
-- Subjects aren't listed anywhere, so a misspelled one is a subject of its own. That can cost a
-  project a judge, but can't cause a conflict.
 - The Turkish İ and ı count as i. Subjects are printed as they're compared, in plain lower case.
 - A blank `slots` means no slots. A project may need 0 reviews, and a judge's maximum may be 0. Both
   numbers can be up to 1,000,000,000.

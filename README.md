@@ -14,7 +14,7 @@ list for each project, or else says what's in the way.
 | IMPOSSIBLE | 1 | No schedule exists. The projects and shortages in the way follow. |
 | UNDECIDED | 3 | The search gave up. There may or may not be a schedule, so try more `--effort`. |
 
-A mistake in the files or options exits with 2, and output that couldn't be written with 4.
+A mistake in the files or options exits with 2, and an answer that couldn't be written with 4.
 
 ## The files
 Put six CSV files in a folder, in UTF-8 and with commas between cells. Copy example/ to start.
@@ -48,7 +48,8 @@ If Mr. Ruiz had mentored Dev Shah in the example, the report would have:
 
 Maximum flows find such shortages. If there are none, a local search looks for a schedule, taking
 turns with a complete search that tries to rule one out for the hardest projects. A fair of 1,500
-projects, 700 judges and 24 slots takes about 2 seconds and 150 MB.
+projects, 700 judges, 24 slots and 20 subjects takes about 2 seconds and 150 MB. If every judge can
+visit every project in every slot, it takes about 20 seconds and 2.5 GB, whatever the `--effort`.
 
 ## How sure it is
 The proofs are about runs that finish. They begin at the rows and cells of the files, and end just
@@ -60,7 +61,7 @@ If the files are accepted, these are proved (src/reading.stet, src/load.stet):
 - A judge has a conflict with a project exactly when the rows give them a school or a tie in common
   with one of its students.
 - Every school, student and judge that a row names is in its own file. A slip that spells another
-  listed name can't be noticed.
+  listed name can't be noticed, and nor can a school that's listed under two names.
 - The slots are in order of time, and none overlap.
 
 ### A schedule
@@ -82,7 +83,8 @@ These are proved, and need no check:
 When the solver gives this answer, these are proved (src/solver.stet):
 - No schedule exists.
 - It names at least one group of projects, and each group can't get its reviews even if all the
-  others are dropped. The groups are shortages, or else one deadlock, which has no figures.
+  others are dropped. The groups are shortages, or else one deadlock, which has no figures. That a
+  group has only the projects at fault is only tested.
 - A shortage's "needed" is what its projects need, and its "at most" is less than that.
 - Nothing that keeps the rules gives them more than "at most", though the best may be fewer still.
   Every visit that they could get counts against one of the shortage's limits.
@@ -104,4 +106,6 @@ or the help goes to standard output, and that the exit code matches the answer (
 - **That the searches reach an answer,** and that evening out ends. They match trying everything on
   2,000 small fairs, but the problem is NP-hard, and a fair with almost nothing to spare can end as
   UNDECIDED.
+- **That `--effort` limits the time spent searching,** on four hard fairs (test/large.py, which needs
+  the optimized build of `stet test --thorough --scripts`).
 - **That the same files and `--effort` give the same output.**
