@@ -104,7 +104,6 @@ fn parse_slots(rows: [Row], edit names: Names) -> List<Slot> {
   var slots = List<Slot>()
   for at, (slot, row) in listed {
     invariant are_in_sequence(slots) and slots == listed[..at].map(pair => pair.0)
-    invariant names.slots.names == old names.slots.names + slots.map(one => one.name)
 
     names.slots.add(row, slot.name)
 

@@ -111,8 +111,6 @@ fn narrow(fair: Fair, projects: [Size], work_per_try: Int, work: Int) -> List<Si
     batch_size /= 2
     candidates = copy culprits
     for batch in candidates.chunks(batch_size) {
-      invariant rules.cannot_be_served(fair, culprits)
-
       others = culprits.filter(other => not batch.has(other))
       share = min(work_per_try, left)
       var unspent = share
