@@ -4,19 +4,11 @@
 - **Can a student be on two projects?** The spec doesn't say. It's allowed, and the two projects
   may be visited in the same slot, since only judges and projects can be "booked twice". To keep
   them apart, give them different slots.
-- **Does a conflict pass from one person to another?** It doesn't here. A judge is kept from the
-  students that the files tie them to, but not from those students' siblings, or from the students
-  whom a colleague mentored.
-- **Should a fair that can't be fully scheduled get a partial timetable?** It doesn't here, so that
-  nobody hands out one that leaves a project short.
-- **Should subjects be listed in a file of their own?** They aren't, so a misspelled one is a subject
-  of its own, and so is `"art, music"` with a comma for the semicolon. That can't cause a conflict,
-  but it can cost a project its judges, and the report then says only "No judge can visit."
 - **Should nearly equal names be refused?** They aren't. If schools.csv lists both "St. Mary's" and
   "St Marys", or one name in Latin and in Cyrillic letters that look alike, they're two schools, and
   a judge from one may review the other's students.
 - **Should slots at night be refused?** They aren't, so `1:00` for one in the afternoon is put first,
-  as 01:00, and isn't seen to overlap 12:50-13:10. The latest end is 23:59, as 24:00 is refused.
+  as 01:00, and isn't seen to overlap 12:50-13:10.
 
 ## Rules that must always hold
 1. Nobody reviews a project if they share a school with any of its students, are related to one or
@@ -29,6 +21,13 @@
 6. A name that isn't in its own file is refused, so that a misspelling doesn't hide a conflict.
 
 ## Other rules
+- A conflict doesn't pass from person to person. A judge is kept from the students that the files
+  tie them to, but not from those students' siblings, or from the students whom a colleague mentored.
+- A fair that can't be fully scheduled gets no partial timetable, so that nobody hands out one that
+  leaves a project short.
+- There's no file of subjects. A misspelled one is a subject of its own, and so is `"art, music"`
+  with a comma for the semicolon.
+- 24:00 is refused, so the latest that a slot can end is 23:59.
 - Workloads are evened out by number of reviews, and not as a share of each maximum, until no single
   review can go to a judge who has at least two fewer. That isn't always the most even schedule.
 - The same files and `--effort` always give the same output. With `--effort 0`, it only looks for

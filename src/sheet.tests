@@ -82,9 +82,8 @@ test "counts" {
 
 test "times" {
   expect row_with(each("9:30", "09:30", "9:30:00")).time_of_day("x") == time.TimeOfDay.of(9, 30, 0)
-  expect row_with(each("", "9", "25:00", "9:30 PM", "9:30:15")).time_of_day("x") fails Mistake {
-    ..,
-  }
+  expect row_with(each("", "9", "24:00", "25:00", "9:30 PM", "9:30:15"))
+    .time_of_day("x") fails Mistake { .. }
 }
 
 test "every minute of the day is read, with or without a leading zero" {
