@@ -127,3 +127,13 @@ test "ditto marks in the notes can't swallow a tie" with scenarios {
     expect run.exit_code == 2 and run.stderr.starts_with("judges: ties.csv, line 3: a quote ")
   })
 }
+
+test "a school that's listed again with other punctuation can't hide a conflict" with scenarios {
+  with_example(() => {
+    write_pair(judge: "Lin,biology,all,2,St Marys", project: "Ants,biology,Ada,all,1")
+    write_file("fair/schools.csv", "school\nSt. Mary's\nEastfield\nSt Marys\n")
+    stderr =
+      "judges: schools.csv, line 4: \"St Marys\" is too like \"St. Mary's\" to be another school\n"
+    expect run_command("fair") == CommandResult { exit_code: 2, stderr }
+  })
+}
