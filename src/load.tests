@@ -1,4 +1,5 @@
-import ./drawn { Typist, draw }
+import csv
+import ./drawn { Typist, draw, lookalikes }
 
 fn sample() -> Files {
   Files {
@@ -135,4 +136,61 @@ fn check_slots(spans: [(Int, Int)]) {
   } else {
     expect parse_fair(files) fails sheet.Mistake { file: "slots.csv", .. }
   }
+}
+
+// Each list has one school, with other spaces, punctuation or accents on its Latin letters.
+const school_spellings: List<List<Text>> = [
+  ["St. Mary's", "St Marys", "St.Mary's", "(St) «Marys»!"],
+  ["Saint Mary's", "Saint-Marys"],
+  ["San José High", "San Jose High", "SanJose, High"],
+  ["Łódź", "Lodz"],
+  ["Tromsø", "Tromso"],
+  ["Đà Nẵng", "Danang"],
+  ["Işık", "Isik"],
+  ["PS 11", "P.S. #11"],
+  ["PS 12"],
+  ["PS"],
+  ["PS+"],
+  ["Школа «Май»", "Школа Май"],
+  ["Школа Маи"],
+  ["かき・高校", "かき高校"],
+  ["かぎ高校"],
+  ["कुल"],
+  ["कल"],
+]
+
+fn with_schools(first: Str, second: Str) -> Files {
+  var writer = csv.Writer.for_programs(',')
+  for name in ["school", first, "North", "South", second] { writer.write_row([name]) }
+  Files { ..sample(), schools: writer.take_text() }
+}
+
+test "two spellings of a school are refused by name, and two schools never are" {
+  for i, spellings in school_spellings {
+    for j, others in school_spellings {
+      for first in spellings {
+        for second in others.filter(other => other != first) {
+          files = with_schools(first, second)
+          if i != j {
+            expect parse_fair(files) == parse_fair(sample())
+            continue
+          }
+
+          expect parse_fair(files) fails mistake
+            and (mistake.file, mistake.line) == ("schools.csv", 5)
+            and [first, second].all(name => mistake.message.contains("\"{name}\""))
+          for typed in lookalikes(second) {
+            expect parse_fair(with_schools(first, typed)) fails sheet.Mistake { line: 5, .. }
+          }
+        }
+      }
+    }
+  }
+}
+
+test "other files need a school's listed spelling, and people's names may be nearly equal" {
+  expect refusal("students", "Cy,Nörth") == `students.csv:4: "Nörth" isn't in schools.csv`
+  expect refusal("judges", "Kim,art,all,1,North.") == `judges.csv:3: "North." isn't in schools.csv`
+  expect refusal("students", "Adá,North") == "accepted"
+  expect refusal("judges", "Lin.,art,all,1,") == "accepted"
 }
