@@ -4,9 +4,6 @@
 - **Can a student be on two projects?** The spec doesn't say. It's allowed, and the two projects
   may be visited in the same slot, since only judges and projects can be "booked twice". To keep
   them apart, give them different slots.
-- **Should nearly equal names be refused?** They aren't. If schools.csv lists both "St. Mary's" and
-  "St Marys", or one name in Latin and in Cyrillic letters that look alike, they're two schools, and
-  a judge from one may review the other's students.
 - **Should slots at night be refused?** They aren't, so `1:00` for one in the afternoon is put first,
   as 01:00, and isn't seen to overlap 12:50-13:10.
 
@@ -18,7 +15,8 @@
 4. No judge gets more reviews than their maximum.
 5. A fair is called impossible only if no schedule exists, and then the projects and shortages in
    the way are named. A search that gives up says that it gave up.
-6. A name that isn't in its own file is refused, so that a misspelling doesn't hide a conflict.
+6. A name that isn't in its own file is refused, so that a misspelling doesn't hide a conflict. So
+   are two schools whose names differ only in spaces, punctuation or accents on Latin letters.
 
 ## Other rules
 - A conflict doesn't pass from person to person. A judge is kept from the students that the files
@@ -39,6 +37,8 @@
 - All six files are required, even if ties.csv has only its header.
 - A quoted cell may have line breaks. But if each of its row's lines has the commas of a whole row,
   that's refused as stray quotes, except in schools.csv.
+- In telling schools apart, the stroke in ø, ł, đ, ħ and ŧ is an accent, and a symbol such as +
+  isn't punctuation.
 - The Turkish İ and ı count as i. Subjects are printed as they're compared, in plain lower case.
 - A blank `slots` means no slots. A project may need 0 reviews, and a judge's maximum may be 0. Both
   numbers can be up to 1,000,000,000.

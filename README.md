@@ -32,7 +32,10 @@ Put six CSV files in a folder, in UTF-8 and with commas between cells. Copy exam
 - Case doesn't matter. Nor do extra spaces, invisible characters, full-width letters or the style of
   quotes and dashes, but accents do. Two people with the same name need something to tell them apart.
 - A school, student, judge or slot has to be in its own file before another file can name it, so a
-  misspelling is refused and doesn't hide a conflict. List each school once, under one name.
+  misspelling is refused and doesn't hide a conflict.
+- List each school once. Two whose names differ only in spaces, punctuation or accents on Latin
+  letters, such as "St. Mary's" and "St Marys", are refused. Digits count. "Saint Mary's" isn't
+  caught, and would hide a conflict. Other files still need the spelling that's listed.
 - Any file may also have a `notes` column, which is ignored. Other columns are refused.
 
 ## When there's no schedule
@@ -61,7 +64,9 @@ If the files are accepted, these are proved (src/reading.stet, src/load.stet):
 - A judge has a conflict with a project exactly when the rows give them a school or a tie in common
   with one of its students.
 - Every school, student and judge that a row names is in its own file. A slip that spells another
-  listed name can't be noticed, and nor can a school that's listed under two names.
+  listed name can't be noticed.
+- No two schools' names are equal once spaces, punctuation and accents on Latin letters are taken
+  out. Taking them out is only tested.
 - The slots are in order of time, and none overlap.
 
 ### A schedule

@@ -57,6 +57,7 @@ pub fn parse_fair(files: Files) -> Fair {
   claim if succeeds { are_in_sequence(result.slots) }
   claim if succeeds { files.rows().describe(result) }
   claim if succeeds { files.rows().have_no_strangers() }
+  claim if succeeds { reading.are_distinct_schools(files.school_rows()) }
 
   var names = Names {
     slots: Roster("slots.csv"),
@@ -121,8 +122,21 @@ fn parse_slots(rows: [Row], edit names: Names) -> List<Slot> {
 fn add_schools(rows: [Row], edit names: Names) {
   proved require names.schools.names.is_empty()
   claim if succeeds { are_names(names.schools.names, rows, "school") }
+  claim if succeeds { reading.are_distinct_schools(rows) }
 
-  for row in rows { names.schools.add(row, row.name("school")) }
+  var listed = Map<Text, Text>()
+  for row in rows {
+    name = row.name("school")
+    names.schools.add(row, name)
+
+    // If one school passed for two, its teachers could be sent to its own students.
+    key = spelling.loose_key(name)
+    if listed.get(key) is some(earlier) {
+      fail row.mistake("\"{name}\" is too like \"{earlier}\" to be another school")
+    }
+
+    listed[key] = name
+  }
 }
 
 fn parse_students(rows: [Row], edit names: Names) -> List<Student> {

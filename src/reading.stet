@@ -89,6 +89,15 @@ pub spec fn Rows.have_no_strangers(self) -> Bool {
     })
 }
 
+// No two names differ only in spaces, punctuation or accents on Latin letters.
+pub spec fn are_distinct_schools(rows: [Row]) -> Bool {
+  every at, row in rows {
+    every earlier in 0..at {
+      spelling.loose_key(rows[earlier].text("school")) != spelling.loose_key(row.text("school"))
+    }
+  }
+}
+
 pub spec fn Rows.describe(self, fair: Fair) -> Bool {
   slots = fair.slots.map(slot => slot.name)
   are_slots(fair.slots, @slots)

@@ -25,3 +25,30 @@ fn plain(char: Char) -> Char {
     else => char
   }
 }
+
+// Also ignores spaces, punctuation and accents on Latin letters. In other scripts a mark often
+// makes another letter, so it counts, as digits and symbols do.
+pub fn loose_key(name: Str) -> Text {
+  var kept = "", follows_latin = false
+  for char in unicode.nfd(key(name)).chars {
+    category = unicode.category(char).label
+    if category.starts_with("M") {
+      if not follows_latin { kept.push_char(char) }
+    } else {
+      follows_latin = unicode.script(char) == :latin
+      if char != ' ' and not category.starts_with("P") { kept.push_char(without_stroke(char)) }
+    }
+  }
+
+  kept
+}
+
+// Unicode doesn't split these letters from their accents.
+table without_stroke(char: Char) -> Char {
+  'đ'  => 'd'
+  'ħ'  => 'h'
+  'ł'  => 'l'
+  'ø'  => 'o'
+  'ŧ'  => 't'
+  else => char
+}
