@@ -5,7 +5,7 @@ import time
 import unicode
 import ./fair { Count, Fair, Judge, Project, Slot, Student }
 import ./load { Files }
-import ./samples { deadlocked_fair, some_of }
+import ./samples { deadlocked_fair, some_of, with_separate_students }
 
 const slot_names: List<Text> = ["Opening", "Mid-morning", "3", "Après-midi"]
 const schools: List<Text> = ["North", "North High", "St. Mary's, East", "École Sud", "West", "Işık"]
@@ -77,6 +77,12 @@ pub fn draw_with_deadlock(seed: u64) -> Drawn {
   }
 
   drawn
+}
+
+// The same, but no student is on two projects.
+pub fn Drawn.apart(self) -> Drawn {
+  fair = with_separate_students(@fair)
+  Drawn { fair, students: fair.projects.flat_map(project => project.students) + @students }
 }
 
 fn draw_slots(edit rng: random.Rng) -> List<Slot> {

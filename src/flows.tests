@@ -33,7 +33,7 @@ test "projects that compete for a judge's workload or time are named, and no oth
 
 test "shortages that have nothing to do with each other are kept apart" {
   judges = [judge("Ann", [0], 1), judge("Bob", [1], 1)]
-  projects = [0, 1, 0, 1].map(slot => project("Ants", [Size(slot)], 1))
+  projects = List.filled_by(4, p => project("P{p}", [Size(p % 2)], 1))
   expect shortages_in(judges, projects).map(one => one.projects) == [[0, 2], [1, 3]]
 }
 

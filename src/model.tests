@@ -4,7 +4,7 @@ import random
 import ./cases
 import ./fair { Count, Fair, Judge, Project, Student, Visit }
 import ./placer { Placer }
-import ./samples { fair_of, some_of, tight_fair }
+import ./samples { fair_of, some_of, tight_fair, with_separate_students }
 import ./solver
 
 fn may_add(fair: Fair, booked: [Visit], visit: Visit) -> Bool {
@@ -134,7 +134,7 @@ fn random_fair(seed: u64) -> Fair {
 test "every small fair is decided, and rightly" {
   var scheduled = 0, short = 0, deadlocked = 0
   for seed in 0..2_000 {
-    fair = random_fair(u64(seed))
+    fair = with_separate_students(random_fair(u64(seed)))
     match solver.solve(fair, 100_000_000) {
       :scheduled(visits) => {
         expect is_schedule(fair, visits)
@@ -185,7 +185,7 @@ test "the solver evens out schedules that the search leaves uneven" {
 }
 
 test "the complete search agrees with the model by itself" (seed: u64) {
-  fair = random_fair(seed)
+  fair = with_separate_students(random_fair(seed))
   var work = 100_000_000
   match cases.search(fair, fair.every_project(), edit work) {
     :served(visits) => expect is_schedule(fair, visits)

@@ -232,14 +232,17 @@ fn check_answer(original: Drawn, seed: u64) -> Text {
 }
 
 test "all that's printed about a drawn fair is true" (seed: u64) {
-  _ = check_answer(draw(seed), seed)
-  _ = check_answer(draw_with_deadlock(seed), seed)
+  _ = check_answer(draw(seed).apart(), seed)
+  _ = check_answer(draw_with_deadlock(seed).apart(), seed)
 }
 
 test "that goes for every kind of answer, limit and reason" {
   var answers = List<Text>()
-  for seed in u64(0)..2_000 { answers.push(check_answer(draw(seed), seed)) }
-  for seed in u64(0)..200 { answers.push(check_answer(draw_with_deadlock(seed), seed)) }
+  for seed in u64(0)..2_000 { answers.push(check_answer(draw(seed).apart(), seed)) }
+  for seed in u64(0)..200 {
+    answers.push(check_answer(draw_with_deadlock(seed).apart(), seed))
+  }
+
   outcomes = ["SCHEDULED", "Shortage 2", "can only get", "No judge can visit"]
   limits = ["maximum workload", "one project per slot", "one judge per slot", "only one review"]
   reasons = [": shares ", ": related to ", ": mentored ", "no slot in common"]

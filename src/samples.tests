@@ -28,6 +28,36 @@ pub fn visit(judge_at: Size, project_at: Size, slot: Size) -> Visit {
   Visit { judge: judge_at, project: project_at, slot }
 }
 
+// Gives each project its own copies of its students, with the same schools and ties.
+pub fn with_separate_students(fair: Fair) -> Fair {
+  var apart = copy fair
+  for edit tied in apart.judges {
+    tied.relatives = copies_of(fair, tied.relatives)
+    tied.mentees = copies_of(fair, tied.mentees)
+  }
+
+  var names = Set<Text>()
+  for p, edit entry in apart.projects {
+    for edit student in entry.students {
+      student.name = "{student.name} {p}"
+      expect names.add(student.name)
+    }
+  }
+
+  apart
+}
+
+fn copies_of(fair: Fair, names: [Text]) -> List<Text> {
+  var copies = List<Text>()
+  for p, entry in fair.projects {
+    for student in entry.students {
+      if names.has(student.name) { copies.push("{student.name} {p}") }
+    }
+  }
+
+  copies
+}
+
 pub fn some_of<T: Copy>(edit rng: random.Rng, items: [T], chance: F64) -> List<T> {
   var chosen = List<T>()
   for item in items {

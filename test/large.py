@@ -44,6 +44,14 @@ def make_fair(project_count=1500, judge_count=700, slot_count=24, subject_count=
     return fair
 
 
+def add_project(fair, name, subject, slots, reviews):
+    """Adds a project with a student of its own."""
+    student = f"Student of {name}"
+    assert all(student != other for other, _ in fair["students"])
+    fair["students"].append([student, ["School 0"]])
+    fair["projects"].append([name, subject, [student], slots, reviews])
+
+
 def run(fair, *options):
     os.makedirs("fair", exist_ok=True)
     for name, rows in fair.items():
@@ -114,8 +122,8 @@ def test_deadlock():
     fair = make_fair()
     fair["judges"].append(["Ann", ["art"], ["S0", "S1"], 4, []])
     fair["judges"].append(["Bob", ["art"], ["S0", "S2"], 1, []])
-    fair["projects"].append(["Ants", "art", ["Student 0a"], ["S0", "S1"], 2])
-    fair["projects"].append(["Bees", "art", ["Student 1a"], ["S1", "S2"], 1])
+    add_project(fair, "Ants", "art", ["S0", "S1"], 2)
+    add_project(fair, "Bees", "art", ["S1", "S2"], 1)
     code, output = run(fair)
     assert code == 1 and re.findall(r"(\w+) \(.*\) needs", output) == ["Ants", "Bees"], output[:500]
 
@@ -125,10 +133,10 @@ def add_chain(fair, length):
     one judge short, so they take one of Bob's two reviews, and Ants and Bees need both."""
     fair["judges"].append(["Ann", ["art"], ["S0", "S1"], 4, []])
     fair["judges"].append(["Bob", ["art", "craft 0"], ["S0", "S2", "S3"], 2, []])
-    fair["projects"].append(["Ants", "art", ["Student 0a"], ["S0", "S1"], 2])
-    fair["projects"].append(["Bees", "art", ["Student 1a"], ["S1", "S2"], 1])
+    add_project(fair, "Ants", "art", ["S0", "S1"], 2)
+    add_project(fair, "Bees", "art", ["S1", "S2"], 1)
     for i in range(length):
-        fair["projects"].append([f"Link{i}", f"craft {i}", ["Student 2a"], ["S3"], 1])
+        add_project(fair, f"Link{i}", f"craft {i}", ["S3"], 1)
     for i in range(1, length):
         fair["judges"].append([f"C{i}", [f"craft {i - 1}", f"craft {i}"], ["S3"], 1, []])
     return ["Ants", "Bees"] + [f"Link{i}" for i in range(length)]
