@@ -137,3 +137,64 @@ test "a school that's listed again with other punctuation can't hide a conflict"
     expect run_command("fair") == CommandResult { exit_code: 2, stderr }
   })
 }
+
+// Leaves the fair with these rows, the slots A and B, and Ada and Ben of Eastfield.
+fn write_small_fair(judges: Str, projects: Str) {
+  write_file("fair/slots.csv", "slot,start,end\nA,9:00,9:20\nB,9:20,9:40\n")
+  write_file("fair/students.csv", "student,schools\nAda,Eastfield\nBen,Eastfield\n")
+  write_file("fair/judges.csv", "judge,subjects,slots,max_reviews,schools\n{judges}\n")
+  write_file("fair/projects.csv", "project,subject,students,slots,reviews\n{projects}\n")
+  write_file("fair/ties.csv", "judge,student,tie\n")
+}
+
+test "a student's two projects are visited in different slots" with scenarios {
+  with_example(() => {
+    write_small_fair(
+      judges: "Lin,biology,all,2,\nRuiz,physics,A,2,",
+      projects: "Ants,biology,Ada,all,1\nBridges,physics,Ada; Ben,all,1",
+    )
+    stdout = """
+      SCHEDULED: 2 reviews of 2 projects, with 2 judges.
+
+      Judges' timetables
+
+      Lin (1 review, at most 2)
+        09:20-09:40  B  Ants
+
+      Ruiz (1 review, at most 2)
+        09:00-09:20  A  Bridges
+
+      Projects' visitors
+
+      Ants (biology), by Ada
+        09:20-09:40  B  Lin
+
+      Bridges (physics), by Ada, Ben
+        09:00-09:20  A  Ruiz
+
+      """
+    expect run_command("fair") == CommandResult { exit_code: 0, stdout }
+  })
+}
+
+test "a student with more reviews than slots is a shortage, at any effort" with scenarios {
+  with_example(() => {
+    write_small_fair(
+      judges: "Lin,biology,all,2,\nRuiz,biology,all,2,\nNovak,biology,all,2,",
+      projects: "Ants,biology,Ada,all,2\nBees,biology,Ada,all,1",
+    )
+    stdout = """
+      IMPOSSIBLE: no schedule exists. Each shortage below is enough to rule one out,
+      and mending them may bring others to light.
+
+      Shortage 1: 3 reviews are needed, but at most 2 can be given.
+        Projects:
+          Ants (biology) needs 2 reviews
+          Bees (biology) needs 1 review
+        What limits them:
+          2 reviews: Ada can see one judge per slot, in A, B
+
+      """
+    expect run_command(each("fair", "fair --effort 0")) == CommandResult { exit_code: 1, stdout }
+  })
+}
