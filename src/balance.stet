@@ -93,7 +93,7 @@ fn hand_over(
 fn has_room(fair: Fair, board: Board, visit: Visit) -> Bool {
   claim result
     or board.workload(visit.judge) >= fair.judges[visit.judge].max_reviews
-    or any other: Visit { board.has(other) and rules.clash(visit, other) }
+    or any other: Visit { board.has(other) and rules.clash(fair, visit, other) }
 
   board.workload(visit.judge) < fair.judges[visit.judge].max_reviews
     and board.host(visit.judge, visit.slot) is none

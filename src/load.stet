@@ -56,6 +56,7 @@ const every_slot = "all"
 pub fn parse_fair(files: Files) -> Fair {
   claim if succeeds { are_in_sequence(result.slots) }
   claim if succeeds { files.rows().describe(result) }
+  claim if succeeds { files.rows().describe_sharing(result) }
   claim if succeeds { files.rows().have_no_strangers() }
   claim if succeeds { reading.are_distinct_schools(files.school_rows()) }
 
@@ -76,6 +77,7 @@ pub fn parse_fair(files: Files) -> Fair {
   projects = parse_projects(files.project_rows(), names, students)
   fair = Fair { slots, judges, projects }
   proof reading_is_true(fair, files.rows(), names, students)
+  proof sharing_is_true(fair, files.rows(), names, students)
   proof strangers_are_refused(fair, files.rows(), names, students)
   fair
 }

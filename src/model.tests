@@ -1,5 +1,5 @@
 // Compares the solver with trying everything, on small random fairs. The model is written from
-// SPEC.md, and calls none of the program's code.
+// SPEC.md and NOTES.md, and calls none of the program's code.
 import random
 import ./cases
 import ./fair { Count, Fair, Judge, Project, Student, Visit }
@@ -7,12 +7,19 @@ import ./placer { Placer }
 import ./samples { fair_of, some_of, tight_fair, with_separate_students }
 import ./solver
 
+pub fn is_on(fair: Fair, student: Str, project: Size) -> Bool {
+  fair.projects[project].students.any(member => member.name == student)
+}
+
 fn may_add(fair: Fair, booked: [Visit], visit: Visit) -> Bool {
   judge = fair.judges[visit.judge]
   project = fair.projects[visit.project]
   for student in project.students {
     if judge.schools.any(school => student.schools.has(school)) { return false }
     if (judge.relatives + judge.mentees).has(student.name) { return false }
+    for other in booked {
+      if other.slot == visit.slot and is_on(fair, student.name, other.project) { return false }
+    }
   }
 
   own = booked.filter(other => other.judge == visit.judge)
@@ -94,7 +101,8 @@ pub fn can_be_evened(fair: Fair, visits: [Visit]) -> Bool {
   false
 }
 
-fn random_fair(seed: u64) -> Fair {
+// With only three students to draw from, most of these fairs have one on several projects.
+fn random_fair(seed: u64, has_sharing: Bool) -> Fair {
   var rng = random.new(seed)
   slots: List<Size> = [0, 1, 2, 3]
   subjects: List<Text> = ["art", "biology"]
@@ -128,13 +136,15 @@ fn random_fair(seed: u64) -> Fair {
     })
   }
 
-  fair_of(slots.size, judges, projects)
+  fair = fair_of(slots.size, judges, projects)
+  if has_sharing { fair } else { with_separate_students(fair) }
 }
 
 test "every small fair is decided, and rightly" {
+  has_sharing = each(false, true)
   var scheduled = 0, short = 0, deadlocked = 0
   for seed in 0..2_000 {
-    fair = with_separate_students(random_fair(u64(seed)))
+    fair = random_fair(u64(seed), has_sharing)
     match solver.solve(fair, 100_000_000) {
       :scheduled(visits) => {
         expect is_schedule(fair, visits)
@@ -185,7 +195,7 @@ test "the solver evens out schedules that the search leaves uneven" {
 }
 
 test "the complete search agrees with the model by itself" (seed: u64) {
-  fair = with_separate_students(random_fair(seed))
+  fair = random_fair(seed, each(false, true))
   var work = 100_000_000
   match cases.search(fair, fair.every_project(), edit work) {
     :served(visits) => expect is_schedule(fair, visits)

@@ -234,6 +234,8 @@ fn check_answer(original: Drawn, seed: u64) -> Text {
 test "all that's printed about a drawn fair is true" (seed: u64) {
   _ = check_answer(draw(seed).apart(), seed)
   _ = check_answer(draw_with_deadlock(seed).apart(), seed)
+  _ = check_answer(draw(seed), seed)
+  _ = check_answer(draw_with_deadlock(seed), seed)
 }
 
 test "that goes for every kind of answer, limit and reason" {

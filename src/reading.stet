@@ -71,6 +71,22 @@ pub spec fn Rows.show_conflict(self, judge: Row, project: Row) -> Bool {
   }
 }
 
+pub spec fn Rows.show_shared_student(self, a: Row, b: Row) -> Bool {
+  opaque
+  any student in @students {
+    a.lists("students", student.text("student")) and b.lists("students", student.text("student"))
+  }
+}
+
+// Two projects share a student exactly when both of their rows list one.
+pub spec fn Rows.describe_sharing(self, fair: Fair) -> Bool {
+  every a, first in @projects {
+    every b, second in @projects {
+      rules.share_a_student(fair, a, b) == @show_shared_student(first, second)
+    }
+  }
+}
+
 pub spec fn is_introduced(name: Str, rows: [Row], column: Str) -> Bool {
   any row in rows { is_same_name(name, row.text(column)) }
 }

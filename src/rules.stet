@@ -19,10 +19,22 @@ pub spec fn is_allowed(fair: Fair, visit: Visit) -> Bool {
     and fair.projects[visit.project].slots.has(visit.slot)
 }
 
-// Whether two visits book a judge or a project twice in a slot, or send a judge to a project twice.
-pub spec fn clash(a: Visit, b: Visit) -> Bool {
+pub spec fn is_on(fair: Fair, student: Str, project: Size) -> Bool {
+  project < fair.projects.size
+    and (any member in fair.projects[project].students { member.name == student })
+}
+
+pub spec fn share_a_student(fair: Fair, a: Size, b: Size) -> Bool {
+  a < fair.projects.size
+    and (any student in fair.projects[a].students { is_on(fair, student.name, b) })
+}
+
+// Whether two visits book a judge, a project or a student twice in a slot, or send a judge to a
+// project twice.
+pub spec fn clash(fair: Fair, a: Visit, b: Visit) -> Bool {
   (a.judge == b.judge and a.slot == b.slot)
     or (a.project == b.project and a.slot == b.slot)
+    or (share_a_student(fair, a.project, b.project) and a.slot == b.slot)
     or (a.judge == b.judge and a.project == b.project)
 }
 
@@ -30,7 +42,7 @@ pub spec fn clash(a: Visit, b: Visit) -> Bool {
 pub spec fn keeps_rules(fair: Fair, visits: [Visit]) -> Bool {
   (every visit in visits { is_allowed(fair, visit) })
     and (every i in 0..visits.size {
-      every j in 0..i { not clash(visits[i], visits[j]) }
+      every j in 0..i { not clash(fair, visits[i], visits[j]) }
     })
     and (every j in 0..fair.judges.size {
       visits.count(visit => visit.judge == j) <= fair.judges[j].max_reviews
@@ -58,6 +70,22 @@ pub proof fn nobody_is_booked_twice_at_once(
 ) {
   require are_in_sequence(fair.slots), keeps_rules(fair, visits), j < i < visits.size
   require visits[i].judge == visits[j].judge or visits[i].project == visits[j].project
+  claim if fair.slots.get(visits[i].slot) is some(a) and fair.slots.get(visits[j].slot) is some(b) {
+    not (a.covers(ms) and b.covers(ms))
+  }
+}
+
+// Whatever projects a student is on, no two judges expect them at one moment on the clock.
+pub proof fn no_student_is_due_twice_at_once(
+  fair: Fair,
+  visits: [Visit],
+  student: Str,
+  i: Size,
+  j: Size,
+  ms: Int,
+) {
+  require are_in_sequence(fair.slots), keeps_rules(fair, visits), j < i < visits.size
+  require is_on(fair, student, visits[i].project), is_on(fair, student, visits[j].project)
   claim if fair.slots.get(visits[i].slot) is some(a) and fair.slots.get(visits[j].slot) is some(b) {
     not (a.covers(ms) and b.covers(ms))
   }
@@ -154,7 +182,7 @@ fn check_visit(fair: Fair, visit: Visit) -> Bool {
 }
 
 pub fn clashes(a: Visit, b: Visit) -> Bool {
-  claim result == clash(a, b)
+  claim every fair: Fair { result == clash(fair, a, b) }
 
   Int(a.judge == b.judge) + Int(a.project == b.project) + Int(a.slot == b.slot) >= 2
 }

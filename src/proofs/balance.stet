@@ -6,7 +6,7 @@ spec fn can_take_over(fair: Fair, visits: [Visit], visit: Visit, other: Visit) -
     and other.project == visit.project
     and rules.workload(visits, other.judge) + 2 <= rules.workload(visits, visit.judge)
     and rules.workload(visits, other.judge) < fair.judges[other.judge].max_reviews
-    and (every kept in visits { kept == visit or not rules.clash(other, kept) })
+    and (every kept in visits { kept == visit or not rules.clash(fair, other, kept) })
 }
 
 spec fn is_settled(fair: Fair, visits: [Visit], visit: Visit) -> Bool {
@@ -19,7 +19,7 @@ proof fn replacement_has_room(fair: Fair, visits: [Visit], at: Int, other: Visit
   require rules.keeps_rules(fair, visits.with_item_at(at, other))
   claim rules.is_allowed(fair, other)
   claim rules.workload(visits, other.judge) < fair.judges[other.judge].max_reviews
-  claim every kept in visits { kept == visits[at] or not rules.clash(other, kept) }
+  claim every kept in visits { kept == visits[at] or not rules.clash(fair, other, kept) }
 }
 
 // A round may reorder the visits, so `before` and `after` needn't be the same list.

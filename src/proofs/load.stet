@@ -173,6 +173,39 @@ proof fn reading_is_true(fair: Fair, rows: reading.Rows, names: Names, students:
   }
 }
 
+proof fn teams_match(fair: Fair, rows: reading.Rows, students: [Student], a: Size, b: Size) {
+  require a < fair.projects.size, b < fair.projects.size, fair.projects.size == rows.projects.size
+  require students.size == rows.students.size
+  require every at, student in students { student.name == rows.students[at].text("student") }
+  require is_team(fair.projects[a].students, rows.projects[a], students)
+  require is_team(fair.projects[b].students, rows.projects[b], students)
+  claim rules.share_a_student(fair, a, b)
+    == rows.show_shared_student(rows.projects[a], rows.projects[b])
+
+  prove every at, student in students {
+    fair.projects[a].students.has(student)
+      == rows.projects[a].lists("students", rows.students[at].text("student"))
+  }
+
+  prove every at, student in students {
+    rules.is_on(fair, student.name, b)
+      == rows.projects[b].lists("students", rows.students[at].text("student"))
+  }
+}
+
+proof fn sharing_is_true(fair: Fair, rows: reading.Rows, names: Names, students: [Student]) {
+  require is_all_read(fair, rows, names, students)
+  claim rows.describe_sharing(fair)
+
+  prove every a, first in rows.projects {
+    every b, second in rows.projects {
+      rules.share_a_student(fair, a, b) == rows.show_shared_student(first, second)
+    }
+  } by {
+    teams_match(fair, rows, students, a, b)
+  }
+}
+
 proof fn known_is_introduced(names: [Text], rows: [Row], column: Str, name: Str) {
   require are_names(names, rows, column), sheet.is_among(name, names)
   claim reading.is_introduced(name, rows, column)
