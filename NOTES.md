@@ -1,9 +1,6 @@
 # Notes
 
 ## Open questions
-- **Can a student be on two projects?** The spec doesn't say. It's allowed, and the two projects
-  may be visited in the same slot, since only judges and projects can be "booked twice". To keep
-  them apart, give them different slots.
 - **Should slots at night be refused?** They aren't, so `1:00` for one in the afternoon is put first,
   as 01:00, and isn't seen to overlap 12:50-13:10.
 
@@ -11,7 +8,8 @@
 1. Nobody reviews a project if they share a school with any of its students, are related to one or
    have mentored one, however short of judges the fair is.
 2. Every project gets exactly its number of reviews, from different judges who know its subject.
-3. No judge or project is booked twice at once, or in a slot that they can't attend.
+3. No judge or project is booked twice at once, or in a slot that they can't attend. No student
+   is due at two projects in one slot, even as one of a team.
 4. No judge gets more reviews than their maximum.
 5. A fair is called impossible only if no schedule exists, and then the projects and shortages in
    the way are named. A search that gives up says that it gave up.

@@ -36,6 +36,7 @@ Put six CSV files in a folder, in UTF-8 and with commas between cells. Copy exam
 - List each school once. Two whose names differ only in spaces, punctuation or accents on Latin
   letters, such as "St. Mary's" and "St Marys", are refused. Digits count. "Saint Mary's" isn't
   caught, and would hide a conflict. Other files still need the spelling that's listed.
+- A student may be on several projects, which are then never visited in the same slot.
 - Any file may also have a `notes` column, which is ignored. Other columns are refused.
 
 ## When there's no schedule
@@ -63,6 +64,7 @@ If the files are accepted, these are proved (src/reading.stet, src/load.stet):
 - The fair has a slot, judge or project for each row, with the subjects, slots and numbers in it.
 - A judge has a conflict with a project exactly when the rows give them a school or a tie in common
   with one of its students.
+- Two projects share a student exactly when both of their rows list one.
 - Every school, student and judge that a row names is in its own file. A slip that spells another
   listed name can't be noticed.
 - No two schools' names are equal once spaces, punctuation and accents on Latin letters are taken
@@ -76,6 +78,7 @@ exactly the schedules that keep them (src/rules.stet):
   have mentored one.
 - Every project gets exactly its number of reviews, from different judges who know its subject.
 - No judge or project is booked twice in a slot, or in one that they can't attend.
+- No student is due at two projects in one slot, even as one of a team.
 - No judge goes over their maximum.
 
 These are proved, and need no check:

@@ -97,5 +97,6 @@ fn has_room(fair: Fair, board: Board, visit: Visit) -> Bool {
 
   board.workload(visit.judge) < fair.judges[visit.judge].max_reviews
     and board.host(visit.judge, visit.slot) is none
-    and not board.by_project[visit.project].any(other => rules.clashes(visit, other))
+    and not board.by_project[visit.project].any(other => rules.clashes(fair, visit, other))
+    and not board.rival_visits(visit.project).any(other => rules.clashes(fair, visit, other))
 }

@@ -1,5 +1,5 @@
 import ./fair { Judge }
-import ./samples { fair_of, judge, project, visit }
+import ./samples { fair_of, judge, project, share, visit }
 
 const day: [Size; 6] = [0, 1, 2, 3, 4, 5]
 
@@ -22,4 +22,11 @@ test "a judge's maximum and slots come first" {
 
 test "a conflict comes first" {
   expect workloads_with([Judge { ..judge("Bob", day, 6), schools: ["North"] }]) == [6, 0]
+}
+
+test "a review isn't moved to a slot in which its student is at another project" {
+  judges = [judge("Ann", [0, 1], 2), judge("Bob", [0], 2)]
+  var fair = fair_of(2, judges, [project("Bees", [0, 1], 1), project("Ants", [0], 1)])
+  share(edit fair, "Ada", 0, 1)
+  expect balance(fair, [visit(0, 0, 1), visit(0, 1, 0)]) == [visit(0, 0, 1), visit(1, 1, 0)]
 }

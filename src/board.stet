@@ -3,10 +3,12 @@ part proofs/board
 
 import ./fair { Fair, Visit }
 import ./rules
+import ./sharing
 
 pub type Board {
   slot_count: Size,
-  hosts: List<Size?>,  // For each judge and slot, the project that the judge is at.
+  hosts: List<Size?>,        // For each judge and slot, the project that the judge is at.
+  rivals: List<List<Size>>,  // For each project, the others that its students are on.
   pub readonly by_judge: List<List<Visit>>,
   pub readonly by_project: List<List<Visit>>,
 }
@@ -52,6 +54,7 @@ pub fn Board.new(fair: Fair) -> Board {
   Board {
     slot_count: fair.slots.size,
     hosts: List.filled(fair.judges.size * fair.slots.size, none),
+    rivals: sharing.rivals(fair, fair.every_project()),
     by_judge: List.filled(fair.judges.size, List<Visit>()),
     by_project: List.filled(fair.projects.size, List<Visit>()),
   }
@@ -66,6 +69,13 @@ pub fn Board.host(self, judge: Size, slot: Size) -> Size? {
 }
 
 pub fn Board.workload(self, judge: Size) -> Size { @by_judge[judge].size }
+
+// Returns the visits that keep this project's students at their other projects.
+pub fn Board.rival_visits(self, project: Size) -> List<Visit> {
+  claim every visit in result { @has(visit) }
+
+  @rivals[project].flat_map(rival => @by_project[rival])
+}
 
 pub fn Board.book(edit self, visit: Visit) {
   require @host(visit.judge, visit.slot) is none

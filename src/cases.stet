@@ -3,6 +3,7 @@
 import ./fair { Fair, Visit }
 import ./flows { Relaxation }
 import ./rules
+import ./sharing
 import ./shortage { Limit }
 
 // The work that a case takes, and that each of its open visits adds.
@@ -18,8 +19,9 @@ spec fn Case.includes(self, visits: [Visit]) -> Bool {
     and (every visit in @skipped { not visits.has(visit) })
 }
 
-fn Case.allows(self, visit: Visit) -> Bool {
-  not @skipped.has(visit) and @made.all(made => made == visit or not rules.clashes(made, visit))
+fn Case.allows(self, fair: Fair, visit: Visit) -> Bool {
+  not @skipped.has(visit)
+    and @made.all(made => made == visit or not rules.clashes(fair, made, visit))
 }
 
 fn Case.open_visits(self, fair: Fair, projects: [Size], possible: [Visit]) -> List<Visit> {
@@ -33,7 +35,7 @@ fn Case.open_visits(self, fair: Fair, projects: [Size], possible: [Visit]) -> Li
     }
   }
 
-  possible.filter(visit => @allows(visit))
+  possible.filter(visit => @allows(fair, visit))
 }
 
 // Decides whether these projects could all get their reviews if the others were dropped. It takes
@@ -43,6 +45,7 @@ pub fn search(fair: Fair, projects: [Size], edit work: Int) -> Verdict {
   claim if result is :refuted { rules.cannot_be_served(fair, projects) }
 
   possible = rules.visits_to(fair, projects)
+  rivals = sharing.rivals(fair, projects)
   var pending: List<Case> = [Case {}]
   while not pending.is_empty() {
     // No case that has a schedule in it is ever dropped.
@@ -61,7 +64,7 @@ pub fn search(fair: Fair, projects: [Size], edit work: Int) -> Verdict {
     needed = listing + case_work + open.size * visit_work + possible.size * depth
     if needed > work { return :unknown }
     work -= needed
-    match examine(fair, projects, open) {
+    match examine(fair, projects, rivals, open) {
       :dead_end => {}
       :served(visits) => return :served(visits)
       :split(visit) => {
@@ -76,7 +79,7 @@ pub fn search(fair: Fair, projects: [Size], edit work: Int) -> Verdict {
 
 type Finding = dead_end | served(List<Visit>) | split(Visit)
 
-fn examine(fair: Fair, projects: [Size], open: [Visit]) -> Finding {
+fn examine(fair: Fair, projects: [Size], rivals: [List<Size>], open: [Visit]) -> Finding {
   claim if result is :dead_end {
     every visits: List<Visit> {
       not (rules.serves(fair, projects, visits) and shortage.stays_within(open, projects, visits))
@@ -93,7 +96,7 @@ fn examine(fair: Fair, projects: [Size], open: [Visit]) -> Finding {
         return :dead_end
       }
       :enough(visits) => {
-        clashing = clashing_visits(visits)
+        clashing = clashing_visits(visits, rivals)
         if clashing.is_empty() { return :served(visits) }
         contested.append(clashing)
       }
@@ -107,7 +110,7 @@ fn examine(fair: Fair, projects: [Size], open: [Visit]) -> Finding {
   :split(contested.min_by(visit => choices[visit.project]) else panic("some visits clash"))
 }
 
-fn clashing_visits(visits: [Visit]) -> List<Visit> {
+fn clashing_visits(visits: [Visit], rivals: [List<Size>]) -> List<Visit> {
   var uses = Map<Limit, Int>()
   for visit in visits {
     for limit in shortage.limits_on(visit) {
@@ -115,7 +118,8 @@ fn clashing_visits(visits: [Visit]) -> List<Visit> {
     }
   }
 
-  visits.filter(
-    visit => shortage.limits_on(visit).any(limit => uses.get(limit) is some(n) and n > 1)
-  )
+  visits.filter(visit => {
+    shortage.limits_on(visit).any(limit => uses.get(limit) is some(n) and n > 1)
+      or rivals[visit.project].any(rival => uses.has(:project_slot(rival, visit.slot)))
+  })
 }

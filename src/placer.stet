@@ -12,6 +12,9 @@ const blind_odds = 2_000
 // The work that a booking takes, beyond the one unit for each visit that's considered.
 const booking_work = 30
 
+// A visit takes one more unit to consider for this many visits to its students' other projects.
+const rival_visits_per_unit = 16
+
 type Choice { visit: Visit, last_booked: Int = 0 }
 
 pub type Placer {
@@ -42,8 +45,9 @@ pub fn Placer.run(edit self, fair: Fair, work: Int) -> Bool {
   while not @waiting.is_empty() and done < work {
     at = @rng.below(@waiting.size)
     project = @waiting[at]
-    done += booking_work + @choices[project].size
-    if @choose(fair, project) is some(choice) {
+    elsewhere = @board.rival_visits(project)
+    done += booking_work + @choices[project].size * (1 + elsewhere.size / rival_visits_per_unit)
+    if @choose(fair, project, elsewhere) is some(choice) {
       _ = @waiting.swap_remove(at)
       @book(fair, project, choice)
     }
@@ -56,10 +60,10 @@ pub fn Placer.short_projects(self) -> List<Size> { Set.of(@waiting).keys().sorte
 
 // Prefers a free visit, from the least busy judge. Next best is one that bumps the fewest others,
 // and of those the one that was tried longest ago, so that the search doesn't go in circles.
-fn Placer.choose(edit self, fair: Fair, project: Size) -> Size? {
+fn Placer.choose(edit self, fair: Fair, project: Size, elsewhere: [Visit]) -> Size? {
   var best: Size? = none, best_rank = (Int.max_value(), 0)
   for at, choice in @choices[project] {
-    bumped = count_bumped(fair, @board, choice.visit) else continue
+    bumped = count_bumped(fair, @board, choice.visit, elsewhere) else continue
     tie_break = if bumped == 0 { @board.workload(choice.visit.judge) } else { choice.last_booked }
     if (bumped, tie_break) < best_rank {
       best = at
@@ -71,14 +75,17 @@ fn Placer.choose(edit self, fair: Fair, project: Size) -> Size? {
   @bumps[project] += 1
   if best is not none and @rng.below(blind_odds) == 0 {
     blind = @rng.below(@choices[project].size)
-    if count_bumped(fair, @board, @choices[project][blind].visit) is not none { return blind }
+    if count_bumped(fair, @board, @choices[project][blind].visit, elsewhere) is not none {
+      return blind
+    }
   }
 
   best
 }
 
 // Returns how many visits would have to make way for this one, or none if it's booked already.
-fn count_bumped(fair: Fair, board: Board, visit: Visit) -> Int? {
+// `elsewhere` has the visits to its students' other projects.
+fn count_bumped(fair: Fair, board: Board, visit: Visit, elsewhere: [Visit]) -> Int? {
   host = board.host(visit.judge, visit.slot)
   if host == visit.project { return none }
   var of_judge = Int(host is not none), of_others = 0
@@ -87,14 +94,15 @@ fn count_bumped(fair: Fair, board: Board, visit: Visit) -> Int? {
     of_others += Int(other.slot == visit.slot)
   }
 
+  of_others += elsewhere.count(other => other.slot == visit.slot and other.judge != visit.judge)
   is_full = board.workload(visit.judge) == fair.judges[visit.judge].max_reviews
   max(of_judge, Int(is_full)) + of_others
 }
 
 fn Placer.book(edit self, fair: Fair, project: Size, choice: Size) {
   visit = @choices[project][choice].visit
-  for other in @board.by_project[project].filter(other => rules.clashes(visit, other)) {
-    @bump(other)
+  for other in @board.by_project[project] + @board.rival_visits(project) {
+    if rules.clashes(fair, visit, other) { @bump(other) }
   }
 
   if @board.host(visit.judge, visit.slot) is some(host) { @bump(Visit { ..visit, project: host }) }

@@ -181,10 +181,19 @@ fn check_visit(fair: Fair, visit: Visit) -> Bool {
   may_review(judge, project) and judge.slots.has(visit.slot) and project.slots.has(visit.slot)
 }
 
-pub fn clashes(a: Visit, b: Visit) -> Bool {
-  claim every fair: Fair { result == clash(fair, a, b) }
+fn have_a_student_in_common(fair: Fair, a: Size, b: Size) -> Bool {
+  claim result == share_a_student(fair, a, b)
+
+  first = fair.projects.get(a) else return false
+  second = fair.projects.get(b) else return false
+  first.students.any(student => second.students.any(other => other.name == student.name))
+}
+
+pub fn clashes(fair: Fair, a: Visit, b: Visit) -> Bool {
+  claim result == clash(fair, a, b)
 
   Int(a.judge == b.judge) + Int(a.project == b.project) + Int(a.slot == b.slot) >= 2
+    or (a.slot == b.slot and have_a_student_in_common(fair, a.project, b.project))
 }
 
 pub fn check_schedule(fair: Fair, visits: [Visit]) -> Bool {
@@ -193,7 +202,7 @@ pub fn check_schedule(fair: Fair, visits: [Visit]) -> Bool {
   for i, visit in visits {
     if not check_visit(fair, visit) { return false }
     for j in 0..i {
-      if clashes(visit, visits[j]) { return false }
+      if clashes(fair, visit, visits[j]) { return false }
     }
   }
 

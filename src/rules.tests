@@ -52,3 +52,10 @@ test "a project can be visited in the slots that it shares with a judge" {
   expect possible_visits(two_by_two(), 0)
     == [visit(0, 0, 0), visit(0, 0, 1), visit(1, 0, 0), visit(1, 0, 1), visit(1, 0, 3)]
 }
+
+test "the check refuses two visits at once to a student, even as one of a team" {
+  var fair = two_by_two()
+  fair.projects[1].students.push(fair.projects[0].students[0])
+  expect not check_schedule(fair, good_visits())
+  expect check_schedule(fair, [visit(0, 0, 0), visit(1, 0, 3), visit(0, 1, 1)])
+}

@@ -100,6 +100,13 @@ pub fn tight_fair(seed: u64, slot_count: Size, size: Size, slack: F64) -> Fair {
   fair_of(slot_count, judges, projects)
 }
 
+// Puts one more student on both projects.
+pub fn share(edit fair: Fair, name: Str, a: Size, b: Size) {
+  for at in [a, b] {
+    fair.projects[at].students.push_unique(Student { name, schools: ["North"] })
+  }
+}
+
 // A fair with no schedule and no shortage. Ants needs both judges, so it takes Bob's only review in
 // S0, and Ann in S1. That leaves Bees with neither.
 pub fn deadlocked_fair() -> Fair {
