@@ -28,6 +28,8 @@
   review can go to a judge who has at least two fewer. That isn't always the most even schedule.
 - The same files and `--effort` always give the same output. With `--effort 0`, it only looks for
   shortages.
+- No two shortages in a report share a project. A student's is looked for last, so another shortage
+  of the same projects hides it until that's mended.
 - A deadlock is narrowed to the projects at fault with the effort that's left. If that runs out,
   others are named along with them.
 - All three kinds of answer go to standard output. Only mistakes go to standard error, and reading

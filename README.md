@@ -50,6 +50,9 @@ If Mr. Ruiz had mentored Dev Shah in the example, the report would have:
       Judges of the subject who can't help:
         Mr. Ruiz, for Paper Bridges: mentored Dev Shah
 
+A student whose projects need more reviews than they have slots is a shortage too, with a limit such
+as `2 reviews: Ada can see one judge per slot, in A, B`.
+
 Maximum flows find such shortages. If there are none, a local search looks for a schedule, taking
 turns with a complete search that tries to rule one out for the hardest projects. A fair of 1,500
 projects, 700 judges, 24 slots and 20 subjects takes about 2 seconds and 150 MB. If every judge can

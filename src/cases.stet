@@ -1,7 +1,7 @@
 // A complete search, for the fairs that have no schedule although no shortage shows it. It splits
 // the possibilities in two, by whether some visit is made, until each case has a shortage.
 import ./fair { Fair, Visit }
-import ./flows { Relaxation }
+import ./flows
 import ./rules
 import ./sharing
 import ./shortage { Limit }
@@ -87,7 +87,7 @@ fn examine(fair: Fair, projects: [Size], rivals: [List<Size>], open: [Visit]) ->
   }
 
   var contested = List<Visit>()
-  for relaxation in Relaxation.all {
+  for relaxation in flows.general_relaxations {
     match flows.relax(fair, projects, open, relaxation) {
       :short(shortages) => {
         found = shortages[0]

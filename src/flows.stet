@@ -1,26 +1,31 @@
 // Finds shortages with maximum flows. Scheduling is a hard problem, but it becomes a flow problem
 // if any one of the three rules against clashes is ignored. Reviews flow from each project, through
 // the other two kinds of limit, to a judge's workload. If too few get through, the limits at the
-// narrowest place are a shortage.
+// narrowest place are a shortage. Those flows ignore students, so each student who is on several
+// projects gets one more, through just those projects' judges and the student's own slots.
 import graph
 import ./fair { Fair, Visit }
 import ./rules
+import ./sharing { Shared }
 import ./shortage { Limit, Shortage }
 
-// The rule that's ignored.
-pub type Relaxation = pairings | judge_slots | project_slots
+// The rule that's ignored, or the student whose time counts in place of the judges'.
+pub type Relaxation = pairings | judge_slots | project_slots | student(Text)
+
+pub const general_relaxations: List<Relaxation> = [:pairings, :judge_slots, :project_slots]
 
 pub type Answer =
   | short(List<Shortage>)  // At least one, and no two share a project.
   | enough(List<Visit>)    // Every review is given, but the visits may break the ignored rule.
 
-// Returns the limits that a visit flows through: first on the project's side, and then the judge's.
+// Returns the limits that a visit flows through: first its project's own, and then a shared one.
 fn Relaxation.limits_on(self, visit: Visit) -> (Limit, Limit) {
   Visit { judge, project, slot } = visit
   match self {
     :pairings => (:project_slot(project, slot), :judge_slot(judge, slot))
     :judge_slots => (:project_slot(project, slot), :pairing(judge, project))
     :project_slots => (:pairing(judge, project), :judge_slot(judge, slot))
+    :student(name) => (:pairing(judge, project), :student_slot(name, slot))
   }
 }
 
@@ -66,7 +71,9 @@ fn Pipes.add_visit(edit self, fair: Fair, visit: Visit, relaxation: Relaxation) 
   }
 
   (far, is_far_new) = @node_for(far_limit)
-  if is_far_new {
+  if is_far_new and relaxation is :student(_) {
+    @connect(far, sink, far_limit.capacity(fair))
+  } else if is_far_new {
     workload = Limit.workload(visit.judge)
     (judge, is_judge_new) = @node_for(workload)
     if is_judge_new { @connect(judge, sink, workload.capacity(fair)) }
@@ -85,6 +92,7 @@ fn Pipes.project_node(self, project: Size) -> Size {
 fn Pipes.bottleneck(self, flow: graph.Flow, visit: Visit, relaxation: Relaxation) -> Limit {
   (near, far) = relaxation.limits_on(visit)
   if not @is_reached(flow, near) { return near }
+  if relaxation is :student(_) { return far }
   if @is_reached(flow, :workload(visit.judge)) { :workload(visit.judge) } else { far }
 }
 
@@ -132,6 +140,14 @@ pub fn relax(fair: Fair, projects: [Size], open: [Visit], relaxation: Relaxation
   :short(shortages.values())
 }
 
+// Returns the shortages that come of the student's having to be at all these projects.
+pub fn student_shortages(fair: Fair, busy: Shared, open: [Visit]) -> List<Shortage> {
+  match relax(fair, busy.projects, open, :student(busy.student)) {
+    :short(shortages) => shortages
+    :enough(_) => []
+  }
+}
+
 // Returns shortages that share no project. If there are none, there may still be no schedule.
 pub fn find_shortages(fair: Fair) -> List<Shortage> {
   // A project that's short even by itself is the easiest to explain. It can't meet a judge's other
@@ -142,11 +158,20 @@ pub fn find_shortages(fair: Fair) -> List<Shortage> {
     if relax(fair, [project], open, :judge_slots) is :short(own) { found.append(own) }
   }
 
-  for relaxation in Relaxation.all {
+  for relaxation in general_relaxations {
     named = Set.of(found.flat_map(shortage => shortage.projects))
     rest = fair.every_project().filter(project => not named.has(project))
     open = rules.visits_to(fair, rest)
     if relax(fair, rest, open, relaxation) is :short(shared) { found.append(shared) }
+  }
+
+  var taken = Set.of(found.flat_map(shortage => shortage.projects))
+  for busy in sharing.among(fair, fair.every_project()) {
+    left = Shared { ..busy, projects: busy.projects.filter(project => not taken.has(project)) }
+    for own in student_shortages(fair, left, rules.visits_to(fair, left.projects)) {
+      taken.extend(own.projects)
+      found.push(own)
+    }
   }
 
   found

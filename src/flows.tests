@@ -1,5 +1,5 @@
 import ./fair { Judge, Project }
-import ./samples { fair_of, judge, project, tight_fair }
+import ./samples { fair_of, judge, project, share, tight_fair }
 
 fn shortages_in(judges: [Judge], projects: [Project]) -> List<Shortage> {
   fair = fair_of(3, judges, projects)
@@ -47,4 +47,15 @@ test "a fair with nothing to spare has no shortage, until a judge takes one revi
   found = find_shortages(fair)
   expect not found.is_empty()
   for one in found { expect one.holds(fair, rules.visits_to(fair, one.projects)) }
+}
+
+test "a student's shortage names just the projects that compete for their slots" {
+  judges = ["Ann", "Bob"].map(name => judge(name, [0, 1, 2], 9))
+  projects = [project("Ants", [0, 1], 2), project("Bees", [2], 1), project("Cats", [1], 1)]
+  var fair = fair_of(3, judges, projects)
+  share(edit fair, "Ada", 0, 1)
+  expect find_shortages(fair).is_empty()
+  for name in ["Ada", "Ben"] { share(edit fair, name, 0, 2) }
+  expect find_shortages(fair)
+    == [Shortage { projects: [0, 2], limits: [:student_slot("Ada", 0), :student_slot("Ada", 1)] }]
 }

@@ -203,3 +203,25 @@ test "the complete search agrees with the model by itself" (seed: u64) {
     :unknown => panic("gave up")
   }
 }
+
+test "a student with more reviews than slots is a shortage without any search" {
+  var overbooked = 0
+  for seed in 0..2_000 {
+    var fair = random_fair(u64(seed), true)
+    if seed % 2 == 0 {
+      // With judges to spare, only the student's slots can be what's short.
+      spare = Judge { name: "J", subjects: ["art", "biology"], slots: [0, 1, 2, 3], max_reviews: 4 }
+      fair.judges = List.filled(4, spare)
+    }
+
+    for name in ["Ada", "Ben", "Cleo"] {
+      own = fair.every_project().filter(p => is_on(fair, name, p)).map(p => fair.projects[p])
+      if own.sum(one => Int(one.reviews)) > Set.of(own.flat_map(one => one.slots)).size {
+        expect solver.solve(fair, 0) is :short(_)
+        overbooked += 1
+      }
+    }
+  }
+
+  expect overbooked > 500
+}

@@ -126,7 +126,10 @@ fn apply_limit(fair: Fair, limit: Str, edit offers: List<Visit>) -> Int {
 
   if match_fields(limit, "* can see one judge per slot, in *") is some([name, listed]) {
     slots = slots_called(fair, listed)
-    offers.retain(offer => offer.project != project_called(fair, name) or not slots.has(offer.slot))
+    busy =
+      fair.every_project().filter(p => fair.projects[p].name == name or model.is_on(fair, name, p))
+    expect not busy.is_empty()
+    offers.retain(offer => not busy.has(offer.project) or not slots.has(offer.slot))
     return slots.size
   }
 

@@ -146,7 +146,8 @@ fn section(heading: Str, lines: [Text]) -> List<Text> {
 
 fn need(project: Project) -> Text { "{title(project)} needs {reviews(project.reviews)}" }
 
-// Limits of one kind on one judge or project share a line, which begins with what they add up to.
+// Limits of one kind on one judge, project or student share a line, which begins with what they add
+// up to.
 fn limit_lines(fair: Fair, limits: [Limit]) -> List<Text> {
   if limits.is_empty() { return ["No judge can visit."] }
   var lines = List<Text>()
@@ -160,11 +161,12 @@ fn limit_lines(fair: Fair, limits: [Limit]) -> List<Text> {
 }
 
 // Returns the key of the limit's line, and its place in that line.
-table order(limit: Limit) -> ((Int, Int), Int) {
-  :workload(judge)             => ((0, judge), 0)
-  :judge_slot(judge, slot)     => ((1, judge), slot)
-  :pairing(judge, project)     => ((2, judge), project)
-  :project_slot(project, slot) => ((3, project), slot)
+table order(limit: Limit) -> ((Int, Int, Text), Int) {
+  :workload(judge)             => ((0, judge, ""), 0)
+  :judge_slot(judge, slot)     => ((1, judge, ""), slot)
+  :pairing(judge, project)     => ((2, judge, ""), project)
+  :project_slot(project, slot) => ((3, project, ""), slot)
+  :student_slot(student, slot) => ((4, 0, student), slot)
 }
 
 // Returns how the limit's line begins, and the limit's own part of it.
@@ -177,6 +179,8 @@ fn wording(fair: Fair, limit: Limit) -> (Text, Text) {
       ("{fair.judges[judge].name} can give only one review to ", fair.projects[project].name)
     :project_slot(project, slot) =>
       ("{fair.projects[project].name} can see one judge per slot, in ", fair.slots[slot].name)
+    :student_slot(student, slot) =>
+      ("{student} can see one judge per slot, in ", fair.slots[slot].name)
   }
 }
 

@@ -44,11 +44,13 @@ test "a name can't forge a line or drive the terminal" {
 
 test "a shortage lists its projects and each kind of limit" {
   judges = [judge("Ann", [0], 2), judge("Bob", [0, 1], 9), judge("Cy", [0], 9)]
-  fair = fair_of(2, judges, [project("Ants", [0, 1], 4), project("Bees", [0, 1], 3)])
+  fair = fair_of(2, judges, [project("Ants", [0, 1], 6), project("Bees", [0, 1], 3)])
   limits: List<Limit> = [
+    :student_slot("Ants's student", 1),
     :judge_slot(1, 1),
     :project_slot(1, 0),
     :pairing(2, 0),
+    :student_slot("Ants's student", 0),
     :workload(0),
     :judge_slot(1, 0),
   ]
@@ -56,15 +58,16 @@ test "a shortage lists its projects and each kind of limit" {
     IMPOSSIBLE: no schedule exists. Each shortage below is enough to rule one out,
     and mending them may bring others to light.
 
-    Shortage 1: 7 reviews are needed, but at most 6 can be given.
+    Shortage 1: 9 reviews are needed, but at most 8 can be given.
       Projects:
-        Ants (biology) needs 4 reviews
+        Ants (biology) needs 6 reviews
         Bees (biology) needs 3 reviews
       What limits them:
         2 reviews: the maximum workload of Ann
         2 reviews: Bob can see one project per slot, in S0, S1
         1 review: Cy can give only one review to Ants
         1 review: Bees can see one judge per slot, in S0
+        2 reviews: Ants's student can see one judge per slot, in S0, S1
 
     """
 }

@@ -10,37 +10,41 @@ pub type Limit =
   | pairing(judge: Size, project: Size)      // A judge reviews a project only once.
   | judge_slot(judge: Size, slot: Size)      // A judge sees one project at a time.
   | project_slot(project: Size, slot: Size)  // A project sees one judge at a time.
+  | student_slot(student: Text, slot: Size)  // So does a student, whatever projects they're on.
 
 pub data Shortage { projects: List<Size>, limits: List<Limit> }
 
-spec fn counts_against(limit: Limit, visit: Visit) -> Bool {
+spec fn counts_against(fair: Fair, limit: Limit, visit: Visit) -> Bool {
   match limit {
     :workload(judge) => visit.judge == judge
     :pairing(judge, project) => visit.judge == judge and visit.project == project
     :judge_slot(judge, slot) => visit.judge == judge and visit.slot == slot
     :project_slot(project, slot) => visit.project == project and visit.slot == slot
+    :student_slot(student, slot) => rules.is_on(fair, student, visit.project) and visit.slot == slot
   }
 }
 
-spec fn is_limited(limits: [Limit], visit: Visit) -> Bool {
-  any limit in limits { counts_against(limit, visit) }
+spec fn is_limited(fair: Fair, limits: [Limit], visit: Visit) -> Bool {
+  any limit in limits { counts_against(fair, limit, visit) }
 }
 
 // Every visit that the projects could get counts against one of the limits.
 pub spec fn Shortage.is_explained(self, fair: Fair) -> Bool {
   every visit: Visit {
-    if @projects.has(visit.project) and rules.is_allowed(fair, visit) { is_limited(@limits, visit) }
+    if @projects.has(visit.project) and rules.is_allowed(fair, visit) {
+      is_limited(fair, @limits, visit)
+    }
   }
 }
 
 pub fn Limit.capacity(self, fair: Fair) -> Size {
   match self {
     :workload(judge) => fair.judges.get(judge)?.max_reviews else 0
-    :pairing(_, _) | :judge_slot(_, _) | :project_slot(_, _) => 1
+    :pairing(_, _) | :judge_slot(_, _) | :project_slot(_, _) | :student_slot(_, _) => 1
   }
 }
 
-// Returns the limits that a visit counts against.
+// Returns the limits that a visit counts against, apart from its students'.
 pub fn limits_on(visit: Visit) -> [Limit; 4] {
   [
     :workload(visit.judge),
@@ -100,12 +104,15 @@ pub fn Shortage.holds(self, fair: Fair, open: [Visit]) -> Bool {
   limits = Set.of(@limits)
   for at, visit in open {
     invariant every seen in open[..at] {
-      if @projects.has(seen.project) { is_limited(@limits, seen) }
+      if @projects.has(seen.project) { is_limited(fair, @limits, seen) }
     }
 
-    if projects.has(visit.project) and not limits_on(visit).any(limit => limits.has(limit)) {
-      return false
+    if not projects.has(visit.project) or limits_on(visit).any(limit => limits.has(limit)) {
+      continue
     }
+
+    team = fair.projects[visit.project].students
+    if not team.any(student => limits.has(:student_slot(student.name, visit.slot))) { return false }
   }
 
   prove every visits: List<Visit> {

@@ -1,4 +1,4 @@
-import ./samples { fair_of, judge, project }
+import ./samples { fair_of, judge, project, share }
 
 // Ann can give one review and Bob is there for one slot, but the projects need three.
 fn holds(projects: [Size], limits: [Limit]) -> Bool {
@@ -23,4 +23,13 @@ test "it doesn't hold if the limits are enough" {
 test "it can't count a project twice, or one that doesn't exist" {
   expect not holds([0, 0], [:workload(0), :judge_slot(1, 0)])
   expect not holds([0, 1, 2], [:workload(0), :judge_slot(1, 0)])
+}
+
+test "a student's slot only limits the projects that they're on" {
+  judges = [judge("Ann", [0], 1), judge("Bob", [0], 1)]
+  var fair = fair_of(1, judges, [project("Ants", [0], 1), project("Bees", [0], 1)])
+  share(edit fair, "Ada", 0, 1)
+  student = each("Ada", "Ants's student", "Nobody")
+  found = Shortage { projects: [0, 1], limits: [:student_slot(student, 0)] }
+  expect found.holds(fair, rules.visits_to(fair, [0, 1])) == (student == "Ada")
 }

@@ -4,12 +4,12 @@ part of shortage
 // Two visits that count against the same limit of one would clash.
 proof fn limit_is_kept(fair: Fair, limit: Limit, visits: [Visit]) {
   require rules.keeps_rules(fair, visits)
-  claim visits.count(visit => counts_against(limit, visit)) <= limit.capacity(fair)
+  claim visits.count(visit => counts_against(fair, limit, visit)) <= limit.capacity(fair)
 }
 
 proof fn limits_are_kept(fair: Fair, limits: [Limit], visits: [Visit]) {
   require rules.keeps_rules(fair, visits)
-  claim visits.count(visit => is_limited(limits, visit))
+  claim visits.count(visit => is_limited(fair, limits, visit))
     <= limits.sum(limit => limit.capacity(fair))
 
   if limits.size > 0 {
@@ -31,7 +31,7 @@ proof fn needs_are_met(fair: Fair, projects: [Size], visits: [Visit]) {
 proof fn need_fits_limits(fair: Fair, projects: [Size], limits: [Limit], visits: [Visit]) {
   require projects.all_distinct(project => project), rules.serves(fair, projects, visits)
   claim if (every visit in visits {
-    if projects.has(visit.project) { is_limited(limits, visit) }
+    if projects.has(visit.project) { is_limited(fair, limits, visit) }
   }) {
     projects.sum(p => Int(fair.projects[p].reviews)) <= limits.sum(limit => limit.capacity(fair))
   }
