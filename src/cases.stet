@@ -3,8 +3,8 @@
 import ./fair { Fair, Visit }
 import ./flows
 import ./rules
-import ./sharing
-import ./shortage { Limit }
+import ./sharing { Shared }
+import ./shortage { Limit, Shortage }
 
 // The work that a case takes, and that each of its open visits adds.
 const case_work = 2_000
@@ -45,6 +45,7 @@ pub fn search(fair: Fair, projects: [Size], edit work: Int) -> Verdict {
   claim if result is :refuted { rules.cannot_be_served(fair, projects) }
 
   possible = rules.visits_to(fair, projects)
+  shared = sharing.among(fair, projects)
   rivals = sharing.rivals(fair, projects)
   var pending: List<Case> = [Case {}]
   while not pending.is_empty() {
@@ -61,10 +62,11 @@ pub fn search(fair: Fair, projects: [Size], edit work: Int) -> Verdict {
 
     // The first case also pays for listing the visits, which tried every judge for each project.
     listing = if depth == 0 { projects.size * fair.judges.size } else { 0 }
-    needed = listing + case_work + open.size * visit_work + possible.size * depth
+    flow_work = case_work + open.size * visit_work + student_work(fair, shared, open)
+    needed = listing + flow_work + possible.size * depth
     if needed > work { return :unknown }
     work -= needed
-    match examine(fair, projects, rivals, open) {
+    match examine(fair, projects, shared, rivals, open) {
       :dead_end => {}
       :served(visits) => return :served(visits)
       :split(visit) => {
@@ -77,9 +79,29 @@ pub fn search(fair: Fair, projects: [Size], edit work: Int) -> Verdict {
   :refuted
 }
 
+// Returns how many of the open visits each project has.
+fn count_choices(fair: Fair, open: [Visit]) -> List<Int> {
+  var choices = List.filled(fair.projects.size, 0)
+  for visit in open { choices[visit.project] += 1 }
+  choices
+}
+
+// Each shared student adds one flow to a case's three, once their own visits are picked out.
+fn student_work(fair: Fair, shared: [Shared], open: [Visit]) -> Int {
+  if shared.is_empty() { return 0 }
+  choices = count_choices(fair, open)
+  shared.sum(busy => open.size + (case_work + busy.projects.sum(p => choices[p]) * visit_work) / 3)
+}
+
 type Finding = dead_end | served(List<Visit>) | split(Visit)
 
-fn examine(fair: Fair, projects: [Size], rivals: [List<Size>], open: [Visit]) -> Finding {
+fn examine(
+  fair: Fair,
+  projects: [Size],
+  shared: [Shared],
+  rivals: [List<Size>],
+  open: [Visit],
+) -> Finding {
   claim if result is :dead_end {
     every visits: List<Visit> {
       not (rules.serves(fair, projects, visits) and shortage.stays_within(open, projects, visits))
@@ -90,9 +112,7 @@ fn examine(fair: Fair, projects: [Size], rivals: [List<Size>], open: [Visit]) ->
   for relaxation in flows.general_relaxations {
     match flows.relax(fair, projects, open, relaxation) {
       :short(shortages) => {
-        found = shortages[0]
-        is_sound = found.holds(fair, open) and found.projects.all(project => projects.has(project))
-        if not is_sound { panic("a shortage that was found doesn't hold") }
+        confirm(fair, projects, open, shortages[0])
         return :dead_end
       }
       :enough(visits) => {
@@ -103,11 +123,28 @@ fn examine(fair: Fair, projects: [Size], rivals: [List<Size>], open: [Visit]) ->
     }
   }
 
+  // Without this, a student who is a slot short would have every order of their projects tried.
+  for busy in shared {
+    own = open.filter(visit => busy.projects.has(visit.project))
+    if flows.student_shortages(fair, busy, own).first() is some(found) {
+      confirm(fair, projects, open, found)
+      return :dead_end
+    }
+  }
+
   // A visit that clashes with another leaves fewer open whether it's made or skipped, so the search
   // ends. It ends sooner if the project has few other choices.
-  var choices = List.filled(fair.projects.size, 0)
-  for visit in open { choices[visit.project] += 1 }
+  choices = count_choices(fair, open)
   :split(contested.min_by(visit => choices[visit.project]) else panic("some visits clash"))
+}
+
+fn confirm(fair: Fair, projects: [Size], open: [Visit], found: Shortage) {
+  claim every visits: List<Visit> {
+    not (rules.serves(fair, projects, visits) and shortage.stays_within(open, projects, visits))
+  }
+
+  is_sound = found.holds(fair, open) and found.projects.all(project => projects.has(project))
+  if not is_sound { panic("a shortage that was found doesn't hold") }
 }
 
 fn clashing_visits(visits: [Visit], rivals: [List<Size>]) -> List<Visit> {
