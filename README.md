@@ -51,7 +51,9 @@ If Mr. Ruiz had mentored Dev Shah in the example, the report would have:
         Mr. Ruiz, for Paper Bridges: mentored Dev Shah
 
 A student whose projects need more reviews than they have slots is a shortage too, with a limit such
-as `2 reviews: Ada can see one judge per slot, in A, B`.
+as `2 reviews: Ada can see one judge per slot, in A, B`. Where counting can't show what's
+wrong, the report is a deadlock: it lists all that its projects could get, and each student whom
+they share.
 
 Maximum flows find such shortages. If there are none, a local search looks for a schedule, taking
 turns with a complete search that tries to rule one out for the hardest projects. A fair of 1,500
@@ -112,11 +114,11 @@ or the help goes to standard output, and that the exit code matches the answer (
   spellings count as the same name, and that good files are accepted. 500 drawn fairs are typed into
   untidy files and have to read back exactly, down to each team's names and each kind of tie.
 - **From the answer to text:** its first word, the layout of timetables, and the wording of figures,
-  limits and reasons. What's printed for 2,200 drawn fairs is read back and checked against the
+  limits and reasons. What's printed for 4,400 drawn fairs is read back and checked against the
   fair, by trying everything (src/printed.tests). A separate script checks a very large schedule.
 - **That the searches reach an answer,** and that evening out ends. They match trying everything on
-  2,000 small fairs, but the problem is NP-hard, and a fair with almost nothing to spare can end as
+  4,000 small fairs, but the problem is NP-hard, and a fair with almost nothing to spare can end as
   UNDECIDED.
-- **That `--effort` limits the time spent searching,** on four hard fairs (test/large.py, which needs
+- **That `--effort` limits the time spent searching,** on five hard fairs (test/large.py, which needs
   the optimized build of `stet test --thorough --scripts`).
 - **That the same files and `--effort` give the same output.**

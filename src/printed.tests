@@ -213,7 +213,19 @@ fn check_deadlock(fair: Fair, text: Str) {
   }
 
   expect not model.can_serve(fair, projects) and offers == model.offers_to(fair, projects)
+  check_shared_students(fair, projects, text)
   check_reasons(fair, projects, text)
+}
+
+fn check_shared_students(fair: Fair, projects: [Size], text: Str) {
+  var expected = Set<Text>()
+  for student in fair.projects.flat_map(project => project.students) {
+    own = projects.filter(p => model.is_on(fair, student.name, p)).map(p => fair.projects[p].name)
+    if own.size > 1 { expected.add("{student.name}, for {own.join(", ")}") }
+  }
+
+  lines = section(text, "Students who can be at only one project per slot")
+  expect lines.sorted() == expected.keys().sorted()
 }
 
 // Returns the answer that it checked.
@@ -252,6 +264,15 @@ test "that goes for every kind of answer, limit and reason" {
   limits = ["maximum workload", "one project per slot", "one judge per slot", "only one review"]
   reasons = [": shares ", ": related to ", ": mentored ", "no slot in common"]
   for phrase in outcomes[..] + limits + reasons {
+    expect answers.count(text => text.contains(phrase)) >= 20
+  }
+}
+
+test "and for fairs whose projects share students" {
+  var answers = List<Text>()
+  for seed in u64(0)..2_000 { answers.push(check_answer(draw(seed), seed)) }
+  for seed in u64(0)..200 { answers.push(check_answer(draw_with_deadlock(seed), seed)) }
+  for phrase in ["SCHEDULED", "Ada can see one judge per slot", "Students who can be"] {
     expect answers.count(text => text.contains(phrase)) >= 20
   }
 }

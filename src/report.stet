@@ -4,6 +4,7 @@ import time
 import unicode
 import ./fair { Fair, Project, Slot, Visit }
 import ./rules { Conflict }
+import ./sharing
 import ./shortage { Limit, Shortage }
 import ./solver { Outcome }
 
@@ -136,7 +137,15 @@ fn deadlock(fair: Fair, projects: [Size]) -> List<Text> {
     lines.append(section("{need(fair.projects[p])}, and can only get", offers))
   }
 
-  lines + exclusions(fair, projects)
+  lines + shared_students(fair, projects) + exclusions(fair, projects)
+}
+
+fn shared_students(fair: Fair, projects: [Size]) -> List<Text> {
+  lines = sharing.among(fair, projects).map(busy => {
+    "{busy.student}, for {busy.projects.map(p => fair.projects[p].name).join(", ")}"
+  })
+
+  section("Students who can be at only one project per slot", lines)
 }
 
 fn section(heading: Str, lines: [Text]) -> List<Text> {

@@ -1,4 +1,4 @@
-import ./samples { deadlocked_fair, fair_of, judge, project, visit }
+import ./samples { deadlocked_fair, fair_of, judge, project, share, visit }
 
 test "each judge gets a timetable and each project a list, in order of time" {
   judges = [judge("Ann", [0, 1], 2), judge("Bob", [0, 1], 5), judge("Cy", [], 1)]
@@ -115,4 +115,22 @@ test "a deadlock lists all that its projects could get" {
         Bob (at most 1 review in all), in S2
 
     """
+}
+
+test "a deadlock names each student whom its own projects share" {
+  judges = ["Ann", "Bob"].map(name => judge(name, [0, 1], 9))
+  var fair =
+    fair_of(2, judges, ["Ants", "Bees", "Cats", "Dogs"].map(name => project(name, [0, 1], 1)))
+  share(edit fair, "Ada", 0, 1)
+  share(edit fair, "Ben", 1, 2)
+  share(edit fair, "Cleo", 0, 2)
+  share(edit fair, "Dev", 2, 3)
+  expect describe(fair, solver.solve(fair, 100_000_000)).ends_with("""
+        Bob (at most 9 reviews in all), in S0, S1
+      Students who can be at only one project per slot:
+        Ada, for Ants, Bees
+        Cleo, for Ants, Cats
+        Ben, for Bees, Cats
+
+    """)
 }

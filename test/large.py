@@ -2,6 +2,7 @@
 """Runs the built program on a fair as large as an international one, and checks what it prints
 against the files, using none of the program's code."""
 import csv
+import itertools
 import os
 import random
 import re
@@ -87,6 +88,9 @@ def check_schedule(fair, output):
 
     judges = {row[0]: row[1:] for row in fair["judges"]}
     projects = {row[0]: row[1:] for row in fair["projects"]}
+    due = [(student, slot) for _, slot, project in visits for student in projects[project][1]]
+    assert len(set(due)) == len(due)
+
     schools_of = dict(fair["students"])
     ties = {(judge, student) for judge, student, _ in fair["ties"]}
     workloads = Counter(judge for judge, _, _ in visits)
@@ -105,6 +109,26 @@ def test_schedule():
     code, output = run(fair)
     assert code == 0, output[:500]
     check_schedule(fair, output)
+
+
+def share_students(fair, group_size):
+    """Puts the first student of each group of projects on all the others."""
+    for p, project in enumerate(fair["projects"]):
+        if p % group_size:
+            project[2].append(fair["projects"][p - p % group_size][2][0])
+
+
+def test_shared_students():
+    fair = make_fair()
+    share_students(fair, 4)
+    code, output = run(fair)
+    assert code == 0, output[:500]
+    check_schedule(fair, output)
+
+    for project in fair["projects"][4:12]:
+        project[2].append("Student 20a")
+    code, output = run(fair, "--effort", "0")
+    assert code == 1 and "24 reviews: Student 20a can see one judge per slot" in output, output[:500]
 
 
 def test_shortage():
@@ -190,15 +214,31 @@ def crowded_chain():
     return fair
 
 
+def crowded_teams():
+    """Any two of 13 projects share a student, so they need 26 slots, and there are 24."""
+    fair = make_fair()
+    teams = fair["projects"][:13]
+    for team in teams:
+        team[3], team[4] = ["all"], 2
+    for a, b in itertools.combinations(teams, 2):
+        student = f"Student of {a[0]} and {b[0]}"
+        fair["students"].append([student, ["School 0"]])
+        a[2].append(student)
+        b[2].append(student)
+    return fair
+
+
 def test_effort():
     """A unit of effort is very roughly a second. The rest is room for a slow machine."""
-    for make in (chain_among_idle_judges, long_chain, chain_in_a_large_fair, crowded_chain):
+    chains = (chain_among_idle_judges, long_chain, chain_in_a_large_fair, crowded_chain)
+    for make in (*chains, crowded_teams):
         seconds = seconds_searching(make())
         assert seconds < 10, f"{make.__name__} took {seconds:.0f} s"
 
 
 if __name__ == "__main__":
     test_schedule()
+    test_shared_students()
     test_shortage()
     test_deadlock()
     test_long_deadlock()
