@@ -198,3 +198,15 @@ test "a student with more reviews than slots is a shortage, at any effort" with 
     expect run_command(each("fair", "fair --effort 0")) == CommandResult { exit_code: 1, stdout }
   })
 }
+
+test "1:00 isn't taken as night" with scenarios {
+  with_example(() => {
+    write_small_fair(
+      judges: "Lin,biology,all,2,",
+      projects: "Ants,biology,Ada,A,1\nBees,biology,Ben,B,1",
+    )
+    write_file("fair/slots.csv", "slot,start,end\nA,12:50,13:10\nB,1:00,1:20\n")
+    stderr = "judges: slots.csv, line 3: \"start\" could be 13:00 or 01:00, so write one of those\n"
+    expect run_command("fair") == CommandResult { exit_code: 2, stderr }
+  })
+}
