@@ -195,7 +195,8 @@ fn Typist.slot_list(edit self, fair: Fair, slots: [Size]) -> Text {
 
 fn Typist.clock(edit self, at: time.TimeOfDay) -> Text {
   seconds = if @rng.chance(0.3) { ":00" } else { "" }
-  "{at.hour.zero_pad(@rng.between(1, 2))}:{at.minute.zero_pad(2)}{seconds}"
+  digits = max(@rng.between(1, 2), if 1 <= at.hour <= 6 { 2 } else { 1 })
+  "{at.hour.zero_pad(digits)}:{at.minute.zero_pad(2)}{seconds}"
 }
 
 fn Typist.sheet(edit self, columns: List<Text>, rows: [List<Text>]) -> Text {

@@ -86,13 +86,25 @@ test "times" {
     .time_of_day("x") fails Mistake { .. }
 }
 
-test "every minute of the day is read, with or without a leading zero" {
+test "every minute of the day is read, with or without a leading zero, unless it needs one" {
   for hour in 0..24 {
     for minute in 0..60 {
       for typed in ["{hour}", hour.zero_pad(2)] {
+        if ["1", "2", "3", "4", "5", "6"].has(typed) { continue }
         row = row_with("{typed}:{minute.zero_pad(2)}")
         expect row.time_of_day("x") == time.TimeOfDay.of(hour, minute, 0)
       }
+    }
+  }
+}
+
+test "any afternoon time that's typed on the 12-hour clock is refused, with both readings" {
+  seconds = each("", ":00")
+  for hour in 13..19 {
+    for minute in 0..60 {
+      minutes = minute.zero_pad(2)
+      expect row_with("{hour - 12}:{minutes}{seconds}").time_of_day("x") fails mistake
+        and mistake.message.contains("{hour}:{minutes} or 0{hour - 12}:{minutes}")
     }
   }
 }
