@@ -1,8 +1,7 @@
 # Notes
 
 ## Open questions
-- **Should slots at night be refused?** They aren't, so `1:00` for one in the afternoon is put first,
-  as 01:00, and isn't seen to overlap 12:50-13:10.
+None.
 
 ## Rules that must always hold
 1. Nobody reviews a project if they share a school with any of its students, are related to one or

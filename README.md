@@ -29,6 +29,8 @@ Put six CSV files in a folder, in UTF-8 and with commas between cells. Copy exam
 | ties.csv | `judge`, `student`, `tie` (`relative` or `mentor`) |
 
 - Put semicolons between the items of a list, as in `biology; chemistry`. `slots` may be `all`.
+- A time from `1:00` to `6:59` is refused if its hour has one digit, so write `13:00` or `01:00`.
+  `01:00` and `7:00` still mean the morning, even if you meant otherwise.
 - Case doesn't matter. Nor do extra spaces, invisible characters, full-width letters or the style of
   quotes and dashes, but accents do. Two people with the same name need something to tell them apart.
 - A school, student, judge or slot has to be in its own file before another file can name it, so a

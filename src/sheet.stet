@@ -113,11 +113,22 @@ pub fn Row.count(self, column: Str) -> Count {
   fail @mistake("\"{column}\" has to be a whole number from 0 to 1,000,000,000")
 }
 
-// Spreadsheets save 09:30 as 9:30 or as 09:30:00, so those are read too.
+// Spreadsheets save 09:30 as 9:30 or as 09:30:00, so those are read too. But 1:00 to 6:59 are more
+// likely to mean the afternoon, and a slot that's put at night would escape the test for overlaps.
 pub fn Row.time_of_day(self, column: Str) -> time.TimeOfDay {
   cell = @cell(column)
-  padded: Text = if cell.find(':') == 1 { "0{cell}" } else { cell }
-  if time.TimeOfDay.parse(padded) is some(at) and at.second == 0 and at.ms == 0 { return at }
+  has_one_digit = cell.find(':') == 1
+  padded: Text = if has_one_digit { "0{cell}" } else { cell }
+  if time.TimeOfDay.parse(padded) is some(at) and at.second == 0 and at.ms == 0 {
+    if has_one_digit and 1 <= at.hour <= 6 {
+      minutes = at.minute.zero_pad(2)
+      readings = "{at.hour + 12}:{minutes} or 0{at.hour}:{minutes}"
+      fail @mistake("\"{column}\" could be {readings}, so write one of those")
+    }
+
+    return at
+  }
+
   fail @mistake("\"{column}\" has to be a time on the 24-hour clock, such as 9:30 or 14:00")
 }
 
