@@ -210,3 +210,29 @@ test "1:00 isn't taken as night" with scenarios {
     expect run_command("fair") == CommandResult { exit_code: 2, stderr }
   })
 }
+
+test "a mistyped subject is pointed out" with scenarios {
+  with_example(() => {
+    write_small_fair(
+      judges: "Lin,\"Biology, Physics\",all,2,\nRuiz,biolgy,all,2,\nNovak,Biolgy,all,2,",
+      projects: "Ants,biology,Ada,all,1",
+    )
+    stdout = """
+      IMPOSSIBLE: no schedule exists. Each shortage below is enough to rule one out,
+      and mending them may bring others to light.
+
+      Shortage 1: 1 review is needed, but at most 0 can be given.
+        Projects:
+          Ants (biology) needs 1 review
+        What limits them:
+          No judge can visit.
+
+      Check the spelling of these subjects:
+        "biology": no judge lists it
+        "biology, physics": no project has it
+        "biolgy": no project has it
+
+      """
+    expect run_command("fair") == CommandResult { exit_code: 1, stdout }
+  })
+}
