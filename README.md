@@ -116,7 +116,7 @@ or the help goes to standard output, and that the exit code matches the answer (
   spellings count as the same name, and that good files are accepted. 500 drawn fairs are typed into
   untidy files and have to read back exactly, down to each team's names and each kind of tie.
 - **From the answer to text:** its first word, the layout of timetables, and the wording of figures,
-  limits and reasons. What's printed for 4,400 drawn fairs is read back and checked against the
+  limits and reasons. What's printed for 4,700 drawn fairs is read back and checked against the
   fair, by trying everything (src/printed.tests). A separate script checks a very large schedule.
 - **That the searches reach an answer,** and that evening out ends. They match trying everything on
   4,000 small fairs, but the problem is NP-hard, and a fair with almost nothing to spare can end as

@@ -1,5 +1,6 @@
 // Takes drawn fairs from their files to the printed answer, then reads that answer as an organizer
 // would, and checks all that it says against the fair that was drawn.
+import random
 import ./drawn { Drawn, Typist, draw, draw_with_deadlock }
 import ./fair { Fair, Judge, Project, Visit }
 import ./load
@@ -228,6 +229,27 @@ fn check_shared_students(fair: Fair, projects: [Size], text: Str) {
   expect lines.sorted() == expected.keys().sorted()
 }
 
+// Checks that the report ends with just the subjects that only one side has, and returns the rest.
+fn check_subjects(fair: Fair, text: Str) -> Text {
+  var expected = List<Text>()
+  for project in fair.projects {
+    if fair.judges.all(judge => not judge.subjects.has(project.subject)) {
+      expected.push_unique("  \"{project.subject}\": no judge lists it\n")
+    }
+  }
+
+  for subject in fair.judges.flat_map(judge => judge.subjects) {
+    if fair.projects.all(project => project.subject != subject) {
+      expected.push_unique("  \"{subject}\": no project has it\n")
+    }
+  }
+
+  (rest, listed) = text.cut_text("\nCheck the spelling of these subjects:\n")
+  expect if listed is some(lines) { lines == expected.join("") } else { expected.is_empty() }
+  expect listed != "" and rest.ends_with("\n") and not rest.ends_with("\n\n")
+  rest
+}
+
 // Returns the answer that it checked.
 fn check_answer(original: Drawn, seed: u64) -> Text {
   var typist = Typist(seed)
@@ -235,12 +257,16 @@ fn check_answer(original: Drawn, seed: u64) -> Text {
   text = report.describe(loaded, solver.solve(loaded, 100_000_000))
   if not text.starts_with("IMPOSSIBLE: ") {
     check_schedule(original.fair, text)
-  } else if text.cut_text("\n\n").1 is some(body) and body.starts_with("Shortage 1: ") {
+    return text
+  }
+
+  causes = check_subjects(original.fair, text)
+  if causes.cut_text("\n\n").1 is some(body) and body.starts_with("Shortage 1: ") {
     named =
       body.split_text("\n\n").map(one => check_shortage(original.fair, one)).flat_map(own => own)
     expect Set.of(named).size == named.size
   } else {
-    check_deadlock(original.fair, text)
+    check_deadlock(original.fair, causes)
   }
 
   text
@@ -274,5 +300,28 @@ test "and for fairs whose projects share students" {
   for seed in u64(0)..200 { answers.push(check_answer(draw_with_deadlock(seed), seed)) }
   for phrase in ["SCHEDULED", "Ada can see one judge per slot", "Students who can be"] {
     expect answers.count(text => text.contains(phrase)) >= 20
+  }
+}
+
+test "and for fairs with mistyped subjects" {
+  typos: List<Text> = ["zoolgy", "art, music", "arts"]
+  var answers = List<Text>()
+  for seed in u64(0)..300 {
+    var rng = random.new(seed)
+    var original = if seed % 2 == 0 { draw(seed) } else { draw_with_deadlock(seed).apart() }
+    for edit project in original.fair.projects {
+      if rng.chance(0.2) { project.subject = typos[rng.below(typos.size)] }
+    }
+
+    for edit judge in original.fair.judges {
+      if rng.chance(0.3) { judge.subjects.insert(0, typos[rng.below(typos.size)]) }
+    }
+
+    answers.push(check_answer(original, seed))
+  }
+
+  hinted = answers.filter(text => text.contains("Check the spelling"))
+  for phrase in ["no judge lists it", "no project has it", "Shortage 1", "can only get"] {
+    expect hinted.count(text => text.contains(phrase)) >= 10
   }
 }
