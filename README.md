@@ -57,6 +57,9 @@ as `2 reviews: Ada can see one judge per slot, in A, B`. Where counting can't sh
 wrong, the report is a deadlock: it lists all that its projects could get, and each student whom
 they share.
 
+Either report ends by listing any subjects that only the judges or only the projects have, since a
+slip such as `biolgy`, or a comma for a semicolon, looks like a lack of judges.
+
 Maximum flows find such shortages. If there are none, a local search looks for a schedule, taking
 turns with a complete search that tries to rule one out for the hardest projects. A fair of 1,500
 projects, 700 judges, 24 slots and 20 subjects takes about 2 seconds and 150 MB. If every judge can
@@ -116,8 +119,9 @@ or the help goes to standard output, and that the exit code matches the answer (
   spellings count as the same name, and that good files are accepted. 500 drawn fairs are typed into
   untidy files and have to read back exactly, down to each team's names and each kind of tie.
 - **From the answer to text:** its first word, the layout of timetables, and the wording of figures,
-  limits and reasons. What's printed for 4,700 drawn fairs is read back and checked against the
-  fair, by trying everything (src/printed.tests). A separate script checks a very large schedule.
+  limits and reasons, and the lists of shared students and unmatched subjects. What's printed for
+  4,700 drawn fairs is read back and checked against the fair, by trying everything
+  (src/printed.tests). A separate script checks two very large schedules.
 - **That the searches reach an answer,** and that evening out ends. They match trying everything on
   4,000 small fairs, but the problem is NP-hard, and a fair with almost nothing to spare can end as
   UNDECIDED.

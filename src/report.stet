@@ -11,8 +11,8 @@ import ./solver { Outcome }
 pub fn describe(fair: Fair, outcome: Outcome) -> Text {
   lines = match outcome {
     :scheduled(visits) => schedule(fair, visits)
-    :short(shortages) => impossible(fair, shortages)
-    :deadlocked(projects) => deadlock(fair, projects)
+    :short(shortages) => impossible(fair, shortages) + unmatched_subjects(fair)
+    :deadlocked(projects) => deadlock(fair, projects) + unmatched_subjects(fair)
     :gave_up(stubborn) => undecided(fair, stubborn)
   }
 
@@ -219,6 +219,24 @@ fn conflict_text(conflict: Conflict) -> Text {
     :relative(student) => "related to {student}"
     :mentor(student) => "mentored {student}"
   }
+}
+
+// Subjects have no file of their own to be checked against, so a misspelled one is only noticed
+// here.
+fn unmatched_subjects(fair: Fair) -> List<Text> {
+  wanted = Set.of(fair.projects.map(project => project.subject))
+  known = Set.of(fair.judges.flat_map(judge => judge.subjects))
+  var lines = List<Text>()
+  for subject in wanted {
+    if not known.has(subject) { lines.push("  \"{subject}\": no judge lists it") }
+  }
+
+  for subject in known {
+    if not wanted.has(subject) { lines.push("  \"{subject}\": no project has it") }
+  }
+
+  if lines.is_empty() { return [] }
+  ["", "Check the spelling of these subjects:"] + lines
 }
 
 fn undecided(fair: Fair, stubborn: [Size]) -> List<Text> {

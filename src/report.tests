@@ -92,6 +92,9 @@ test "a shortage says why the subject's other judges can't help" {
         Cy, for Ants: mentored Ants's student
         Dee, for Ants: no slot in common
 
+    Check the spelling of these subjects:
+      "physics": no project has it
+
     """)
 }
 
