@@ -174,6 +174,19 @@ def test_long_deadlock():
     assert code == 1 and named == culprits, f"{len(named)} named, {len(culprits)} at fault"
 
 
+def test_deadlock_with_bystanders():
+    warning = "Some of these projects may not be at fault. A larger --effort may name fewer."
+    fair = make_fair()
+    culprits = add_chain(fair, 64)
+    code, output = run(fair, "--effort", "1")
+    assert code == 1 and set(re.findall(r"(\w+) \(.*\) needs", output)) > set(culprits)
+    assert output.splitlines()[2] == warning, output[:500]
+
+    code, output = run(fair)
+    assert code == 1 and re.findall(r"(\w+) \(.*\) needs", output) == culprits
+    assert warning not in output
+
+
 def seconds_searching(fair):
     """Returns the processor time that --effort 1 adds to reading the fair and finding shortages."""
     times = [os.times().children_user]
@@ -242,4 +255,5 @@ if __name__ == "__main__":
     test_shortage()
     test_deadlock()
     test_long_deadlock()
+    test_deadlock_with_bystanders()
     test_effort()
