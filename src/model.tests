@@ -161,7 +161,8 @@ test "every small fair is decided, and rightly" {
 
         short += 1
       }
-      :deadlocked(projects) => {
+      :deadlocked(solver.Deadlock { projects, is_exact }) => {
+        expect is_exact
         expect not can_serve(fair, projects)
         for p in projects { expect can_serve(fair, projects.filter(other => other != p)) }
         deadlocked += 1

@@ -12,7 +12,7 @@ pub fn describe(fair: Fair, outcome: Outcome) -> Text {
   lines = match outcome {
     :scheduled(visits) => schedule(fair, visits)
     :short(shortages) => impossible(fair, shortages) + unmatched_subjects(fair)
-    :deadlocked(projects) => deadlock(fair, projects) + unmatched_subjects(fair)
+    :deadlocked(found) => deadlock(fair, found.projects) + unmatched_subjects(fair)
     :gave_up(stubborn) => undecided(fair, stubborn)
   }
 

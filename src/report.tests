@@ -106,7 +106,10 @@ test "a judge who is used to the full isn't also listed as unable to help" {
 }
 
 test "a deadlock lists all that its projects could get" {
-  expect describe(deadlocked_fair(), :deadlocked([0, 1])) == """
+  expect describe(
+    deadlocked_fair(),
+    :deadlocked(solver.Deadlock { projects: [0, 1], is_exact: true }),
+  ) == """
     IMPOSSIBLE: no schedule exists. These projects are short of judges who are free at the right
     times. Every way to give them all their reviews fails, even if the other projects are dropped.
 

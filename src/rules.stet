@@ -118,6 +118,14 @@ pub spec fn cannot_be_served(fair: Fair, projects: [Size]) -> Bool {
     and (every visits: List<Visit> { not serves(fair, projects, visits) })
 }
 
+// Without this one project, the rest could all get their reviews.
+pub spec fn is_at_fault(fair: Fair, projects: [Size], project: Size) -> Bool {
+  any visits: List<Visit> {
+    keeps_rules(fair, visits)
+      and (every other in projects { other == project or is_reviewed(fair, visits, other) })
+  }
+}
+
 // These projects need this many reviews between them, with none of them counted twice.
 pub spec fn need_exactly(fair: Fair, projects: [Size], needed: Int) -> Bool {
   projects.all_distinct(project => project)

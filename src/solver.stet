@@ -10,8 +10,11 @@ import ./shortage { Shortage }
 pub type Outcome =
   | scheduled(List<Visit>)
   | short(List<Shortage>)          // Impossible, as each of these shows.
-  | deadlocked(List<Size>)         // Impossible: no way to serve these projects together works.
+  | deadlocked(Deadlock)           // Impossible: no way to serve these projects together works.
   | gave_up(stubborn: List<Size>)  // Nothing is known. These projects were short at the end.
+
+// It's exact once each of the projects has been shown to be at fault.
+pub data Deadlock { projects: List<Size>, is_exact: Bool }
 
 const first_turn_work = 1_000_000
 
@@ -21,6 +24,13 @@ pub spec fn is_true_shortage(fair: Fair, found: Shortage, needed: Int, most: Int
     and rules.need_exactly(fair, found.projects, needed)
     and rules.can_get_at_most(fair, found.projects, most)
     and most < needed
+}
+
+pub spec fn is_true_deadlock(fair: Fair, found: Deadlock) -> Bool {
+  not found.projects.is_empty()
+    and rules.cannot_be_served(fair, found.projects)
+    and (not found.is_exact
+      or (every project in found.projects { rules.is_at_fault(fair, found.projects, project) }))
 }
 
 // Gives up after about this much work. A unit is a look at one possible visit.
@@ -39,10 +49,7 @@ pub fn solve(fair: Fair, work: Int) -> Outcome {
       })
   }
 
-  claim if result is :deadlocked(projects) {
-    not projects.is_empty() and rules.cannot_be_served(fair, projects)
-  }
-
+  claim if result is :deadlocked(found) { is_true_deadlock(fair, found) }
   claim if result is :short(_) | :deadlocked(_) {
     every visits: List<Visit> { not rules.is_schedule(fair, visits) }
   }
@@ -74,9 +81,7 @@ fn search_suspects(fair: Fair, suspects: [Size], work: Int, spare: Int) -> Outco
   claim result is none | some(:scheduled(_)) | some(:deadlocked(_))
   claim if result is some(:scheduled(visits)) { rules.is_schedule(fair, visits) }
   claim if result is some(:scheduled(visits)) { rules.is_even(fair, visits) }
-  claim if result is some(:deadlocked(projects)) {
-    not projects.is_empty() and rules.cannot_be_served(fair, projects)
-  }
+  claim if result is some(:deadlocked(found)) { is_true_deadlock(fair, found) }
 
   var left = work, count = 2
   loop {
@@ -99,9 +104,9 @@ fn search_suspects(fair: Fair, suspects: [Size], work: Int, spare: Int) -> Outco
 
 // Leaves out each project without which the rest are still deadlocked, as far as the work allows.
 // A try may need as much work as finding the deadlock did, so it leaves out large batches first.
-fn narrow(fair: Fair, projects: [Size], work_per_try: Int, work: Int) -> List<Size> {
+fn narrow(fair: Fair, projects: [Size], work_per_try: Int, work: Int) -> Deadlock {
   proved require rules.cannot_be_served(fair, projects)
-  claim not result.is_empty() and rules.cannot_be_served(fair, result)
+  claim is_true_deadlock(fair, result)
 
   var culprits = copy projects, batch_size = projects.size, left = work
   while batch_size > 1 {
@@ -121,7 +126,7 @@ fn narrow(fair: Fair, projects: [Size], work_per_try: Int, work: Int) -> List<Si
   }
 
   prove if culprits.is_empty() { rules.serves(fair, culprits, List<Visit>()) }
-  culprits
+  Deadlock { projects: culprits, is_exact: true }
 }
 
 fn scheduled(fair: Fair, found: [Visit]) -> Outcome {
