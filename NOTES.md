@@ -11,9 +11,11 @@ None.
    is due at two projects in one slot, even as one of a team.
 4. No judge gets more reviews than their maximum.
 5. A fair is called impossible only if no schedule exists, and then the projects and shortages in
-   the way are named. A search that gives up says that it gave up.
+   the way are named, with true figures. A search that gives up says that it gave up.
 6. A name that isn't in its own file is refused, so that a misspelling doesn't hide a conflict. So
    are two schools whose names differ only in spaces, punctuation or accents on Latin letters.
+7. A deadlock's report without the warning names only projects that are at fault: without any one
+   of them, the rest could get their reviews.
 
 ## Other rules
 - A conflict doesn't pass from person to person. A judge is kept from the students that the files
@@ -29,8 +31,8 @@ None.
   shortages.
 - No two shortages in a report share a project. A student's is looked for last, so another shortage
   of the same projects hides it until that's mended.
-- A deadlock is narrowed to the projects at fault with the effort that's left. If that runs out,
-  others are named along with them.
+- A deadlock is narrowed to the projects at fault with the effort that's left. If a fair has several
+  deadlocks, one is reported.
 - All three kinds of answer go to standard output. Only mistakes go to standard error, and reading
   stops at the first one.
 - All six files are required, even if ties.csv has only its header.

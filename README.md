@@ -55,7 +55,8 @@ If Mr. Ruiz had mentored Dev Shah in the example, the report would have:
 A student whose projects need more reviews than they have slots is a shortage too, with a limit such
 as `2 reviews: Ada can see one judge per slot, in A, B`. Where counting can't show what's
 wrong, the report is a deadlock: it lists all that its projects could get, and each student whom
-they share.
+they share. If the effort runs out before each project is shown to be at fault, it warns that some
+may not be.
 
 Either report ends by listing any subjects that only the judges or only the projects have, since a
 slip such as `biolgy`, or a comma for a semicolon, looks like a lack of judges.
@@ -101,14 +102,16 @@ These are proved, and need no check:
 When the solver gives this answer, these are proved (src/solver.stet):
 - No schedule exists.
 - It names at least one group of projects, and each group can't get its reviews even if all the
-  others are dropped. The groups are shortages, or else one deadlock, which has no figures. That a
-  group has only the projects at fault is only tested.
+  others are dropped. The groups are shortages, or else one deadlock, which has no figures.
+- If a deadlock is marked exact, then without any one of its projects the rest could get their
+  reviews. That the others get the warning, and that a shortage has no bystanders, is only tested.
 - A shortage's "needed" is what its projects need, and its "at most" is less than that.
 - Nothing that keeps the rules gives them more than "at most", though the best may be fewer still.
   Every visit that they could get counts against one of the shortage's limits.
 
-Those proofs rest on a check of each shortage, which runs on every call. If it or the check of a
-schedule ever failed, the program would crash and print no answer.
+Those proofs rest on checks that run on every call: of each shortage, and of the visits that show a
+project to be at fault. If one of them or the check of a schedule ever failed, the program would
+crash and print no answer.
 
 ### The command
 It's proved that the solver gets the fair that was read, that nothing but the report on its answer

@@ -214,6 +214,11 @@ fn check_deadlock(fair: Fair, text: Str) {
   }
 
   expect not model.can_serve(fair, projects) and offers == model.offers_to(fair, projects)
+  for p in projects {
+    expect model.can_serve(fair, projects.filter(other => other != p))
+  }
+
+  expect not text.contains("may not be at fault")
   check_shared_students(fair, projects, text)
   check_reasons(fair, projects, text)
 }

@@ -6,13 +6,13 @@ import ./fair { Fair, Project, Slot, Visit }
 import ./rules { Conflict }
 import ./sharing
 import ./shortage { Limit, Shortage }
-import ./solver { Outcome }
+import ./solver { Deadlock, Outcome }
 
 pub fn describe(fair: Fair, outcome: Outcome) -> Text {
   lines = match outcome {
     :scheduled(visits) => schedule(fair, visits)
     :short(shortages) => impossible(fair, shortages) + unmatched_subjects(fair)
-    :deadlocked(found) => deadlock(fair, found.projects) + unmatched_subjects(fair)
+    :deadlocked(found) => deadlock(fair, found) + unmatched_subjects(fair)
     :gave_up(stubborn) => undecided(fair, stubborn)
   }
 
@@ -119,13 +119,18 @@ fn impossible(fair: Fair, shortages: [Shortage]) -> List<Text> {
   lines
 }
 
-fn deadlock(fair: Fair, projects: [Size]) -> List<Text> {
+fn deadlock(fair: Fair, found: Deadlock) -> List<Text> {
+  projects = found.projects
   var lines: List<Text> = [
     "IMPOSSIBLE: no schedule exists. These projects are short of judges who are free at the right",
     "times. Every way to give them all their reviews fails, even if the other projects are dropped.",
-    "",
   ]
 
+  if not found.is_exact {
+    lines.push("Some of these projects may not be at fault. A larger --effort may name fewer.")
+  }
+
+  lines.push("")
   for p in projects {
     var offers = List<Text>()
     for visits in rules.possible_visits(fair, p).chunks_by(visit => visit.judge) {

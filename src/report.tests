@@ -106,21 +106,19 @@ test "a judge who is used to the full isn't also listed as unable to help" {
 }
 
 test "a deadlock lists all that its projects could get" {
-  expect describe(
-    deadlocked_fair(),
-    :deadlocked(solver.Deadlock { projects: [0, 1], is_exact: true }),
-  ) == """
-    IMPOSSIBLE: no schedule exists. These projects are short of judges who are free at the right
-    times. Every way to give them all their reviews fails, even if the other projects are dropped.
+  expect describe(deadlocked_fair(), :deadlocked(Deadlock { projects: [0, 1], is_exact: true }))
+    == """
+      IMPOSSIBLE: no schedule exists. These projects are short of judges who are free at the right
+      times. Every way to give them all their reviews fails, even if the other projects are dropped.
 
-      Ants (biology) needs 2 reviews, and can only get:
-        Ann (at most 4 reviews in all), in S0, S1
-        Bob (at most 1 review in all), in S0
-      Bees (biology) needs 1 review, and can only get:
-        Ann (at most 4 reviews in all), in S1
-        Bob (at most 1 review in all), in S2
+        Ants (biology) needs 2 reviews, and can only get:
+          Ann (at most 4 reviews in all), in S0, S1
+          Bob (at most 1 review in all), in S0
+        Bees (biology) needs 1 review, and can only get:
+          Ann (at most 4 reviews in all), in S1
+          Bob (at most 1 review in all), in S2
 
-    """
+      """
 }
 
 test "a deadlock names each student whom its own projects share" {
@@ -139,4 +137,12 @@ test "a deadlock names each student whom its own projects share" {
         Ben, for Bees, Cats
 
     """)
+}
+
+test "a deadlock that isn't exact has a warning below its opening, and is otherwise the same" {
+  exact = Deadlock { projects: [0, 1], is_exact: true }
+  var lines = describe(deadlocked_fair(), :deadlocked(exact)).lines().map(line => "{line}\n")
+  lines.insert(2, "Some of these projects may not be at fault. A larger --effort may name fewer.\n")
+  expect describe(deadlocked_fair(), :deadlocked(Deadlock { ..exact, is_exact: false }))
+    == lines.join("")
 }

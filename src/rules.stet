@@ -204,8 +204,8 @@ pub fn clashes(fair: Fair, a: Visit, b: Visit) -> Bool {
     or (a.slot == b.slot and have_a_student_in_common(fair, a.project, b.project))
 }
 
-pub fn check_schedule(fair: Fair, visits: [Visit]) -> Bool {
-  claim result == is_schedule(fair, visits)
+fn check_rules(fair: Fair, visits: [Visit]) -> Bool {
+  claim result == keeps_rules(fair, visits)
 
   for i, visit in visits {
     if not check_visit(fair, visit) { return false }
@@ -218,11 +218,24 @@ pub fn check_schedule(fair: Fair, visits: [Visit]) -> Bool {
     if visits.count(visit => visit.judge == j) > judge.max_reviews { return false }
   }
 
-  for p, project in fair.projects {
+  true
+}
+
+pub fn check_serves(fair: Fair, projects: [Size], visits: [Visit]) -> Bool {
+  claim result == serves(fair, projects, visits)
+
+  for p in projects {
+    project = fair.projects.get(p) else return false
     if visits.count(visit => visit.project == p) != project.reviews { return false }
   }
 
-  true
+  check_rules(fair, visits)
+}
+
+pub fn check_schedule(fair: Fair, visits: [Visit]) -> Bool {
+  claim result == is_schedule(fair, visits)
+
+  check_serves(fair, fair.every_project(), visits)
 }
 
 // Lists every visit that the project could get, in order of judge.

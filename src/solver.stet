@@ -104,29 +104,54 @@ fn search_suspects(fair: Fair, suspects: [Size], work: Int, spare: Int) -> Outco
 
 // Leaves out each project without which the rest are still deadlocked, as far as the work allows.
 // A try may need as much work as finding the deadlock did, so it leaves out large batches first.
-fn narrow(fair: Fair, projects: [Size], work_per_try: Int, work: Int) -> Deadlock {
+// Projects that are still in doubt after that are tried again, with twice the work each time.
+fn narrow(fair: Fair, projects: [Size], first_limit: Int, work: Int) -> Deadlock {
+  require first_limit > 0
   proved require rules.cannot_be_served(fair, projects)
   claim is_true_deadlock(fair, result)
 
-  var culprits = copy projects, batch_size = projects.size, left = work
-  while batch_size > 1 {
+  var culprits = copy projects, at_fault = List<Size>(), batch_size = projects.size, left = work
+  var work_per_try = first_limit
+  loop {
     // A project is only left out once the rest have been refuted without it.
     invariant rules.cannot_be_served(fair, culprits)
+    invariant every project in at_fault { rules.is_at_fault(fair, culprits, project) }
 
-    batch_size /= 2
+    batch_size = max(batch_size / 2, 1)
     candidates = copy culprits
     for batch in candidates.chunks(batch_size) {
+      invariant rules.cannot_be_served(fair, culprits)
+      invariant every project in at_fault { rules.is_at_fault(fair, culprits, project) }
+
+      if batch.any(project => at_fault.has(project)) { continue }
       others = culprits.filter(other => not batch.has(other))
       share = min(work_per_try, left)
       var unspent = share
-      if cases.search(fair, others, edit unspent) is :refuted { culprits = others }
+      match cases.search(fair, others, edit unspent) {
+        :refuted => culprits = others
+        :served(visits) => if batch is [only] {
+          if not rules.check_serves(fair, others, visits) {
+            panic("the search's visits break a rule")
+          }
+
+          at_fault.push(only)
+        }
+        :unknown => {}
+      }
+
       if unspent == share { break }  // What's left doesn't stretch to one case.
       left -= share - unspent
     }
-  }
 
-  prove if culprits.is_empty() { rules.serves(fair, culprits, List<Visit>()) }
-  Deadlock { projects: culprits, is_exact: true }
+    if batch_size > 1 { continue }
+    is_exact = culprits.all(project => at_fault.has(project))
+    if is_exact or work_per_try >= left {
+      prove if culprits.is_empty() { rules.serves(fair, culprits, List<Visit>()) }
+      return Deadlock { projects: culprits, is_exact }
+    }
+
+    work_per_try *= 2
+  }
 }
 
 fn scheduled(fair: Fair, found: [Visit]) -> Outcome {

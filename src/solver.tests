@@ -69,7 +69,7 @@ fn chain_among_bystanders(length: Size, seed: u64) -> (Fair, List<Size>) {
 test "wherever the work runs out, a deadlock is only called exact if it has no bystander" {
   (fair, culprits) = chain_among_bystanders(Size(each(1, 2, 5)), u64(each(0..3)))
   var exact = 0, with_bystanders = 0
-  for work in 0..300_000 by 3_000 {
+  for work in 0..1_000_000 by 10_000 {
     found = narrow(fair, fair.every_project(), plenty, work)
     expect culprits.all(project => found.projects.has(project))
     expect not found.is_exact or found.projects == culprits
@@ -78,4 +78,10 @@ test "wherever the work runs out, a deadlock is only called exact if it has no b
   }
 
   expect exact > 0 and with_bystanders > 0
+}
+
+test "more work settles a deadlock, however little it took to find" {
+  (fair, culprits) = chain_among_bystanders(5, u64(each(0..3)))
+  expect narrow(fair, fair.every_project(), each(1, 5_000, 20_000), plenty)
+    == Deadlock { projects: culprits, is_exact: true }
 }
