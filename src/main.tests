@@ -236,3 +236,17 @@ test "a mistyped subject is pointed out" with scenarios {
     expect run_command("fair") == CommandResult { exit_code: 1, stdout }
   })
 }
+
+test "empty columns are ignored, unless something is in one" with scenarios {
+  with_example(() => {
+    write_small_fair(judges: "Lin,biology,all,2,", projects: "Ants,biology,Ada,all,1")
+    tidy = run_command("fair")
+    header = "judge,subjects,slots,max_reviews,schools"
+    write_file("fair/judges.csv", "{header},,\nLin,biology,all,2,,,\n")
+    expect tidy.exit_code == 0 and run_command("fair") == tidy
+
+    write_file("fair/judges.csv", "{header},\nRuiz,biology,all,2,,\nLin,biology,all,2,,Eastfield\n")
+    stderr = "judges: judges.csv, line 3: column 6 has something in it, but no heading\n"
+    expect run_command("fair") == CommandResult { exit_code: 2, stderr }
+  })
+}
