@@ -199,15 +199,17 @@ fn Typist.clock(edit self, at: time.TimeOfDay) -> Text {
   "{at.hour.zero_pad(digits)}:{at.minute.zero_pad(2)}{seconds}"
 }
 
+// A file may have a column of notes, and blank columns.
 fn Typist.sheet(edit self, columns: List<Text>, rows: [List<Text>]) -> Text {
   var order = List.filled_by(columns.size + @rng.below(2), at => at)
+  order.grow_by(@rng.below(3), columns.size + 1)
   @rng.shuffle(edit order)
   var writer = csv.Writer.for_programs(',', if @rng.chance(0.5) { :crlf } else { :lf })
-  header = columns + ["notes"]
+  header = columns + ["notes", ""]
   writer.write_row(order.map(at => @untidy(header[at])))
   for row in rows {
     if @rng.chance(0.1) { writer.write_row(List.filled(order.size, Text())) }
-    cells = row + ["Ask Ada, or\nDr. Lin; North"]
+    cells = row + ["Ask Ada, or\nDr. Lin; North", @untidy("")]
     writer.write_row(order.map(at => cells[at]))
   }
 

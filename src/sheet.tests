@@ -17,6 +17,25 @@ test "a missing column, an unknown one and a ragged row are refused" {
   expect mistake_in("x\n") == `1: there's no column called "y"`
   expect mistake_in("x,y,relatives\n") == `1: the column "relatives" isn't one of x, y and notes`
   expect mistake_in("x,y\n1,2\n1,2,3\n").starts_with("3: ")
+  expect mistake_in("x,y\n1,2\n1\n").starts_with("3: ")
+}
+
+test "columns with no heading are ignored if they're blank, and refused if any cell isn't" {
+  blank = each("", " ", "\u{a0}", "\u{200b}")
+  at = each(0..3)
+  filled_line = each(0, 2, 3)
+  var text = ""
+  for line, (x, y) in [("x", "y"), ("1", "2"), ("", "")] {
+    var cells: List<Text> = [x, y, blank]
+    cells.insert(at, if line + 1 == filled_line { "North" } else { blank })
+    text += "{cells.join(",")}\n"
+  }
+
+  if filled_line == 0 {
+    expect rows("a.csv", text, ["x", "y"]) == rows("a.csv", "x,y\n1,2\n", ["x", "y"])
+  } else {
+    expect mistake_in(text) == "{filled_line}: column {at + 1} has something in it, but no heading"
+  }
 }
 
 test "a mistake in the header is reported on the header's line" {
@@ -32,7 +51,7 @@ test "a repeated column or an open quote is refused, since either could hide a c
 
 test "whatever is typed in the notes, every row is read or the file is refused" {
   notes_at = each(0..3)
-  line_end = each("\n", "\r\n", "\n\n")
+  line_end = each("\n", "\r\n", "\n\n", ",,\n")
   notes = ["", "ok", `"`, `"oops`, `12"`, `"a, b"`, `"a, b`]
   typed = [("a", "1"), ("b", "2"), ("c", "3")]
   for first in notes {
