@@ -36,6 +36,7 @@ None.
 - All three kinds of answer go to standard output. Only mistakes go to standard error, and reading
   stops at the first one.
 - All six files are required, even if ties.csv has only its header.
+- Every row needs as many cells as the header, even if the last columns are blank.
 - A quoted cell may have line breaks. But if each of its row's lines has the commas of a whole row,
   that's refused as stray quotes, except in schools.csv.
 - In telling schools apart, the stroke in ø, ł, đ, ħ and ŧ is an accent, and a symbol such as +

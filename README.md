@@ -39,7 +39,8 @@ Put six CSV files in a folder, in UTF-8 and with commas between cells. Copy exam
   letters, such as "St. Mary's" and "St Marys", are refused. Digits count. "Saint Mary's" isn't
   caught, and would hide a conflict. Other files still need the spelling that's listed.
 - A student may be on several projects, which are then never visited in the same slot.
-- Any file may also have a `notes` column, which is ignored. Other columns are refused.
+- Any file may also have a `notes` column, which is ignored. So is a column whose heading and cells
+  are all blank. Other columns are refused, even if they have no heading.
 
 ## When there's no schedule
 If Mr. Ruiz had mentored Dev Shah in the example, the report would have:

@@ -9,52 +9,71 @@ pub data Mistake { file: Text, line: Size, message: Text }
 
 pub type Row { file: Text, line: Size, cells: Map<Text, Text> }
 
-// Returns the rows below the header, without blank ones. Any column but these and "notes" is
-// refused, since it might hold conflicts of interest that the organizer thinks are being honored.
+// Returns the rows below the header, without blank rows or columns. Any other column but these and
+// "notes" is refused, since it might hold conflicts that the organizer thinks are being honored.
 pub fn rows(file: Str, text: Str, columns: [Str]) -> List<Row> {
   read_rows(file, text, columns) catch csv.ParseError(e) {
     fail Mistake { file, line: e.line, message: "{e.kind.message()}" }
   }
 }
 
+// A csv.named_reader won't do, since it refuses two blank headings if each has a space in it.
 fn read_rows(file: Str, text: Str, columns: [Str]) -> List<Row> {
-  var reader = csv.named_reader(text, ',')
-  reader.rename_columns(name => spelling.key(name))
+  var reader = csv.reader(text, ',')
+  headings: List<Text> = if reader.next() { reader.row.map(cell => spelling.key(cell)) } else { [] }
   header = Row { file, line: reader.line, cells: Map() }
-  for column in columns {
-    if not reader.names.any(name => name == column) {
-      fail header.mistake("there's no column called \"{column}\"")
-    }
-  }
-
-  for name in reader.names {
-    if name != "notes" and not columns.any(column => column == name) {
-      fail header.mistake("the column \"{name}\" isn't one of {columns.join(", ")} and notes")
-    }
-  }
+  check_headings(header, headings.filter(name => not name.is_empty()), columns)
 
   var found = List<Row>()
   while reader.next() {
-    // In a bare list of names, any note with a comma looks like a row. Nothing is at stake there,
-    // since a name that's lost is refused wherever it's used.
-    if columns.size > 1 and hides_rows(reader.row) {
-      fail Mistake { file, line: reader.line, message: "a quote here takes in the row below it" }
+    if reader.row.size != headings.size {
+      fail csv.ParseError { line: reader.line, kind: :wrong_cell_count }
     }
 
-    var cells = Map<Text, Text>()
-    for at, name in reader.names { cells[name] = unicode.trim(reader.row[at]) }
-    if cells.any((_, cell) => not spelling.is_blank(cell)) {
-      found.push(Row { file, line: reader.line, cells })
+    var row = Row { file, line: reader.line, cells: Map() }, typed = List<Str>()
+    for at, cell in reader.row {
+      if not headings[at].is_empty() {
+        row.cells[headings[at]] = unicode.trim(cell)
+        typed.push(cell)
+      } else if not spelling.is_blank(cell) {
+        fail row.mistake("column {at + 1} has something in it, but no heading")
+      }
     }
+
+    // In a bare list of names, any note with a comma looks like a row. Nothing is at stake there,
+    // since a name that's lost is refused wherever it's used.
+    if columns.size > 1 and hides_rows(typed) {
+      fail row.mistake("a quote here takes in the row below it")
+    }
+
+    if row.cells.any((_, cell) => not spelling.is_blank(cell)) { found.push(row) }
   }
 
   found
 }
 
+fn check_headings(header: Row, names: [Text], columns: [Str]) {
+  if Set.of(names).size < names.size {
+    fail csv.ParseError { line: header.line, kind: :duplicate_column }
+  }
+
+  for column in columns {
+    if not names.any(name => name == column) {
+      fail header.mistake("there's no column called \"{column}\"")
+    }
+  }
+
+  for name in names {
+    if name != "notes" and not columns.any(column => column == name) {
+      fail header.mistake("the column \"{name}\" isn't one of {columns.join(", ")} and notes")
+    }
+  }
+}
+
 // Two stray quotes, such as ditto marks, are valid CSV, and make one cell of all that's between
 // them. Unlike a note with a line break, that leaves a whole row's commas on each of the lines.
-fn hides_rows(cells: [Text]) -> Bool {
-  outline = cells.map(cell => if cell.has('\n') { cell[..] } else { "" }).join(",")
+fn hides_rows(cells: [Str]) -> Bool {
+  outline = cells.map(cell => if cell.has('\n') { cell } else { "" }).join(",")
   lines = outline.lines().filter(line => not line.is_blank())
   lines.size > 1 and lines.all(line => line.count(",") >= cells.size - 1)
 }
