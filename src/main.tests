@@ -250,3 +250,38 @@ test "empty columns are ignored, unless something is in one" with scenarios {
     expect run_command("fair") == CommandResult { exit_code: 2, stderr }
   })
 }
+
+test "a pasted name is printed without its direction marks" with scenarios {
+  with_example(() => {
+    write_small_fair(judges: "", projects: "Ants\u{200e},biology,Ada,A,1\nBees,biology,Ben,B,1")
+    write_file("fair/slots.csv", "slot,start,end\nA,06:40,7:00\nB,7:00,7:20\n")
+    write_file("fair/schools.csv", "school\nPS 11\nPS 12\n")
+    write_file("fair/students.csv", "student,schools\nAda,PS 11\nBen,PS 11\n")
+    write_file(
+      "fair/judges.csv",
+      "judge,subjects,slots,max_reviews,schools,,\n\u{202a}Lin\u{202c},biology; art,all,2,PS 12,,\n",
+    )
+    stdout = """
+      SCHEDULED: 2 reviews of 2 projects, with 1 judge.
+
+      Judges' timetables
+
+      Lin (2 reviews, at most 2)
+        06:40-07:00  A  Ants
+        07:00-07:20  B  Bees
+
+      Projects' visitors
+
+      Ants (biology), by Ada
+        06:40-07:00  A  Lin
+
+      Bees (biology), by Ben
+        07:00-07:20  B  Lin
+
+      """
+    expect run_command("fair") == CommandResult { exit_code: 0, stdout }
+
+    write_file("fair/ties.csv", "judge,student,tie\n\u{202a}Lim\u{202c},Ada,mentor\n")
+    expect run_command("fair").stderr == "judges: ties.csv, line 2: \"Lim\" isn't in judges.csv\n"
+  })
+}
