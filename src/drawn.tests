@@ -112,17 +112,18 @@ pub fn Typist.new(seed: u64, slip: Int? = none) -> Typist { Typist { rng: random
 pub fn Typist.files(edit self, drawn: Drawn) -> Files {
   fair = drawn.fair
   var slots = List<List<Text>>(), students = List<List<Text>>(), judges = List<List<Text>>()
-  var projects = List<List<Text>>(), ties = List<List<Text>>()
+  var projects = List<List<Text>>(), ties = List<List<Text>>(), listed = List<List<Text>>()
   for slot in fair.slots {
-    slots.push([slot.name, @clock(slot.start), @clock(slot.end)])
+    slots.push([@paste(slot.name), @clock(slot.start), @clock(slot.end)])
   }
 
   @rng.shuffle(edit slots)
-  for student in drawn.students { students.push([student.name, @list(student.schools)]) }
+  for student in drawn.students { students.push([@paste(student.name), @list(student.schools)]) }
+  for school in schools { listed.push([@paste(school)]) }
   for judge in fair.judges {
     known = @untidy(judge.subjects.join("; "))
     free = @slot_list(fair, judge.slots)
-    judges.push([judge.name, known, free, "{judge.max_reviews}", @list(judge.schools)])
+    judges.push([@paste(judge.name), known, free, "{judge.max_reviews}", @list(judge.schools)])
     for (kind, tied) in [("relative", judge.relatives), ("mentor", judge.mentees)] {
       for student in tied {
         ties.push([@refer(judge.name), @refer(student), @untidy(kind)])
@@ -133,12 +134,12 @@ pub fn Typist.files(edit self, drawn: Drawn) -> Files {
   for project in fair.projects {
     team = @list(project.students.map(student => student.name))
     free = @slot_list(fair, project.slots)
-    projects.push([project.name, @untidy(project.subject), team, free, "{project.reviews}"])
+    projects.push([@paste(project.name), @untidy(project.subject), team, free, "{project.reviews}"])
   }
 
   Files {
     slots: @sheet(["slot", "start", "end"], slots),
-    schools: @sheet(["school"], schools.map(school => List.filled(1, school))),
+    schools: @sheet(["school"], listed),
     students: @sheet(["student", "schools"], students),
     judges: @sheet(["judge", "subjects", "slots", "max_reviews", "schools"], judges),
     projects: @sheet(["project", "subject", "students", "slots", "reviews"], projects),
@@ -171,6 +172,17 @@ pub fn lookalikes(name: Str) -> List<Text> {
 fn Typist.untidy(edit self, name: Str) -> Text {
   spellings = lookalikes(name)
   spellings[@rng.below(spellings.size)]
+}
+
+// Types a name in its own file, where it may come with any of the marks that set a text's direction.
+fn Typist.paste(edit self, name: Str) -> Text {
+  marks = "\u{61c}\u{200e}\u{200f}\u{202a}\u{202b}\u{202c}\u{202d}\u{202e}\u{2066}\u{2067}\u{2068}\u{2069}".char_list()
+  mark = marks[@rng.below(marks.size)]
+  match @rng.below(6) {
+    0 => "{mark}{name}{mark}"
+    1 => "{mark} {name.replace(" ", " {mark}")} {mark}"
+    else => name
+  }
 }
 
 fn Typist.refer(edit self, name: Str) -> Text {

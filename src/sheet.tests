@@ -92,6 +92,11 @@ test "what's invisible is blank" {
   expect rows("a.csv", "x,y\n\u{200b},\n", ["x", "y"]).is_empty()
 }
 
+test "a name keeps the invisible characters that shape its letters" {
+  name = each("علی\u{200c}رضا", "ශ්\u{200d}රී")
+  expect row_with("\u{202b}{name}\u{202c}").name("x") == name
+}
+
 test "counts" {
   expect row_with("0").count("x") == 0
   expect row_with("1000000000").count("x") == 1_000_000_000
