@@ -41,6 +41,8 @@ None.
   that's refused as stray quotes, except in schools.csv.
 - In telling schools apart, the stroke in ø, ł, đ, ħ and ŧ is an accent, and a symbol such as +
   isn't punctuation.
+- Direction marks are dropped from every cell, even a number or a time. A name is otherwise printed
+  as its own file spells it.
 - The Turkish İ and ı count as i. Subjects are printed as they're compared, in plain lower case.
 - A blank `slots` means no slots. A project may need 0 reviews, and a judge's maximum may be 0. Both
   numbers can be up to 1,000,000,000.

@@ -118,7 +118,10 @@ pub fn Typist.files(edit self, drawn: Drawn) -> Files {
   }
 
   @rng.shuffle(edit slots)
-  for student in drawn.students { students.push([@paste(student.name), @list(student.schools)]) }
+  for student in drawn.students {
+    students.push([@paste(student.name), @list(student.schools)])
+  }
+
   for school in schools { listed.push([@paste(school)]) }
   for judge in fair.judges {
     known = @untidy(judge.subjects.join("; "))
@@ -174,7 +177,8 @@ fn Typist.untidy(edit self, name: Str) -> Text {
   spellings[@rng.below(spellings.size)]
 }
 
-// Types a name in its own file, where it may come with any of the marks that set a text's direction.
+// Types a name in its own file, where it may come with any of the marks that set a text's
+// direction.
 fn Typist.paste(edit self, name: Str) -> Text {
   marks = "\u{61c}\u{200e}\u{200f}\u{202a}\u{202b}\u{202c}\u{202d}\u{202e}\u{2066}\u{2067}\u{2068}\u{2069}".char_list()
   mark = marks[@rng.below(marks.size)]

@@ -33,7 +33,7 @@ fn read_rows(file: Str, text: Str, columns: [Str]) -> List<Row> {
     var row = Row { file, line: reader.line, cells: Map() }, typed = List<Str>()
     for at, cell in reader.row {
       if not headings[at].is_empty() {
-        row.cells[headings[at]] = unicode.trim(cell)
+        row.cells[headings[at]] = unicode.trim(spelling.without_direction_marks(cell))
         typed.push(cell)
       } else if not spelling.is_blank(cell) {
         fail row.mistake("column {at + 1} has something in it, but no heading")

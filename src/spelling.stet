@@ -17,6 +17,19 @@ pub fn key(name: Str) -> Text {
 
 pub fn is_blank(name: Str) -> Bool { key(name).is_empty() }
 
+// Pasting leaves these marks in a name. They aren't safe to print, since they reorder the text
+// around.
+pub fn without_direction_marks(text: Str) -> Text {
+  var kept = ""
+  for char in text.chars {
+    if not (char.is_unsafe_to_print() and unicode.is_default_ignorable(char)) {
+      kept.push_char(char)
+    }
+  }
+
+  kept
+}
+
 fn plain(char: Char) -> Char {
   match char {
     '‘' | '’' | 'ʻ' | 'ʼ' | '`' | '´' => '\''
