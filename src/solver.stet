@@ -57,6 +57,8 @@ pub fn solve(fair: Fair, work: Int) -> Outcome {
   shortages = flows.find_shortages(fair)
   if not shortages.is_empty() {
     for found in shortages { confirm(fair, found) }
+
+    // Any one of the shortages rules out a schedule.
     prove rules.cannot_be_served(fair, shortages[0].projects)
     return :short(shortages)
   }

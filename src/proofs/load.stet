@@ -181,16 +181,6 @@ proof fn teams_match(fair: Fair, rows: reading.Rows, students: [Student], a: Siz
   require is_team(fair.projects[b].students, rows.projects[b], students)
   claim rules.share_a_student(fair, a, b)
     == rows.show_shared_student(rows.projects[a], rows.projects[b])
-
-  prove every at, student in students {
-    fair.projects[a].students.has(student)
-      == rows.projects[a].lists("students", rows.students[at].text("student"))
-  }
-
-  prove every at, student in students {
-    rules.is_on(fair, student.name, b)
-      == rows.projects[b].lists("students", rows.students[at].text("student"))
-  }
 }
 
 proof fn sharing_is_true(fair: Fair, rows: reading.Rows, names: Names, students: [Student]) {
