@@ -35,10 +35,13 @@ const sink = 1
 // This is more than can reach a visit's own edge, so the narrowest place is always at the limits.
 const unlimited = 2
 
+type PairingNode { judge: Size, project: Size, node: Size }
+
 type Pipes {
   node_count: Size = 2,
   project_nodes: Map<Size, Size> = Map(),
   limit_nodes: Map<Limit, Size> = Map(),
+  newest_pairing: PairingNode? = none,
   edges: List<(Int, Int)> = [],
   capacities: List<u32> = [],
   visit_edges: List<Size> = [],
@@ -57,7 +60,16 @@ fn Pipes.add_project(edit self, fair: Fair, project: Size) {
 
 // Returns the limit's node, and whether it's new.
 fn Pipes.node_for(edit self, limit: Limit) -> (Size, Bool) {
+  // A judge's visits to a project come in a row, so this saves a third of the lookups.
+  if @newest_pairing is some(newest) and limit == :pairing(newest.judge, newest.project) {
+    return (newest.node, false)
+  }
+
   if @limit_nodes.get(limit) is some(node) { return (node, false) }
+  if limit is :pairing(judge, project) {
+    @newest_pairing = PairingNode { judge, project, node: @node_count }
+  }
+
   @limit_nodes[limit] = @node_count
   @node_count += 1
   (@node_count - 1, true)
