@@ -40,7 +40,7 @@ None.
 - A quoted cell may have line breaks. But if each of its row's lines has the commas of a whole row,
   that's refused as stray quotes, except in schools.csv.
 - In telling schools apart, the stroke in ø, ł, đ, ħ and ŧ is an accent, and a symbol such as +
-  isn't punctuation.
+  isn't punctuation. Latin and Cyrillic letters that look alike are different letters.
 - Direction marks are dropped from every cell, even a number or a time. A name is otherwise printed
   as its own file spells it.
 - The Turkish İ and ı count as i. Subjects are printed as they're compared, in plain lower case.

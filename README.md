@@ -76,7 +76,7 @@ If the files are accepted, these are proved (src/reading.stet, src/load.stet):
 - The fair has a slot, judge or project for each row, with the subjects, slots and numbers in it.
 - A judge has a conflict with a project exactly when the rows give them a school or a tie in common
   with one of its students.
-- Two projects share a student exactly when both of their rows list one.
+- Two projects share a student exactly when their rows list the same one.
 - Every school, student and judge that a row names is in its own file. A slip that spells another
   listed name can't be noticed.
 - No two schools' names are equal once spaces, punctuation and accents on Latin letters are taken
@@ -104,8 +104,9 @@ When the solver gives this answer, these are proved (src/solver.stet):
 - No schedule exists.
 - It names at least one group of projects, and each group can't get its reviews even if all the
   others are dropped. The groups are shortages, or else one deadlock, which has no figures.
-- If a deadlock is marked exact, then without any one of its projects the rest could get their
-  reviews. That the others get the warning, and that a shortage has no bystanders, is only tested.
+- If it finds that all of a deadlock's projects are at fault, then without any one of them the rest
+  could get their reviews. That every other deadlock is printed with the warning, and that a
+  shortage has no bystanders, is only tested.
 - A shortage's "needed" is what its projects need, and its "at most" is less than that.
 - Nothing that keeps the rules gives them more than "at most", though the best may be fewer still.
   Every visit that they could get counts against one of the shortage's limits.
@@ -128,7 +129,8 @@ or the help goes to standard output, and that the exit code matches the answer (
   (src/printed.tests). A separate script checks two very large schedules.
 - **That the searches reach an answer,** and that evening out ends. They match trying everything on
   4,000 small fairs, but the problem is NP-hard, and a fair with almost nothing to spare can end as
-  UNDECIDED.
+  UNDECIDED. So can one whose teams overlap so much that the slots run out, though no one
+  student's do.
 - **That `--effort` limits the time spent searching,** on five hard fairs (test/large.py, which needs
   the optimized build of `stet test --thorough --scripts`).
 - **That the same files and `--effort` give the same output.**
