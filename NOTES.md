@@ -16,6 +16,13 @@ None.
    are two schools whose names differ only in spaces, punctuation or accents on Latin letters.
 7. A deadlock's report without the warning names only projects that are at fault: without any one
    of them, the rest could get their reviews.
+8. Whatever the earlier file holds, a replanned schedule keeps all these rules, and a fair is never
+   called impossible because a visit that isn't past would have to move.
+9. The changes listed are exactly the difference, and without the warning, no schedule cancels
+   fewer. Running out of effort never loses a schedule that was found.
+10. With `--now`, the past slots hold exactly the visits that stand. "Impossible" then means that no
+    schedule keeps the past, and its figures count only what's left.
+11. The file that's saved is replaced whole, only on SCHEDULED, and reads back.
 
 ## Other rules
 - A conflict doesn't pass from person to person. A judge is kept from the students that the files
@@ -27,8 +34,10 @@ None.
 - 24:00 is refused, so the latest that a slot can end is 23:59.
 - Workloads are evened out by number of reviews, and not as a share of each maximum, until no single
   review can go to a judge who has at least two fewer. That isn't always the most even schedule.
+  In a replan only added visits are moved, but a workload counts kept and past ones too.
 - The same files and `--effort` always give the same output. With `--effort 0`, it only looks for
-  shortages.
+  shortages, and sees whether the earlier visits are enough as they are.
+- A replan has the whole `--effort` to find a schedule, and as much again to cancel fewer visits.
 - No two shortages in a report share a project. A student's is looked for last, so another shortage
   of the same projects hides it until that's mended.
 - A deadlock is narrowed to the projects at fault with the effort that's left. If a fair has several
@@ -38,7 +47,7 @@ None.
 - All six files are required, even if ties.csv has only its header.
 - Every row needs as many cells as the header, even if the last columns are blank.
 - A quoted cell may have line breaks. But if each of its row's lines has the commas of a whole row,
-  that's refused as stray quotes, except in schools.csv.
+  that's refused as stray quotes, except in schools.csv and in the names of an earlier schedule.
 - In telling schools apart, the stroke in ø, ł, đ, ħ and ŧ is an accent, and a symbol such as +
   isn't punctuation. Latin and Cyrillic letters that look alike are different letters.
 - Direction marks are dropped from every cell, even a number or a time. A name is otherwise printed
@@ -47,3 +56,8 @@ None.
 - A blank `slots` means no slots. A project may need 0 reviews, and a judge's maximum may be 0. Both
   numbers can be up to 1,000,000,000.
 - One slot may start at the minute that another ends. No time is left for walking or breaks.
+- A schedule is saved only if all of it was printed, so that a list of changes can't be lost. If the
+  file can't be opened, nothing is printed.
+- A saved name is spelled as in its own file, even if a spreadsheet would take it for a formula.
+- A past visit by a judge whose maximum is 0, or to a project that needs 0 reviews, still stands, so
+  the file is refused.
