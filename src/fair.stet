@@ -45,3 +45,8 @@ pub fn Fair.every_project(self) -> List<Size> { List.filled_by(@projects.size, a
 
 // One judge reviews one project in one slot. Each is a position in the fair's lists.
 pub data Visit { judge: Size, project: Size, slot: Size }
+
+// Orders visits by time, then as judges.csv does, then as projects.csv does.
+pub fn in_order(visits: [Visit]) -> List<Visit> {
+  visits.sorted_by(visit => (visit.slot, visit.judge, visit.project))
+}

@@ -1,9 +1,10 @@
-// judges FOLDER [--effort N]
+// judges FOLDER [--effort N] [--save FILE]
 import cli
 import io
 import system
 import ./load
 import ./report
+import ./saved
 import ./sheet
 import ./solver
 
@@ -17,9 +18,12 @@ data Options {
   // holds slots.csv, schools.csv, students.csv, judges.csv, projects.csv and ties.csv
   folder: cli.File,
   effort: Effort = 20,  // how long to search before giving up, very roughly in seconds
+  save: cli.File?,      // also write the schedule to this CSV file
 }
 
-Options is cli.Cli { folder as "FOLDER", effort as "--effort N" }
+Options is cli.Cli {
+  folder as "FOLDER", effort as "--effort N", save as "--save FILE"
+}
 
 table Exit    | code: u8 {
   scheduled   | 0
@@ -64,10 +68,14 @@ fn main() -> u8 {
 
   claim never uses Stdout except [io.write_stdout, cli.read, cli.report]  // cli prints the help.
 
+  // The only file that's written is the schedule that the solver gave.
+  claim never uses files except [files.read, io.save_with]
+  claim before io.save_with(_, _, _) { last solver.solve returned :scheduled(_) }
+
   // The exit code matches the answer, unless the files were refused or the output was lost.
   claim if cli.read<Options> returned _ and solver.solve never called { result == 2 }
   claim every solver.solve returned answer {
-    if io.write_stdout returned _ {
+    if io.write_stdout returned _ and io.save_with never failed {
       result == match answer {
         :scheduled(_) => 0
         :short(_) | :deadlocked(_) => 1
@@ -86,6 +94,17 @@ fn main() -> u8 {
 
   outcome = solver.solve(fair, options.effort * work_per_effort)
   text = report.describe(fair, outcome)
-  io.write_stdout(text) catch e { return stop(:output_lost, "the output is incomplete: {e}") }
+  if options.save is some(file) and outcome is :scheduled(visits) {
+    // Nothing is printed if the file can't be opened, and it's only replaced once all is printed.
+    io.save_with(file.path(), add => {
+      add(saved.format(fair, visits))
+      io.write_stdout(text)
+    }) catch e {
+      return stop(:output_lost, "the schedule wasn't saved: {e}")
+    }
+  } else {
+    io.write_stdout(text) catch e { return stop(:output_lost, "the output is incomplete: {e}") }
+  }
+
   exit_for(outcome).code
 }

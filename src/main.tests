@@ -1,5 +1,5 @@
 // These tests run the real main on a simulated machine, where fair/ is a copy of example/.
-import server/scenarios { CommandResult, run_command, write_file }
+import server/scenarios { CommandResult, read_file, run_command, write_file }
 
 const example: [(Str, [u8])] = embed "../example/"
 
@@ -283,5 +283,82 @@ test "a pasted name is printed without its direction marks" with scenarios {
 
     write_file("fair/ties.csv", "judge,student,tie\n\u{202a}Lim\u{202c},Ada,mentor\n")
     expect run_command("fair").stderr == "judges: ties.csv, line 2: \"Lim\" isn't in judges.csv\n"
+  })
+}
+
+// Writes a fair with this many slots, of 20 minutes each from 09:00, and four students of North.
+fn write_fair(slot_count: Size, judges: Str, projects: Str) {
+  slots = ["A,09:00,09:20", "B,09:20,09:40", "C,09:40,10:00", "D,10:00,10:20"]
+  write_file("fair/slots.csv", "slot,start,end\n{slots[..slot_count].join("\n")}\n")
+  write_file("fair/schools.csv", "school\nNorth\n")
+  write_file("fair/students.csv", "student,schools\nAda,North\nBen,North\nCleo,North\nDev,North\n")
+  write_file("fair/judges.csv", "judge,subjects,slots,max_reviews,schools\n{judges}\n")
+  write_file("fair/projects.csv", "project,subject,students,slots,reviews\n{projects}\n")
+  write_file("fair/ties.csv", "judge,student,tie\n")
+}
+
+fn write_quoted_fair() {
+  write_fair(
+    2,
+    judges: "Ann,art,A; B,2,\nBob,art,B,1,",
+    projects: `"Ants, ""Big"" Ones",art,Ada,A; B,2` + "\nBees,art,Ben,A; B,1",
+  )
+}
+
+const quoted_plan = """
+  slot,judge,project
+  A,Ann,"Ants, ""Big"" Ones"
+  B,Ann,Bees
+  B,Bob,"Ants, ""Big"" Ones"
+
+  """
+
+const quoted_timetables = """
+  Judges' timetables
+
+  Ann (2 reviews, at most 2)
+    09:00-09:20  A  Ants, "Big" Ones
+    09:20-09:40  B  Bees
+
+  Bob (1 review, at most 1)
+    09:20-09:40  B  Ants, "Big" Ones
+
+  Projects' visitors
+
+  Ants, "Big" Ones (art), by Ada
+    09:00-09:20  A  Ann
+    09:20-09:40  B  Bob
+
+  Bees (art), by Ben
+    09:20-09:40  B  Ann
+
+  """
+
+test "--save replaces a file with the schedule that's printed" with scenarios {
+  with_example(() => {
+    write_quoted_fair()
+    write_file("plan.csv", "longer than the schedule\n".repeat(20))
+    stdout = "SCHEDULED: 3 reviews of 2 projects, with 2 judges.\n\n{quoted_timetables}"
+    expect run_command("fair --save plan.csv") == CommandResult { exit_code: 0, stdout }
+    expect read_file("plan.csv") == quoted_plan
+  })
+}
+
+test "nothing is saved without a schedule" with scenarios {
+  with_example(() => {
+    write_file("plan.csv", "as it was")
+    expect run_command("fair --save plan.csv --effort 0").exit_code == 3
+    write_file("fair/ties.csv", "judge,student,tie\nMr. Ruiz,Dev Shah,mentor\n")
+    expect run_command("fair --save plan.csv").exit_code == 1
+    expect run_command("other --save plan.csv").exit_code == 2
+    expect read_file("plan.csv") == "as it was"
+  })
+}
+
+test "a file that can't be written exits with 4, and no schedule is printed" with scenarios {
+  with_example(() => {
+    run = run_command("fair --save {each("nowhere/plan.csv", "fair")}")
+    expect run.exit_code == 4 and run.stdout == ""
+    expect run.stderr.starts_with("judges: the schedule wasn't saved: ")
   })
 }
