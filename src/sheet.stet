@@ -11,14 +11,15 @@ pub type Row { file: Text, line: Size, cells: Map<Text, Text> }
 
 // Returns the rows below the header, without blank rows or columns. Any other column but these and
 // "notes" is refused, since it might hold conflicts that the organizer thinks are being honored.
-pub fn rows(file: Str, text: Str, columns: [Str]) -> List<Row> {
-  read_rows(file, text, columns) catch csv.ParseError(e) {
+// If the columns only refer to other files, what stray quotes make of them is refused as unlisted.
+pub fn rows(file: Str, text: Str, columns: [Str], only_refers: Bool = false) -> List<Row> {
+  read_rows(file, text, columns, only_refers) catch csv.ParseError(e) {
     fail Mistake { file, line: e.line, message: "{e.kind.message()}" }
   }
 }
 
 // A csv.named_reader won't do, since it refuses two blank headings if each has a space in it.
-fn read_rows(file: Str, text: Str, columns: [Str]) -> List<Row> {
+fn read_rows(file: Str, text: Str, columns: [Str], only_refers: Bool) -> List<Row> {
   var reader = csv.reader(text, ',')
   headings: List<Text> = if reader.next() { reader.row.map(cell => spelling.key(cell)) } else { [] }
   header = Row { file, line: reader.line, cells: Map() }
@@ -34,7 +35,7 @@ fn read_rows(file: Str, text: Str, columns: [Str]) -> List<Row> {
     for at, cell in reader.row {
       if not headings[at].is_empty() {
         row.cells[headings[at]] = unicode.trim(spelling.without_direction_marks(cell))
-        typed.push(cell)
+        typed.push(if only_refers and headings[at] != "notes" { "" } else { cell })
       } else if not spelling.is_blank(cell) {
         fail row.mistake("column {at + 1} has something in it, but no heading")
       }
@@ -161,6 +162,20 @@ pub spec fn is_among(name: Str, names: [Text]) -> Bool {
 }
 
 pub fn Roster.new(file: Str) -> Roster { Roster { file, positions: Map() } }
+
+// Takes names that were read from the file earlier.
+pub fn Roster.of(file: Str, names: [Text]) -> Roster {
+  claim result.names == names
+
+  var roster = Roster(file)
+  for at, name in names {
+    invariant roster.names == names[..at]
+
+    roster.add(Row { file, line: 0, cells: Map() }, name) catch _ { panic("a file's names differ") }
+  }
+
+  roster
+}
 
 pub fn Roster.add(edit self, row: Row, name: Str) {
   claim fails == is_among(name, old @names)
