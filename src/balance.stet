@@ -2,16 +2,16 @@
 part proofs/balance
 
 import ./board { Board }
-import ./fair { Fair, Visit }
+import ./fair { Earlier, Fair, Visit }
 import ./rules
 
 // The visits as they were when a round began. Only the proof uses them.
 type RoundStart = ProofOnly<List<Visit>>
 
 // Hands reviews over, one at a time, until none can go to a judge who has at least two fewer. That
-// ends, since each handover lowers the sum of the workloads' squares.
-pub fn balance(fair: Fair, visits: [Visit]) -> List<Visit> {
-  claim rules.is_even(fair, result)
+// ends, since each handover lowers the sum of the workloads' squares. Earlier visits stay.
+pub fn balance(fair: Fair, earlier: Earlier, visits: [Visit]) -> List<Visit> {
+  claim rules.is_even(fair, earlier, result)
 
   var board = Board(fair)
   for visit in visits { board.book(visit) }
@@ -22,25 +22,35 @@ pub fn balance(fair: Fair, visits: [Visit]) -> List<Visit> {
     for project in 0..fair.projects.size {
       invariant has_changed or board.shows(before)
       invariant has_changed or every visit in before {
-        if visit.project < project { is_settled(fair, before, visit) }
+        if visit.project < project { is_settled(fair, earlier, before, visit) }
       }
 
-      if balance_project(fair, edit board, project, proof_only(before)) { has_changed = true }
+      if balance_project(fair, earlier, edit board, project, proof_only(before)) {
+        has_changed = true
+      }
     }
 
     if not has_changed {
       balanced = board.visits()
-      proof settled_is_even(fair, board, before, balanced)
+      proof settled_is_even(fair, earlier, board, before, balanced)
       return balanced
     }
   }
 }
 
 // Returns whether any of the project's reviews was handed over.
-fn balance_project(fair: Fair, edit board: Board, project: Size, before: RoundStart) -> Bool {
+fn balance_project(
+  fair: Fair,
+  earlier: Earlier,
+  edit board: Board,
+  project: Size,
+  before: RoundStart,
+) -> Bool {
   claim if (old board).shows(before) and not result {
     board.shows(before)
-      and (every visit in before { visit.project != project or is_settled(fair, before, visit) })
+      and (every visit in before {
+        visit.project != project or is_settled(fair, earlier, before, visit)
+      })
   }
 
   possible = rules.possible_visits(fair, project)
@@ -49,10 +59,11 @@ fn balance_project(fair: Fair, edit board: Board, project: Size, before: RoundSt
   var has_changed = false
   for at, visit in booked {
     invariant if (old board).shows(before) and not has_changed {
-      board.shows(before) and (every seen in booked[..at] { is_settled(fair, before, seen) })
+      board.shows(before)
+        and (every seen in booked[..at] { is_settled(fair, earlier, before, seen) })
     }
 
-    if hand_over(fair, edit board, visit, possible, before) { has_changed = true }
+    if hand_over(fair, earlier, edit board, visit, possible, before) { has_changed = true }
   }
 
   has_changed
@@ -61,6 +72,7 @@ fn balance_project(fair: Fair, edit board: Board, project: Size, before: RoundSt
 // Replaces the visit with one from the least busy judge who can take it, if that's more even.
 fn hand_over(
   fair: Fair,
+  earlier: Earlier,
   edit board: Board,
   visit: Visit,
   possible: [Visit],
@@ -71,32 +83,22 @@ fn hand_over(
   }
 
   claim if (old board).shows(before) and not result {
-    board.shows(before) and is_settled(fair, before, visit)
+    board.shows(before) and is_settled(fair, earlier, before, visit)
   }
 
+  if earlier.visits.has(visit) { return false }
   board.cancel(visit)
   var best = visit
   for at, other in possible {
     invariant best == visit or board.workload(best.judge) < board.workload(visit.judge)
     invariant if (old board).shows(before) and best == visit {
-      every seen in possible[..at] { not can_take_over(fair, before, visit, seen) }
+      every seen in possible[..at] { not can_take_over(fair, earlier, before, visit, seen) }
     }
 
     is_lighter = board.workload(other.judge) < board.workload(best.judge)
-    if is_lighter and has_room(fair, board, other) { best = other }
+    if is_lighter and board.has_room(fair, other) { best = other }
   }
 
   board.book(best)
   best != visit
-}
-
-fn has_room(fair: Fair, board: Board, visit: Visit) -> Bool {
-  claim result
-    or board.workload(visit.judge) >= fair.judges[visit.judge].max_reviews
-    or any other: Visit { board.has(other) and rules.clash(fair, visit, other) }
-
-  board.workload(visit.judge) < fair.judges[visit.judge].max_reviews
-    and board.host(visit.judge, visit.slot) is none
-    and not board.by_project[visit.project].any(other => rules.clashes(fair, visit, other))
-    and not board.rival_visits(visit.project).any(other => rules.clashes(fair, visit, other))
 }

@@ -7,7 +7,7 @@ const day: [Size; 6] = [0, 1, 2, 3, 4, 5]
 // balanced.
 fn workloads_with(others: [Judge]) -> List<Int> {
   fair = fair_of(6, [judge("Ann", day, 6)] + others, day.map(p => project("P{p}", day, 1)))
-  visits = balance(fair, day.map(p => visit(0, p, p)))
+  visits = balance(fair, Earlier {}, day.map(p => visit(0, p, p)))
   expect rules.check_schedule(fair, visits)
   List.filled_by(fair.judges.size, j => Int(visits.count(one => one.judge == j)))
 }
@@ -28,5 +28,14 @@ test "a review isn't moved to a slot in which its student is at another project"
   judges = [judge("Ann", [0, 1], 2), judge("Bob", [0], 2)]
   var fair = fair_of(2, judges, [project("Bees", [0, 1], 1), project("Ants", [0], 1)])
   share(edit fair, "Ada", 0, 1)
-  expect balance(fair, [visit(0, 0, 1), visit(0, 1, 0)]) == [visit(0, 0, 1), visit(1, 1, 0)]
+  expect balance(fair, Earlier {}, [visit(0, 0, 1), visit(0, 1, 0)])
+    == [visit(0, 0, 1), visit(1, 1, 0)]
+}
+
+test "earlier visits stay, but count toward a workload" {
+  fair =
+    fair_of(6, [judge("Ann", day, 6), judge("Bob", day, 6)], day.map(p => project("P{p}", day, 1)))
+  visits = day.map(p => visit(0, p, p))
+  balanced = balance(fair, Earlier { visits: Set.of(visits[..4]) }, visits)
+  expect balanced[..4] == visits[..4] and balanced[4..].all(one => one.judge == 1)
 }

@@ -77,6 +77,29 @@ pub fn Board.rival_visits(self, project: Size) -> List<Visit> {
   @rivals[project].flat_map(rival => @by_project[rival])
 }
 
+pub fn Board.has_room(self, fair: Fair, visit: Visit) -> Bool {
+  claim result
+    or @workload(visit.judge) >= fair.judges[visit.judge].max_reviews
+    or any other: Visit { @has(other) and rules.clash(fair, visit, other) }
+
+  @workload(visit.judge) < fair.judges[visit.judge].max_reviews
+    and @host(visit.judge, visit.slot) is none
+    and not @by_project[visit.project].any(other => rules.clashes(fair, visit, other))
+    and not @rival_visits(visit.project).any(other => rules.clashes(fair, visit, other))
+}
+
+// Returns how many more reviews the project needs.
+pub fn Board.missing(self, fair: Fair, project: Size) -> Int {
+  fair.projects[project].reviews - @by_project[project].size
+}
+
+// Books each of these allowed visits in turn, if it's still needed and there's room for it.
+pub fn Board.book_what_fits(edit self, fair: Fair, visits: [Visit]) {
+  for visit in visits {
+    if @missing(fair, visit.project) > 0 and @has_room(fair, visit) { @book(visit) }
+  }
+}
+
 pub fn Board.book(edit self, visit: Visit) {
   require @host(visit.judge, visit.slot) is none
   claim every other: Visit { @has(other) == ((old self).has(other) or other == visit) }

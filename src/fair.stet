@@ -50,3 +50,6 @@ pub data Visit { judge: Size, project: Size, slot: Size }
 pub fn in_order(visits: [Visit]) -> List<Visit> {
   visits.sorted_by(visit => (visit.slot, visit.judge, visit.project))
 }
+
+// The schedule that has been handed out, if any. Its visits may break any rule.
+pub data Earlier { visits: Set<Visit> = Set() }

@@ -26,17 +26,20 @@ pub type Placer {
   rng: random.Rng,
 }
 
-pub fn Placer.new(fair: Fair) -> Placer {
+// It begins with as many of these allowed visits as fit.
+pub fn Placer.new(fair: Fair, start: [Visit] = []) -> Placer {
+  var board = Board(fair)
+  board.book_what_fits(fair, start)
   var rng = random.new(1), choices = List<List<Choice>>(), waiting = List<Size>()
-  for p, project in fair.projects {
+  for p in 0..fair.projects.size {
     var visits = rules.possible_visits(fair, p)
     visits.retain(visit => fair.judges[visit.judge].max_reviews > 0)
     rng.shuffle(edit visits)
     choices.push(visits.map(visit => Choice { visit }))
-    waiting.grow_by(project.reviews, p)
+    waiting.grow_by(board.missing(fair, p), p)
   }
 
-  Placer { board: Board(fair), choices, waiting, bumps: List.filled(fair.projects.size, 0), rng }
+  Placer { board, choices, waiting, bumps: List.filled(fair.projects.size, 0), rng }
 }
 
 // Carries on for about this much work, and returns whether every project has its reviews.

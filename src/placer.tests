@@ -1,4 +1,4 @@
-import ./samples { fair_of, judge, project, tight_fair }
+import ./samples { fair_of, judge, project, tight_fair, visit }
 
 test "a fair with nothing to spare is scheduled" {
   fair = tight_fair(u64(each(0..3)), 6, 20, each(0.0, 0.1, 0.5))
@@ -21,4 +21,12 @@ test "a judge who has a conflict, or takes no reviews, is never used" {
   var placer = Placer(fair)
   expect not placer.run(fair, 10_000)
   expect placer.board.visits().is_empty()
+}
+
+test "it begins with the given visits that fit, and moves them if it has to" {
+  judges = [judge("Ann", [0, 1], 2), judge("Bob", [1], 1)]
+  fair = fair_of(2, judges, [project("Ants", [0, 1], 1), project("Bees", [0], 1)])
+  var placer = Placer(fair, [visit(0, 0, 0), visit(0, 1, 0), visit(1, 0, 1)])
+  expect placer.board.visits() == [visit(0, 0, 0)] and placer.short_projects() == [1]
+  expect placer.run(fair, 10_000) and rules.check_schedule(fair, placer.board.visits())
 }

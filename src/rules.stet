@@ -1,6 +1,6 @@
 // What makes a schedule right. The spec functions say so in the terms of SPEC.md, and the code
 // below them is proved against those.
-import ./fair { Fair, Judge, Project, Student, Visit, are_in_sequence }
+import ./fair { Earlier, Fair, Judge, Project, Student, Visit, are_in_sequence }
 
 pub spec fn is_impartial(judge: Judge, project: Project) -> Bool {
   every student in project.students {
@@ -95,11 +95,13 @@ pub spec fn workload(visits: [Visit], judge: Int) -> Int {
   visits.count(visit => visit.judge == judge)
 }
 
-// Giving any one review to a judge who has at least two fewer, in any slot, would break a rule.
-pub spec fn is_even(fair: Fair, visits: [Visit]) -> Bool {
+// Giving any one review to a judge who has at least two fewer, in any slot, would break a rule or
+// cancel an earlier visit.
+pub spec fn is_even(fair: Fair, earlier: Earlier, visits: [Visit]) -> Bool {
   every at, visit in visits {
     every other: Visit {
       if other.project == visit.project
+          and not earlier.visits.has(visit)
           and workload(visits, other.judge) + 2 <= workload(visits, visit.judge) {
         not keeps_rules(fair, visits.with_item_at(at, other))
       }
@@ -181,7 +183,7 @@ pub fn may_review(judge: Judge, project: Project) -> Bool {
   judge.subjects.has(project.subject) and find_conflict(judge, project) is none
 }
 
-fn check_visit(fair: Fair, visit: Visit) -> Bool {
+pub fn check_visit(fair: Fair, visit: Visit) -> Bool {
   claim result == is_allowed(fair, visit)
 
   judge = fair.judges.get(visit.judge) else return false

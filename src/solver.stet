@@ -1,7 +1,7 @@
 // Decides a fair. The searches only propose, and nothing is returned before it has been checked.
 import ./balance
 import ./cases
-import ./fair { Fair, Visit }
+import ./fair { Earlier, Fair, Visit }
 import ./flows
 import ./placer { Placer }
 import ./rules
@@ -33,24 +33,39 @@ pub spec fn is_true_deadlock(fair: Fair, found: Deadlock) -> Bool {
       or (every project in found.projects { rules.is_at_fault(fair, found.projects, project) }))
 }
 
+pub spec fn Outcome.is_impossible(self) -> Bool { self is :short(_) | :deadlocked(_) }
+
+// "Impossible" always names what's in the way, and the figures that it gives are true.
+pub spec fn Outcome.is_explained(self, fair: Fair) -> Bool {
+  match self {
+    :short(shortages) => not shortages.is_empty()
+      and (every found in shortages {
+        rules.cannot_be_served(fair, found.projects)
+          and is_true_shortage(fair, found, found.needed(fair), found.available(fair))
+      })
+    :deadlocked(found) => is_true_deadlock(fair, found)
+    :scheduled(_) | :gave_up(_) => true
+  }
+}
+
 // Gives up after about this much work. A unit is a look at one possible visit.
 pub fn solve(fair: Fair, work: Int) -> Outcome {
   claim if result is :scheduled(visits) { rules.is_schedule(fair, visits) }
-  claim if result is :scheduled(visits) { rules.is_even(fair, visits) }
-  claim if result is :short(shortages) {
-    every found in shortages { rules.cannot_be_served(fair, found.projects) }
+  claim if result is :scheduled(visits) { rules.is_even(fair, Earlier {}, visits) }
+  claim result.is_explained(fair)
+  claim if result.is_impossible() {
+    every visits: List<Visit> { not rules.is_schedule(fair, visits) }
   }
 
-  // "Impossible" always names what's in the way, and the figures that it gives are true.
-  claim if result is :short(shortages) {
-    not shortages.is_empty()
-      and (every found in shortages {
-        is_true_shortage(fair, found, found.needed(fair), found.available(fair))
-      })
-  }
+  outcome = find(fair, [], work)
+  if outcome is :scheduled(found) { :scheduled(finish(fair, Earlier {}, found)) } else { outcome }
+}
 
-  claim if result is :deadlocked(found) { is_true_deadlock(fair, found) }
-  claim if result is :short(_) | :deadlocked(_) {
+// Searches from these allowed visits, and moves them if need be. A schedule that it returns is only
+// a proposal, for `finish`.
+pub fn find(fair: Fair, start: [Visit], work: Int) -> Outcome {
+  claim result.is_explained(fair)
+  claim if result.is_impossible() {
     every visits: List<Visit> { not rules.is_schedule(fair, visits) }
   }
 
@@ -64,10 +79,10 @@ pub fn solve(fair: Fair, work: Int) -> Outcome {
   }
 
   // The two searches take turns, which double in length, since either may be the one that can tell.
-  var placer = Placer(fair), left = work, turn = first_turn_work
+  var placer = Placer(fair, start), left = work, turn = first_turn_work
   loop {
     turn = min(turn, left.ceil_div(2))
-    if placer.run(fair, turn) { return scheduled(fair, placer.board.visits()) }
+    if placer.run(fair, turn) { return :scheduled(placer.board.visits()) }
     if left <= 0 { return :gave_up(placer.short_projects()) }
     suspects = fair.every_project().sorted_by(project => -placer.bumps[project])
     if search_suspects(fair, suspects, turn, left) is some(outcome) { return outcome }
@@ -81,8 +96,6 @@ pub fn solve(fair: Fair, work: Int) -> Outcome {
 // That ends the run, so all the `spare` work can then go to finding which of them are at fault.
 fn search_suspects(fair: Fair, suspects: [Size], work: Int, spare: Int) -> Outcome? {
   claim result is none | some(:scheduled(_)) | some(:deadlocked(_))
-  claim if result is some(:scheduled(visits)) { rules.is_schedule(fair, visits) }
-  claim if result is some(:scheduled(visits)) { rules.is_even(fair, visits) }
   claim if result is some(:deadlocked(found)) { is_true_deadlock(fair, found) }
 
   var left = work, count = 2
@@ -93,7 +106,7 @@ fn search_suspects(fair: Fair, suspects: [Size], work: Int, spare: Int) -> Outco
     var unspent = share
     match cases.search(fair, projects, edit unspent) {
       :refuted => return :deadlocked(narrow(fair, projects, work, spare))
-      :served(visits) if is_everyone => return scheduled(fair, visits)
+      :served(visits) if is_everyone => return :scheduled(visits)
       :served(_) | :unknown => if is_everyone { return none }
     }
 
@@ -156,13 +169,14 @@ fn narrow(fair: Fair, projects: [Size], first_limit: Int, work: Int) -> Deadlock
   }
 }
 
-fn scheduled(fair: Fair, found: [Visit]) -> Outcome {
-  claim result is :scheduled(checked) and rules.is_schedule(fair, checked)
-  claim result is :scheduled(balanced) and rules.is_even(fair, balanced)
+// Evens out a schedule that was found, and checks it.
+pub fn finish(fair: Fair, earlier: Earlier, found: [Visit]) -> List<Visit> {
+  claim rules.is_schedule(fair, result)
+  claim rules.is_even(fair, earlier, result)
 
-  visits = balance.balance(fair, found)
+  visits = balance.balance(fair, earlier, found)
   if not rules.check_schedule(fair, visits) { panic("the search's schedule breaks a rule") }
-  :scheduled(visits)
+  visits
 }
 
 fn confirm(fair: Fair, found: Shortage) {
