@@ -53,3 +53,6 @@ pub fn in_order(visits: [Visit]) -> List<Visit> {
 
 // The schedule that has been handed out, if any. Its visits may break any rule.
 pub data Earlier { visits: Set<Visit> = Set() }
+
+// Returns how many of these visits are earlier ones.
+pub fn Earlier.kept(self, visits: [Visit]) -> Int { visits.count(visit => @visits.has(visit)) }

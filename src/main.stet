@@ -1,8 +1,10 @@
-// judges FOLDER [--effort N] [--save FILE]
+// judges FOLDER [--effort N] [--save FILE] [--from FILE]
 import cli
 import io
 import system
+import ./fair { Earlier, Fair }
 import ./load
+import ./replan
 import ./report
 import ./saved
 import ./sheet
@@ -19,10 +21,11 @@ data Options {
   folder: cli.File,
   effort: Effort = 20,  // how long to search before giving up, very roughly in seconds
   save: cli.File?,      // also write the schedule to this CSV file
+  from: cli.File?,      // replan from a file that was saved, with as few changes as possible
 }
 
 Options is cli.Cli {
-  folder as "FOLDER", effort as "--effort N", save as "--save FILE"
+  folder as "FOLDER", effort as "--effort N", save as "--save FILE", from as "--from FILE"
 }
 
 table Exit    | code: u8 {
@@ -54,47 +57,32 @@ fn stop(exit: Exit, message: Str) -> u8 {
   io.report(exit.code, "judges: {system.unquoted_line(message)}")
 }
 
-fn main() -> u8 {
-  // The solver gets the fair that's in the files, and all that's printed is its answer's report.
-  claim before load.parse_fair(given) { last read_files returned read and given == read }
-  claim before solver.solve(given, _) { last load.parse_fair returned read and given == read }
-  claim before report.describe(given, shown) {
-    last solver.solve(solved, _) returned answer and given == solved and shown == answer
+fn refuse(mistake: sheet.Mistake) -> u8 {
+  stop(:bad_input, "{mistake.file}, line {mistake.line}: {mistake.message}")
+}
+
+// Prints the report, and saves the schedule if there is one.
+fn deliver(fair: Fair, outcome: solver.Outcome, text: Str, save: cli.File?) -> u8 {
+  claim never uses Stdout except [io.write_stdout]
+  claim never uses files except [io.save_with]
+  claim before io.write_stdout(bytes) { bytes == text.bytes }
+  claim before io.save_with(_, _, _) { outcome is :scheduled(_) }
+  claim before saved.format(given, visits) {
+    given == fair and outcome is :scheduled(answer) and visits == answer
   }
 
-  claim before io.write_stdout(bytes) {
-    last report.describe returned words and bytes == words.bytes
-  }
-
-  claim never uses Stdout except [io.write_stdout, cli.read, cli.report]  // cli prints the help.
-
-  // The only file that's written is the schedule that the solver gave.
-  claim never uses files except [files.read, io.save_with]
-  claim before io.save_with(_, _, _) { last solver.solve returned :scheduled(_) }
-
-  // The exit code matches the answer, unless the files were refused or the output was lost.
-  claim if cli.read<Options> returned _ and solver.solve never called { result == 2 }
-  claim every solver.solve returned answer {
-    if io.write_stdout returned _ and io.save_with never failed {
-      result == match answer {
-        :scheduled(_) => 0
-        :short(_) | :deadlocked(_) => 1
-        :gave_up(_) => 3
-      }
-    } else {
-      result == 4
+  // The exit code matches the answer, unless the output was lost.
+  claim if io.write_stdout returned _ and io.save_with never failed {
+    result == match outcome {
+      :scheduled(_) => 0
+      :short(_) | :deadlocked(_) => 1
+      :gave_up(_) => 3
     }
+  } else {
+    result == 4
   }
 
-  options = cli.read<Options>("judges") catch e { return cli.report(e) }
-  files = read_files(options.folder.path()) catch e { return stop(:bad_input, "{e}") }
-  fair = load.parse_fair(files) catch sheet.Mistake(e) {
-    return stop(:bad_input, "{e.file}, line {e.line}: {e.message}")
-  }
-
-  outcome = solver.solve(fair, options.effort * work_per_effort)
-  text = report.describe(fair, outcome)
-  if options.save is some(file) and outcome is :scheduled(visits) {
+  if save is some(file) and outcome is :scheduled(visits) {
     // Nothing is printed if the file can't be opened, and it's only replaced once all is printed.
     io.save_with(file.path(), add => {
       add(saved.format(fair, visits))
@@ -107,4 +95,62 @@ fn main() -> u8 {
   }
 
   exit_for(outcome).code
+}
+
+fn main() -> u8 {
+  // The solver gets the fair that's in the files, and all that's printed is its answer's report.
+  claim before load.parse_fair(given) { last read_files returned read and given == read }
+  claim before solver.solve(given, _) { last load.parse_fair returned read and given == read }
+  claim before report.describe(given, shown) {
+    last solver.solve(solved, _) returned answer and given == solved and shown == answer
+  }
+
+  // The same goes for a replan, with the visits that are in the earlier file.
+  claim before replan.replan(given, earlier, _) {
+    last load.parse_fair returned read
+      and given == read
+      and last saved.parse returned visits
+      and identical(earlier.visits, visits)
+  }
+
+  claim before report.describe_replan(given, earlier, shown) {
+    last replan.replan(solved, from, _) returned answer
+      and given == solved
+      and identical(earlier, from)
+      and shown == answer
+  }
+
+  claim before deliver(given, outcome, text, _) {
+    (last report.describe(solved, shown) returned words
+        and given == solved
+        and outcome == shown
+        and text == words)
+      or (last report.describe_replan(solved, _, shown) returned words
+        and given == solved
+        and outcome == shown.outcome
+        and text == words)
+  }
+
+  claim never uses Stdout except [deliver, cli.read, cli.report]  // cli prints the help.
+  claim never uses files except [files.read, deliver]
+
+  // The exit code is the answer's, unless the files were refused.
+  claim deliver called or (solver.solve never called and replan.replan never returned _)
+  claim if cli.read<Options> returned _ and deliver never called { result == 2 }
+  claim every deliver returned code { result == code }
+
+  options = cli.read<Options>("judges") catch e { return cli.report(e) }
+  files = read_files(options.folder.path()) catch e { return stop(:bad_input, "{e}") }
+  fair = load.parse_fair(files) catch e { return refuse(e) }
+  work = options.effort * work_per_effort
+  from = options.from else {
+    outcome = solver.solve(fair, work)
+    return deliver(fair, outcome, report.describe(fair, outcome), options.save)
+  }
+
+  rows = io.read_text(from.path()) catch e { return stop(:bad_input, "{e}") }
+  visits = saved.parse(fair, from.text(), rows) catch e { return refuse(e) }
+  earlier = Earlier { visits }
+  replanned = replan.replan(fair, earlier, work)
+  deliver(fair, replanned.outcome, report.describe_replan(fair, earlier, replanned), options.save)
 }

@@ -362,3 +362,70 @@ test "a file that can't be written exits with 4, and no schedule is printed" wit
     expect run.stderr.starts_with("judges: the schedule wasn't saved: ")
   })
 }
+
+test "a schedule that still works is kept whole, at any effort" with scenarios {
+  with_example(() => {
+    write_quoted_fair()
+    write_file("plan.csv", quoted_plan)
+    opening = "SCHEDULED: 3 reviews of 2 projects, with 2 judges."
+    stdout = "{opening}\n\nChanges: 0 cancelled, 0 added, 3 kept.\n\n{quoted_timetables}"
+    expect run_command("fair --from plan.csv --save plan.csv{each("", " --effort 0")}")
+      == CommandResult { exit_code: 0, stdout }
+    expect read_file("plan.csv") == quoted_plan
+  })
+}
+
+test "a late project's visit goes to the judge who has kept fewer" with scenarios {
+  with_example(() => {
+    write_fair(
+      4,
+      judges: "Ann,art,A; B; C; D,4,\nBob,art,A; B; C; D,4,",
+      projects: "Ants,art,Ada,all,1\nBees,art,Ben,all,1\nCaves,art,Cleo,all,1\nDunes,art,Dev,D,1",
+    )
+    write_file("plan.csv", "slot,judge,project\nA,Ann,Caves\nB,Ann,Bees\nC,Ann,Ants\n")
+    stdout = """
+      SCHEDULED: 4 reviews of 4 projects, with 2 judges.
+
+      Changes: 0 cancelled, 1 added, 3 kept.
+        Add D: Bob at Dunes
+
+      Judges' timetables
+
+      Ann (3 reviews, at most 4)
+        09:00-09:20  A  Caves
+        09:20-09:40  B  Bees
+        09:40-10:00  C  Ants
+
+      Bob (1 review, at most 4) CHANGED
+        10:00-10:20  D  Dunes
+
+      Projects' visitors
+
+      Ants (art), by Ada
+        09:40-10:00  C  Ann
+
+      Bees (art), by Ben
+        09:20-09:40  B  Ann
+
+      Caves (art), by Cleo
+        09:00-09:20  A  Ann
+
+      Dunes (art), by Dev CHANGED
+        10:00-10:20  D  Bob
+
+      """
+    expect run_command("fair --from plan.csv") == CommandResult { exit_code: 0, stdout }
+  })
+}
+
+test "an earlier file that's missing, or has an unlisted name, is refused" with scenarios {
+  with_example(() => {
+    write_quoted_fair()
+    missing = "judges: \"plan.csv\": no such file or folder\n"
+    expect run_command("fair --from plan.csv") == CommandResult { exit_code: 2, stderr: missing }
+
+    write_file("plan.csv", "slot,judge,project\nA,Ann,Bees\nB,Zed,Bees\n")
+    stderr = "judges: plan.csv, line 3: \"Zed\" isn't in judges.csv\n"
+    expect run_command("fair --from plan.csv") == CommandResult { exit_code: 2, stderr }
+  })
+}

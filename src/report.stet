@@ -2,45 +2,84 @@
 import printf
 import time
 import unicode
-import ./fair { Fair, Project, Slot, Visit }
+import ./changes { Changes }
+import ./fair { Earlier, Fair, Project, Slot, Visit }
+import ./replan { Replanned }
 import ./rules { Conflict }
 import ./sharing
 import ./shortage { Limit, Shortage }
 import ./solver { Deadlock, Outcome }
 
-pub fn describe(fair: Fair, outcome: Outcome) -> Text {
-  lines = match outcome {
-    :scheduled(visits) => schedule(fair, visits)
+pub fn describe(fair: Fair, outcome: Outcome) -> Text { to_text(answer(fair, outcome)) }
+
+pub fn describe_replan(fair: Fair, earlier: Earlier, replanned: Replanned) -> Text {
+  :scheduled(visits) = replanned.outcome else return to_text(answer(fair, replanned.outcome))
+  changed = changes.between(earlier, visits)
+  listed = change_lines(fair, changed, earlier.kept(visits), replanned.is_fewest)
+  to_text([headline(fair, visits), ""] + listed + day_lines(fair, visits, changed))
+}
+
+fn answer(fair: Fair, outcome: Outcome) -> List<Text> {
+  match outcome {
+    :scheduled(visits) => [headline(fair, visits)] + day_lines(fair, visits, Changes {})
     :short(shortages) => impossible(fair, shortages) + unmatched_subjects(fair)
     :deadlocked(found) => deadlock(fair, found) + unmatched_subjects(fair)
     :gave_up(stubborn) => undecided(fair, stubborn)
   }
+}
 
+fn to_text(lines: [Text]) -> Text {
   // A name might hold a line break or a terminal's escape codes.
   lines.map(line => "{printf.replace_control_chars(line)}\n").join("")
 }
 
-fn schedule(fair: Fair, visits: [Visit]) -> List<Text> {
+fn headline(fair: Fair, visits: [Visit]) -> Text {
   projects = fair.projects.size.with_noun("project", "projects")
   judges = fair.judges.size.with_noun("judge", "judges")
-  var lines: List<Text> = ["SCHEDULED: {reviews(visits.size)} of {projects}, with {judges}."]
-  lines.extend(["", "Judges' timetables"])
-  for timetable in judge_timetables(fair, visits) { lines.append(timetable.lines()) }
+  "SCHEDULED: {reviews(visits.size)} of {projects}, with {judges}."
+}
+
+fn change_lines(fair: Fair, changed: Changes, kept: Int, is_fewest: Bool) -> List<Text> {
+  var lines: List<Text> = [
+    "Changes: {changed.cancelled.size} cancelled, {changed.added.size} added, {kept} kept.",
+  ]
+  if not is_fewest {
+    lines.push("Fewer changes may be possible. Try a larger --effort.")
+  }
+
+  for visit in changed.cancelled { lines.push("  Cancel {visit_text(fair, visit)}") }
+  for visit in changed.added { lines.push("  Add {visit_text(fair, visit)}") }
+  lines
+}
+
+fn visit_text(fair: Fair, visit: Visit) -> Text {
+  Visit { judge, project, slot } = visit
+  "{fair.slots[slot].name}: {fair.judges[judge].name} at {fair.projects[project].name}"
+}
+
+fn day_lines(fair: Fair, visits: [Visit], changed: Changes) -> List<Text> {
+  moved = changed.cancelled + changed.added
+  var lines: List<Text> = ["", "Judges' timetables"]
+  for timetable in judge_timetables(fair, visits, moved) { lines.append(timetable.lines()) }
 
   lines.extend(["", "Projects' visitors"])
-  for timetable in visitor_lists(fair, visits) { lines.append(timetable.lines()) }
+  for timetable in visitor_lists(fair, visits, moved) { lines.append(timetable.lines()) }
   lines
 }
 
 // A judge's or a project's day. Each entry names the project or the judge that they meet.
-data Timetable { heading: Text, entries: List<Entry> }
+data Timetable { heading: Text, has_changed: Bool, entries: List<Entry> }
 data Entry { slot: Slot, name: Text }
 
 // Each judge has a timetable under their name, with an entry for each of their visits and no
-// others.
-fn judge_timetables(fair: Fair, visits: [Visit]) -> List<Timetable> {
+// others. It has changed if any of the visits that were cancelled or added is theirs.
+fn judge_timetables(fair: Fair, visits: [Visit], moved: [Visit]) -> List<Timetable> {
   claim result.size == fair.judges.size
   claim every j, timetable in result { timetable.heading.starts_with("{fair.judges[j].name} (") }
+  claim every j, timetable in result {
+    timetable.has_changed == any visit in moved { visit.judge == j }
+  }
+
   claim every j, timetable in result {
     own = visits.sorted_by(visit => visit.slot).filter(visit => visit.judge == j)
     timetable.entries.size == own.size
@@ -56,6 +95,7 @@ fn judge_timetables(fair: Fair, visits: [Visit]) -> List<Timetable> {
     own = in_order.filter(visit => visit.judge == j)
     timetables.push(Timetable {
       heading: "{judge.name} ({reviews(own.size)}, at most {judge.max_reviews})",
+      has_changed: moved.any(visit => visit.judge == j),
       entries: own.map(visit => Entry {
         slot: fair.slots[visit.slot],
         name: fair.projects[visit.project].name,
@@ -67,9 +107,13 @@ fn judge_timetables(fair: Fair, visits: [Visit]) -> List<Timetable> {
 }
 
 // The same for each project.
-fn visitor_lists(fair: Fair, visits: [Visit]) -> List<Timetable> {
+fn visitor_lists(fair: Fair, visits: [Visit], moved: [Visit]) -> List<Timetable> {
   claim result.size == fair.projects.size
   claim every p, timetable in result { timetable.heading.starts_with("{fair.projects[p].name} (") }
+  claim every p, timetable in result {
+    timetable.has_changed == any visit in moved { visit.project == p }
+  }
+
   claim every p, timetable in result {
     own = visits.sorted_by(visit => visit.slot).filter(visit => visit.project == p)
     timetable.entries.size == own.size
@@ -86,6 +130,7 @@ fn visitor_lists(fair: Fair, visits: [Visit]) -> List<Timetable> {
     students = project.students.map(student => student.name).join(", ")
     timetables.push(Timetable {
       heading: "{title(project)}, by {students}",
+      has_changed: moved.any(visit => visit.project == p),
       entries: own.map(visit => Entry {
         slot: fair.slots[visit.slot],
         name: fair.judges[visit.judge].name,
@@ -98,7 +143,8 @@ fn visitor_lists(fair: Fair, visits: [Visit]) -> List<Timetable> {
 
 fn Timetable.lines(self) -> List<Text> {
   rows: List<List<Text>> = @entries.map(entry => [hours(entry.slot), entry.slot.name, entry.name])
-  ["", @heading] + unicode.format_table(rows, []).lines().map(line => "  {line}")
+  mark = if @has_changed { " CHANGED" } else { "" }
+  ["", "{@heading}{mark}"] + unicode.format_table(rows, []).lines().map(line => "  {line}")
 }
 
 fn impossible(fair: Fair, shortages: [Shortage]) -> List<Text> {

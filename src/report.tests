@@ -146,3 +146,26 @@ test "a deadlock that isn't exact has a warning below its opening, and is otherw
   expect describe(deadlocked_fair(), :deadlocked(Deadlock { ..exact, is_exact: false }))
     == lines.join("")
 }
+
+test "changes are listed in order, below any warning" {
+  judges = ["Zed", "Ann"].map(name => judge(name, [0, 1], 2))
+  fair = fair_of(2, judges, [project("Ants", [0, 1], 1), project("Bees", [0, 1], 1)])
+  earlier = Earlier { visits: Set.of([visit(0, 0, 1), visit(1, 0, 0), visit(0, 1, 0)]) }
+  replanned = Replanned { outcome: :scheduled([visit(1, 0, 1), visit(1, 1, 0)]), is_fewest: false }
+  expect describe_replan(fair, earlier, replanned).starts_with("""
+    SCHEDULED: 2 reviews of 2 projects, with 2 judges.
+
+    Changes: 3 cancelled, 2 added, 0 kept.
+    Fewer changes may be possible. Try a larger --effort.
+      Cancel S0: Zed at Bees
+      Cancel S0: Ann at Ants
+      Cancel S1: Zed at Ants
+      Add S0: Ann at Bees
+      Add S1: Ann at Ants
+
+    Judges' timetables
+
+    Zed (0 reviews, at most 2) CHANGED
+
+    """)
+}
