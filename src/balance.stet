@@ -9,7 +9,8 @@ import ./rules
 type RoundStart = ProofOnly<List<Visit>>
 
 // Hands reviews over, one at a time, until none can go to a judge who has at least two fewer. That
-// ends, since each handover lowers the sum of the workloads' squares. Earlier visits stay.
+// ends, since each handover lowers the sum of the workloads' squares. Earlier visits stay, and
+// nothing moves to a past slot.
 pub fn balance(fair: Fair, earlier: Earlier, visits: [Visit]) -> List<Visit> {
   claim rules.is_even(fair, earlier, result)
 
@@ -96,7 +97,9 @@ fn hand_over(
     }
 
     is_lighter = board.workload(other.judge) < board.workload(best.judge)
-    if is_lighter and board.has_room(fair, other) { best = other }
+    if is_lighter and not earlier.is_past(fair, other.slot) and board.has_room(fair, other) {
+      best = other
+    }
   }
 
   board.book(best)

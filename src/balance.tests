@@ -39,3 +39,11 @@ test "earlier visits stay, but count toward a workload" {
   balanced = balance(fair, Earlier { visits: Set.of(visits[..4]) }, visits)
   expect balanced[..4] == visits[..4] and balanced[4..].all(one => one.judge == 1)
 }
+
+test "a review isn't moved to a past slot" {
+  judges = [judge("Ann", day, 6), judge("Bob", [0], 6)]
+  fair = fair_of(6, judges, [project("Ants", day, 1), project("Bees", day, 1)])
+  visits = [visit(0, 0, 1), visit(0, 1, 2)]
+  expect balance(fair, Earlier { now: fair.slots[1].start }, visits) == visits
+  expect balance(fair, Earlier { now: fair.slots[0].start }, visits) != visits
+}

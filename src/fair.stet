@@ -36,6 +36,7 @@ pub data Project {
   students: List<Student>,
   slots: List<Size>,  // Positions in the fair's slots.
   reviews: Count,
+  visitors: List<Size> = [],  // In what's left of a fair, the judges who have already come.
 }
 
 // The slots are in order of time.
@@ -52,7 +53,11 @@ pub fn in_order(visits: [Visit]) -> List<Visit> {
 }
 
 // The schedule that has been handed out, if any. Its visits may break any rule.
-pub data Earlier { visits: Set<Visit> = Set() }
+pub data Earlier { visits: Set<Visit> = Set(), now: time.TimeOfDay? = none }
+
+pub fn Earlier.is_past(self, fair: Fair, slot: Size) -> Bool {
+  @now is some(now) and slot < fair.slots.size and fair.slots[slot].start < now
+}
 
 // Returns how many of these visits are earlier ones.
 pub fn Earlier.kept(self, visits: [Visit]) -> Int { visits.count(visit => @visits.has(visit)) }

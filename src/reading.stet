@@ -49,6 +49,7 @@ pub spec fn is_project(project: Project, row: Row, slots: [Text]) -> Bool {
   project.name == row.text("project")
     and parsed_int(row.text("reviews")) == project.reviews
     and are_attended(project.slots, row, slots)
+    and project.visitors.is_empty()
 }
 
 pub spec fn share_a_school(judge: Row, student: Row) -> Bool {

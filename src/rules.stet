@@ -17,6 +17,7 @@ pub spec fn is_allowed(fair: Fair, visit: Visit) -> Bool {
     and fair.judges[visit.judge].subjects.has(fair.projects[visit.project].subject)
     and fair.judges[visit.judge].slots.has(visit.slot)
     and fair.projects[visit.project].slots.has(visit.slot)
+    and not fair.projects[visit.project].visitors.has(visit.judge)
 }
 
 pub spec fn is_on(fair: Fair, student: Str, project: Size) -> Bool {
@@ -95,13 +96,14 @@ pub spec fn workload(visits: [Visit], judge: Int) -> Int {
   visits.count(visit => visit.judge == judge)
 }
 
-// Giving any one review to a judge who has at least two fewer, in any slot, would break a rule or
-// cancel an earlier visit.
+// Giving any one review to a judge who has at least two fewer, in any slot to come, would break a
+// rule or cancel an earlier visit.
 pub spec fn is_even(fair: Fair, earlier: Earlier, visits: [Visit]) -> Bool {
   every at, visit in visits {
     every other: Visit {
       if other.project == visit.project
           and not earlier.visits.has(visit)
+          and not earlier.is_past(fair, other.slot)
           and workload(visits, other.judge) + 2 <= workload(visits, visit.judge) {
         not keeps_rules(fair, visits.with_item_at(at, other))
       }
@@ -188,7 +190,10 @@ pub fn check_visit(fair: Fair, visit: Visit) -> Bool {
 
   judge = fair.judges.get(visit.judge) else return false
   project = fair.projects.get(visit.project) else return false
-  may_review(judge, project) and judge.slots.has(visit.slot) and project.slots.has(visit.slot)
+  may_review(judge, project)
+    and judge.slots.has(visit.slot)
+    and project.slots.has(visit.slot)
+    and not project.visitors.has(visit.judge)
 }
 
 fn have_a_student_in_common(fair: Fair, a: Size, b: Size) -> Bool {
@@ -255,7 +260,7 @@ pub fn possible_visits(fair: Fair, project: Size) -> List<Visit> {
         == (visit.project == project and visit.judge < j and is_allowed(fair, visit))
     }
 
-    if not may_review(judge, wanted) { continue }
+    if not may_review(judge, wanted) or wanted.visitors.has(j) { continue }
     slots = judge.slots.filter(slot => wanted.slots.has(slot))
     visits.append(slots.map(slot => Visit { judge: j, project, slot }))
   }

@@ -11,6 +11,7 @@ spec fn can_take_over(
   rules.is_allowed(fair, other)
     and other.project == visit.project
     and not earlier.visits.has(visit)
+    and not earlier.is_past(fair, other.slot)
     and rules.workload(visits, other.judge) + 2 <= rules.workload(visits, visit.judge)
     and rules.workload(visits, other.judge) < fair.judges[other.judge].max_reviews
     and (every kept in visits { kept == visit or not rules.clash(fair, other, kept) })
@@ -45,6 +46,7 @@ proof fn settled_is_even(
     every other: Visit {
       if other.project == visit.project
           and not earlier.visits.has(visit)
+          and not earlier.is_past(fair, other.slot)
           and rules.workload(after, other.judge) + 2 <= rules.workload(after, visit.judge)
           and rules.keeps_rules(fair, after.with_item_at(at, other)) {
         before.has(visit) and can_take_over(fair, earlier, before, visit, other)
