@@ -1,4 +1,4 @@
-// judges FOLDER [--effort N] [--save FILE] [--from FILE]
+// judges FOLDER [--effort N] [--save FILE] [--from FILE [--now TIME]]
 import cli
 import io
 import system
@@ -22,10 +22,15 @@ data Options {
   effort: Effort = 20,  // how long to search before giving up, very roughly in seconds
   save: cli.File?,      // also write the schedule to this CSV file
   from: cli.File?,      // replan from a file that was saved, with as few changes as possible
-}
+  now: Text?,           // with --from, leave alone the slots that start before this time
+} where from is not none or now is none, "--now needs --from"
 
 Options is cli.Cli {
-  folder as "FOLDER", effort as "--effort N", save as "--save FILE", from as "--from FILE"
+  folder as "FOLDER",
+  effort as "--effort N",
+  save as "--save FILE",
+  from as "--from FILE",
+  now as "--now TIME"
 }
 
 table Exit    | code: u8 {
@@ -140,6 +145,10 @@ fn main() -> u8 {
   claim every deliver returned code { result == code }
 
   options = cli.read<Options>("judges") catch e { return cli.report(e) }
+  now = options.now.map(typed => sheet.parse_time(sheet.tidy(typed))) catch e {
+    return stop(:bad_input, "--now {e.advice}")
+  }
+
   files = read_files(options.folder.path()) catch e { return stop(:bad_input, "{e}") }
   fair = load.parse_fair(files) catch e { return refuse(e) }
   work = options.effort * work_per_effort
@@ -150,7 +159,10 @@ fn main() -> u8 {
 
   rows = io.read_text(from.path()) catch e { return stop(:bad_input, "{e}") }
   visits = saved.parse(fair, from.text(), rows) catch e { return refuse(e) }
-  earlier = Earlier { visits }
-  replanned = replan.replan(fair, earlier, work)
+  earlier = Earlier { visits, now }
+  replanned = replan.replan(fair, earlier, work) catch breach {
+    return stop(:bad_input, "{from.text()}: {report.describe_breach(fair, breach)}")
+  }
+
   deliver(fair, replanned.outcome, report.describe_replan(fair, earlier, replanned), options.save)
 }

@@ -429,3 +429,57 @@ test "an earlier file that's missing, or has an unlisted name, is refused" with 
     expect run_command("fair --from plan.csv") == CommandResult { exit_code: 2, stderr }
   })
 }
+
+test "with --now, an impossible fair's report counts only what's left" with scenarios {
+  with_example(() => {
+    write_fair(2, judges: "Ann,art,A; B,2,\nBob,art,A,2,", projects: "Ants,art,Ada,A; B,2")
+    write_file("plan.csv", "slot,judge,project\nA,Ann,Ants\nB,Bob,Ants\n")
+    stdout = """
+      IMPOSSIBLE: no schedule exists. Each shortage below is enough to rule one out,
+      and mending them may bring others to light.
+      Only what's left from 09:05 is counted.
+
+      Shortage 1: 1 review is needed, but at most 0 can be given.
+        Projects:
+          Ants (art) needs 1 review
+        What limits them:
+          No judge can visit.
+        Judges of the subject who can't help:
+          Ann, for Ants: already visited it
+          Bob, for Ants: no slot in common
+
+      """
+    now = each("9:05", "09:05", "09:05:00", "\u{200e}9:05\u{a0}")
+    expect run_command("fair --from plan.csv --now {now}") == CommandResult { exit_code: 1, stdout }
+    expect run_command("fair --from plan.csv").exit_code == 0
+  })
+}
+
+test "past visits that break a rule together are refused" with scenarios {
+  with_example(() => {
+    write_fair(
+      3,
+      judges: "Ann,art,A; B; C,1,\nBob,art,A; B; C,2,",
+      projects: "Ants,art,Ada,A; B; C,1\nBees,art,Ben,A; B; C,1",
+    )
+    write_file("plan.csv", "slot,judge,project\nA,Ann,Ants\nB,Ann,Bees\n")
+    stderr = "judges: plan.csv: the past visits take Ann over their maximum of 1 review\n"
+    expect run_command("fair --from plan.csv --now 9:40") == CommandResult { exit_code: 2, stderr }
+    expect run_command("fair --from plan.csv --now 9:20").stdout.contains("Cancel B: Ann at Bees")
+  })
+}
+
+test "--now needs --from, and a time that slots.csv could have" with scenarios {
+  with_example(() => {
+    alone = run_command("fair --now 9:20")
+    expect alone.exit_code == 2
+      and alone.stdout == ""
+      and alone.stderr.contains("--now needs --from")
+
+    write_file("plan.csv", "slot,judge,project\n")
+    stderr = "judges: --now could be 13:20 or 01:20, so write one of those\n"
+    expect run_command("fair --from plan.csv --now 1:20") == CommandResult { exit_code: 2, stderr }
+    odd = run_command("fair --from plan.csv --now {each("24:00", "9:20:30", "noon")}")
+    expect odd.exit_code == 2 and odd.stderr.starts_with("judges: --now has to be a time ")
+  })
+}

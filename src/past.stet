@@ -24,6 +24,14 @@ pub fn standing(fair: Fair, earlier: Earlier) -> List<Visit> {
   }))
 }
 
+pub fn check_kept(fair: Fair, earlier: Earlier, visits: [Visit]) -> Bool {
+  claim result == is_kept(fair, earlier, visits)
+
+  held = visits.filter(visit => earlier.is_past(fair, visit.slot))
+  stood = standing(fair, earlier)
+  held.all(visit => stood.has(visit)) and stood.all(visit => held.has(visit))
+}
+
 pub spec fn Breach.is_in(self, fair: Fair, visits: [Visit]) -> Bool {
   match self {
     :clash(a, b) => any i in 0..visits.size {

@@ -1,24 +1,25 @@
 // Decides a fair whose schedule has been handed out, and cancels as few of its visits as it can.
 import ./fair { Earlier, Fair, Visit, in_order }
+import ./past
 import ./rules
 import ./solver { Outcome }
 
-// It's only the fewest once it has been shown that no schedule cancels fewer visits.
-pub data Replanned { outcome: Outcome, is_fewest: Bool = false }
+pub data Replanned {
+  outcome: Outcome,         // A schedule is for the whole day. Any other outcome is about `left`.
+  left: Fair,               // What's left of the fair, after the visits that stand.
+  is_fewest: Bool = false,  // Whether it has been shown that no schedule cancels fewer visits.
+}
 
+// Fails if the visits that stand break a rule together.
 pub fn replan(fair: Fair, earlier: Earlier, work: Int) -> Replanned {
-  claim if result.outcome is :scheduled(visits) {
-    rules.is_schedule(fair, visits) and rules.is_even(fair, earlier, visits)
-  }
-
-  claim result.outcome.is_explained(fair)
-  claim if result.outcome.is_impossible() {
-    every visits: List<Visit> { not rules.is_schedule(fair, visits) }
-  }
-
-  wanted = in_order(earlier.visits.keys().filter(visit => rules.check_visit(fair, visit)))
-  outcome = solver.find(fair, wanted, work)
-  :scheduled(found) = outcome else return Replanned { outcome }
-  visits = solver.finish(fair, earlier, found)
-  Replanned { outcome: :scheduled(visits), is_fewest: earlier.kept(visits) >= wanted.size }
+  stood = past.standing(fair, earlier)
+  if past.find_breach(fair, stood) is some(breach) { fail breach }
+  left = past.what_is_left(fair, earlier, stood)
+  wanted = in_order(earlier.visits.keys().filter(visit => rules.check_visit(left, visit)))
+  outcome = solver.find(left, wanted, work)
+  :scheduled(found) = outcome else return Replanned { outcome, left }
+  visits = solver.finish(fair, earlier, stood + found)
+  if not past.check_kept(fair, earlier, visits) { panic("the search's schedule changes the past") }
+  is_fewest = earlier.kept(visits) >= stood.size + wanted.size
+  Replanned { outcome: :scheduled(visits), left, is_fewest }
 }

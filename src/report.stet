@@ -4,6 +4,7 @@ import time
 import unicode
 import ./changes { Changes }
 import ./fair { Earlier, Fair, Project, Slot, Visit }
+import ./past { Breach }
 import ./replan { Replanned }
 import ./rules { Conflict }
 import ./sharing
@@ -13,17 +14,50 @@ import ./solver { Deadlock, Outcome }
 pub fn describe(fair: Fair, outcome: Outcome) -> Text { to_text(answer(fair, outcome)) }
 
 pub fn describe_replan(fair: Fair, earlier: Earlier, replanned: Replanned) -> Text {
-  :scheduled(visits) = replanned.outcome else return to_text(answer(fair, replanned.outcome))
+  :scheduled(visits) =
+    replanned.outcome else return to_text(answer(replanned.left, replanned.outcome, earlier.now))
+
   changed = changes.between(earlier, visits)
   listed = change_lines(fair, changed, earlier.kept(visits), replanned.is_fewest)
   to_text([headline(fair, visits), ""] + listed + day_lines(fair, visits, changed))
 }
 
-fn answer(fair: Fair, outcome: Outcome) -> List<Text> {
+pub fn describe_breach(fair: Fair, breach: Breach) -> Text {
+  match breach {
+    :clash(a, b) => "the past visits {clash_text(fair, a, b)}"
+    :overworked(j) => {
+      judge = fair.judges[j]
+      "the past visits take {judge.name} over their maximum of {reviews(judge.max_reviews)}"
+    }
+    :overreviewed(p) => {
+      project = fair.projects[p]
+      "the past visits give {project.name} more than its {reviews(project.reviews)}"
+    }
+  }
+}
+
+fn clash_text(fair: Fair, a: Visit, b: Visit) -> Text {
+  (judge, project) = (fair.judges[a.judge].name, fair.projects[a.project].name)
+  slot = fair.slots[a.slot].name
+  if a.slot != b.slot { return "send {judge} to {project} twice" }
+  if a.judge == b.judge { return "book {judge} twice in {slot}" }
+  if a.project == b.project { return "book {project} twice in {slot}" }
+  students = sharing.among(fair, [a.project, b.project]).map(busy => busy.student)
+  "have {students.join(", ")} at two projects in {slot}"
+}
+
+// With `now`, the fair is what's left at that time.
+fn answer(fair: Fair, outcome: Outcome, now: time.TimeOfDay? = none) -> List<Text> {
+  scope: List<Text> = if now is some(at) {
+    ["Only what's left from {clock(at)} is counted."]
+  } else {
+    []
+  }
+
   match outcome {
     :scheduled(visits) => [headline(fair, visits)] + day_lines(fair, visits, Changes {})
-    :short(shortages) => impossible(fair, shortages) + unmatched_subjects(fair)
-    :deadlocked(found) => deadlock(fair, found) + unmatched_subjects(fair)
+    :short(shortages) => impossible(fair, shortages, scope) + unmatched_subjects(fair)
+    :deadlocked(found) => deadlock(fair, found, scope) + unmatched_subjects(fair)
     :gave_up(stubborn) => undecided(fair, stubborn)
   }
 }
@@ -147,12 +181,13 @@ fn Timetable.lines(self) -> List<Text> {
   ["", "{@heading}{mark}"] + unicode.format_table(rows, []).lines().map(line => "  {line}")
 }
 
-fn impossible(fair: Fair, shortages: [Shortage]) -> List<Text> {
+fn impossible(fair: Fair, shortages: [Shortage], scope: [Text]) -> List<Text> {
   var lines: List<Text> = [
     "IMPOSSIBLE: no schedule exists. Each shortage below is enough to rule one out,",
     "and mending them may bring others to light.",
   ]
 
+  lines.extend(scope)
   for at, found in shortages {
     needed = found.needed(fair).with_noun("review is", "reviews are")
     available = found.available(fair)
@@ -165,13 +200,14 @@ fn impossible(fair: Fair, shortages: [Shortage]) -> List<Text> {
   lines
 }
 
-fn deadlock(fair: Fair, found: Deadlock) -> List<Text> {
+fn deadlock(fair: Fair, found: Deadlock, scope: [Text]) -> List<Text> {
   projects = found.projects
   var lines: List<Text> = [
     "IMPOSSIBLE: no schedule exists. These projects are short of judges who are free at the right",
     "times. Every way to give them all their reviews fails, even if the other projects are dropped.",
   ]
 
+  lines.extend(scope)
   if not found.is_exact {
     lines.push("Some of these projects may not be at fault. A larger --effort may name fewer.")
   }
@@ -253,7 +289,9 @@ fn exclusions(fair: Fair, projects: [Size], limits: [Limit] = []) -> List<Text> 
     project = fair.projects[p]
     for j, judge in fair.judges {
       if not judge.subjects.has(project.subject) or counted.has(:workload(j)) { continue }
-      if rules.find_conflict(judge, project) is some(conflict) {
+      if project.visitors.has(j) {
+        lines.push("{judge.name}, for {project.name}: already visited it")
+      } else if rules.find_conflict(judge, project) is some(conflict) {
         lines.push("{judge.name}, for {project.name}: {conflict_text(conflict)}")
       } else if not judge.slots.any(slot => project.slots.has(slot)) {
         lines.push("{judge.name}, for {project.name}: no slot in common")

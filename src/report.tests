@@ -151,7 +151,12 @@ test "changes are listed in order, below any warning" {
   judges = ["Zed", "Ann"].map(name => judge(name, [0, 1], 2))
   fair = fair_of(2, judges, [project("Ants", [0, 1], 1), project("Bees", [0, 1], 1)])
   earlier = Earlier { visits: Set.of([visit(0, 0, 1), visit(1, 0, 0), visit(0, 1, 0)]) }
-  replanned = Replanned { outcome: :scheduled([visit(1, 0, 1), visit(1, 1, 0)]), is_fewest: false }
+  replanned = Replanned {
+    outcome: :scheduled([visit(1, 0, 1), visit(1, 1, 0)]),
+    left: fair,
+    is_fewest: false,
+  }
+
   expect describe_replan(fair, earlier, replanned).starts_with("""
     SCHEDULED: 2 reviews of 2 projects, with 2 judges.
 
@@ -168,4 +173,28 @@ test "changes are listed in order, below any warning" {
     Zed (0 reviews, at most 2) CHANGED
 
     """)
+}
+
+test "a deadlock says what's counted after its opening, and before its warning" {
+  fair = deadlocked_fair()
+  outcome = Outcome.deadlocked(Deadlock { projects: [0, 1], is_exact: false })
+  var lines = describe(fair, outcome).lines().map(line => "{line}\n")
+  lines.insert(2, "Only what's left from 09:00 is counted.\n")
+  earlier = Earlier { now: fair.slots[0].start }
+  expect describe_replan(fair, earlier, Replanned { outcome, left: fair }) == lines.join("")
+}
+
+test "a breach names the judge, the project or the student" {
+  judges = ["Ann", "Bob"].map(name => judge(name, [0, 1], 1))
+  var fair = fair_of(2, judges, ["Ants", "Bees"].map(name => project(name, [0, 1], 2)))
+  share(edit fair, "Ada", 0, 1)
+  (breach, words) = each(
+    (Breach.clash(visit(1, 1, 1), visit(1, 1, 0)), "send Bob to Bees twice"),
+    (Breach.clash(visit(1, 1, 1), visit(1, 0, 1)), "book Bob twice in S1"),
+    (Breach.clash(visit(1, 1, 1), visit(0, 1, 1)), "book Bees twice in S1"),
+    (Breach.clash(visit(1, 1, 1), visit(0, 0, 1)), "have Ada at two projects in S1"),
+    (Breach.overworked(1), "take Bob over their maximum of 1 review"),
+    (Breach.overreviewed(1), "give Bees more than its 2 reviews"),
+  )
+  expect describe_breach(fair, breach) == "the past visits {words}"
 }

@@ -34,7 +34,7 @@ fn read_rows(file: Str, text: Str, columns: [Str], only_refers: Bool) -> List<Ro
     var row = Row { file, line: reader.line, cells: Map() }, typed = List<Str>()
     for at, cell in reader.row {
       if not headings[at].is_empty() {
-        row.cells[headings[at]] = unicode.trim(spelling.without_direction_marks(cell))
+        row.cells[headings[at]] = tidy(cell)
         typed.push(if only_refers and headings[at] != "notes" { "" } else { cell })
       } else if not spelling.is_blank(cell) {
         fail row.mistake("column {at + 1} has something in it, but no heading")
@@ -52,6 +52,8 @@ fn read_rows(file: Str, text: Str, columns: [Str], only_refers: Bool) -> List<Ro
 
   found
 }
+
+pub fn tidy(cell: Str) -> Text { unicode.trim(spelling.without_direction_marks(cell)) }
 
 fn check_headings(header: Row, names: [Text], columns: [Str]) {
   if Set.of(names).size < names.size {
@@ -133,23 +135,28 @@ pub fn Row.count(self, column: Str) -> Count {
   fail @mistake("\"{column}\" has to be a whole number from 0 to 1,000,000,000")
 }
 
+pub fn Row.time_of_day(self, column: Str) -> time.TimeOfDay {
+  parse_time(@cell(column)) catch e { fail @mistake("\"{column}\" {e.advice}") }
+}
+
+pub data BadTime { advice: Text }
+
 // Spreadsheets save 09:30 as 9:30 or as 09:30:00, so those are read too. But 1:00 to 6:59 are more
 // likely to mean the afternoon, and a slot that's put at night would escape the test for overlaps.
-pub fn Row.time_of_day(self, column: Str) -> time.TimeOfDay {
-  cell = @cell(column)
+pub fn parse_time(cell: Str) -> time.TimeOfDay {
   has_one_digit = cell.find(':') == 1
   padded: Text = if has_one_digit { "0{cell}" } else { cell }
   if time.TimeOfDay.parse(padded) is some(at) and at.second == 0 and at.ms == 0 {
     if has_one_digit and 1 <= at.hour <= 6 {
       minutes = at.minute.zero_pad(2)
       readings = "{at.hour + 12}:{minutes} or 0{at.hour}:{minutes}"
-      fail @mistake("\"{column}\" could be {readings}, so write one of those")
+      fail BadTime { advice: "could be {readings}, so write one of those" }
     }
 
     return at
   }
 
-  fail @mistake("\"{column}\" has to be a time on the 24-hour clock, such as 9:30 or 14:00")
+  fail BadTime { advice: "has to be a time on the 24-hour clock, such as 9:30 or 14:00" }
 }
 
 // The names that one file introduces, for other files to refer to in any equivalent spelling.
