@@ -1,6 +1,7 @@
 // Looks for a schedule by local search. It books one missing review at a time, and when nothing is
 // free it bumps other visits, whose projects then wait their turn again. It's quick to find a
-// schedule, but can never tell that there's none.
+// schedule, but can never tell that there's none. In a replan it's slow to bump an earlier visit
+// and quick to put one back, so it tries many short chains of moves before any long one.
 import random
 import ./board { Board }
 import ./fair { Fair, Visit }
@@ -15,10 +16,18 @@ const booking_work = 30
 // A visit takes one more unit to consider for this many visits to its students' other projects.
 const rival_visits_per_unit = 16
 
-type Choice { visit: Visit, last_booked: Int = 0 }
+// Bumping an earlier visit weighs as much as this many tries, and so does putting one back.
+const earlier_weight = 4
+
+// How many times as much work a visit takes to consider in a replan.
+const replan_factor = 4
+
+// Its wear is the step at which it was last booked, or in a replan, how often it has been.
+type Choice { visit: Visit, wear: Int = 0 }
 
 pub type Placer {
   pub readonly board: Board,
+  earlier: Set<Visit>,
   choices: List<List<Choice>>,    // By project.
   waiting: List<Size>,            // A project is here once for each review that it lacks.
   pub readonly bumps: List<Int>,  // How often each project has found nothing free.
@@ -26,21 +35,42 @@ pub type Placer {
   rng: random.Rng,
 }
 
-// It begins with as many of these allowed visits as fit.
-pub fn Placer.new(fair: Fair, start: [Visit] = []) -> Placer {
-  var board = Board(fair)
-  board.book_what_fits(fair, start)
-  var rng = random.new(1), choices = List<List<Choice>>(), waiting = List<Size>()
-  for p in 0..fair.projects.size {
-    var visits = rules.possible_visits(fair, p)
+// It begins with as many of these earlier visits as fit. The fair has to allow each of them.
+pub fn Placer.new(fair: Fair, earlier: [Visit] = []) -> Placer {
+  var rng = random.new(1), choices = List<List<Choice>>()
+  for project in fair.every_project() {
+    var visits = rules.possible_visits(fair, project)
     visits.retain(visit => fair.judges[visit.judge].max_reviews > 0)
     rng.shuffle(edit visits)
     choices.push(visits.map(visit => Choice { visit }))
-    waiting.grow_by(board.missing(fair, p), p)
   }
 
-  Placer { board, choices, waiting, bumps: List.filled(fair.projects.size, 0), rng }
+  bumps = List.filled(fair.projects.size, 0)
+  var placer = Placer {
+    board: Board(fair),
+    earlier: Set.of(earlier),
+    choices,
+    waiting: [],
+    bumps,
+    rng,
+  }
+
+  placer.start_from(fair, earlier)
+  placer
 }
+
+// Clears the board, and books as many of these allowed visits as fit.
+pub fn Placer.start_from(edit self, fair: Fair, visits: [Visit]) {
+  for visit in @board.visits() { @board.cancel(visit) }
+  @board.book_what_fits(fair, visits)
+  @waiting.clear()
+  for project in fair.every_project() {
+    @waiting.grow_by(@board.missing(fair, project), project)
+    for edit choice in @choices[project] { choice.wear = 0 }
+  }
+}
+
+fn Placer.is_replan(self) -> Bool { not @earlier.is_empty() }
 
 // Carries on for about this much work, and returns whether every project has its reviews.
 pub fn Placer.run(edit self, fair: Fair, work: Int) -> Bool {
@@ -49,7 +79,8 @@ pub fn Placer.run(edit self, fair: Fair, work: Int) -> Bool {
     at = @rng.below(@waiting.size)
     project = @waiting[at]
     elsewhere = @board.rival_visits(project)
-    done += booking_work + @choices[project].size * (1 + elsewhere.size / rival_visits_per_unit)
+    looks = @choices[project].size * (1 + elsewhere.size / rival_visits_per_unit)
+    done += booking_work + looks * if @is_replan() { replan_factor } else { 1 }
     if @choose(fair, project, elsewhere) is some(choice) {
       _ = @waiting.swap_remove(at)
       @book(fair, project, choice)
@@ -62,12 +93,17 @@ pub fn Placer.run(edit self, fair: Fair, work: Int) -> Bool {
 pub fn Placer.short_projects(self) -> List<Size> { Set.of(@waiting).keys().sorted() }
 
 // Prefers a free visit, from the least busy judge. Next best is one that bumps the fewest others,
-// and of those the one that was tried longest ago, so that the search doesn't go in circles.
+// and of those the one that's least worn, so that the search doesn't go in circles.
 fn Placer.choose(edit self, fair: Fair, project: Size, elsewhere: [Visit]) -> Size? {
   var best: Size? = none, best_rank = (Int.max_value(), 0)
   for at, choice in @choices[project] {
     bumped = count_bumped(fair, @board, choice.visit, elsewhere) else continue
-    tie_break = if bumped == 0 { @board.workload(choice.visit.judge) } else { choice.last_booked }
+    if bumped > best_rank.0 { continue }
+    var tie_break: Int = if bumped == 0 { @board.workload(choice.visit.judge) } else { choice.wear }
+    if @is_replan() {
+      tie_break += earlier_weight * @count_lost(fair, choice.visit, elsewhere)
+    }
+
     if (bumped, tie_break) < best_rank {
       best = at
       best_rank = (bumped, tie_break)
@@ -102,6 +138,26 @@ fn count_bumped(fair: Fair, board: Board, visit: Visit, elsewhere: [Visit]) -> I
   max(of_judge, Int(is_full)) + of_others
 }
 
+// Returns how many fewer earlier visits would be on the board once this visit was booked.
+fn Placer.count_lost(self, fair: Fair, visit: Visit, elsewhere: [Visit]) -> Int {
+  own = @board.by_judge[visit.judge]
+  var lost = 0, is_full = own.size == fair.judges[visit.judge].max_reviews
+  for other in own {
+    if other.slot == visit.slot or other.project == visit.project {
+      lost += Int(@earlier.has(other))
+      is_full = false
+    }
+  }
+
+  for others in [@board.by_project[visit.project][..], elsewhere] {
+    lost += others.count(other => {
+      other.slot == visit.slot and other.judge != visit.judge and @earlier.has(other)
+    })
+  }
+
+  lost + Int(is_full and own.all(other => @earlier.has(other))) - Int(@earlier.has(visit))
+}
+
 fn Placer.book(edit self, fair: Fair, project: Size, choice: Size) {
   visit = @choices[project][choice].visit
   for other in @board.by_project[project] + @board.rival_visits(project) {
@@ -110,12 +166,24 @@ fn Placer.book(edit self, fair: Fair, project: Size, choice: Size) {
 
   if @board.host(visit.judge, visit.slot) is some(host) { @bump(Visit { ..visit, project: host }) }
   if @board.workload(visit.judge) == fair.judges[visit.judge].max_reviews {
-    @bump(@rng.choice(@board.by_judge[visit.judge]) else panic("a judge who is full has a visit"))
+    @bump(@pick_visit_of(visit.judge))
   }
 
   @board.book(visit)
   @step += 1
-  @choices[project][choice].last_booked = @step
+  wear = if @is_replan() { @choices[project][choice].wear + 1 } else { @step }
+  @choices[project][choice].wear = wear
+}
+
+// Picks a visit at random, but draws again a few times if it's an earlier one.
+fn Placer.pick_visit_of(edit self, judge: Size) -> Visit {
+  own = @board.by_judge[judge]
+  var draws = earlier_weight * own.size
+  loop {
+    visit = @rng.choice(own) else panic("a judge who is full has a visit")
+    draws -= 1
+    if draws == 0 or not @earlier.has(visit) { return visit }
+  }
 }
 
 fn Placer.bump(edit self, visit: Visit) {

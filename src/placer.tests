@@ -30,3 +30,15 @@ test "it begins with the given visits that fit, and moves them if it has to" {
   expect placer.board.visits() == [visit(0, 0, 0)] and placer.short_projects() == [1]
   expect placer.run(fair, 10_000) and rules.check_schedule(fair, placer.board.visits())
 }
+
+// Late needs a judge in S0, where all eight are busy. Only one of their projects can move.
+test "of many earlier visits that could make way, it moves the one that displaces no other" {
+  movable = Size(each(0..8))
+  judges = List.filled_by(8, j => judge("J{j}", [0, 1], 2))
+  projects = List.filled_by(8, p => project("P{p}", if p == movable { [0, 1] } else { [0] }, 1))
+  fair = fair_of(2, judges, projects + [project("Late", [0], 1)])
+  earlier = List.filled_by(8, at => visit(Size(at), Size(at), 0))
+  var placer = Placer(fair, earlier)
+  expect placer.run(fair, 100_000) and rules.check_schedule(fair, placer.board.visits())
+  expect earlier.filter(one => not placer.board.visits().has(one)) == [earlier[movable]]
+}

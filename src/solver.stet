@@ -61,9 +61,9 @@ pub fn solve(fair: Fair, work: Int) -> Outcome {
   if outcome is :scheduled(found) { :scheduled(finish(fair, Earlier {}, found)) } else { outcome }
 }
 
-// Searches from these allowed visits, and moves them if need be. A schedule that it returns is only
-// a proposal, for `finish`.
-pub fn find(fair: Fair, start: [Visit], work: Int) -> Outcome {
+// Tries to keep these earlier visits, which the fair has to allow. A schedule that it returns is
+// only a proposal, for `finish`.
+pub fn find(fair: Fair, earlier: [Visit], work: Int) -> Outcome {
   claim result.is_explained(fair)
   claim if result.is_impossible() {
     every visits: List<Visit> { not rules.is_schedule(fair, visits) }
@@ -79,9 +79,12 @@ pub fn find(fair: Fair, start: [Visit], work: Int) -> Outcome {
   }
 
   // The two searches take turns, which double in length, since either may be the one that can tell.
-  var placer = Placer(fair, start), left = work, turn = first_turn_work
+  // Earlier visits can help or hinder, so a placer that keeps them gets a turn of its own.
+  var placer = Placer(fair), left = work, turn = first_turn_work
+  var keeper: Placer? = if earlier.is_empty() { none } else { Placer(fair, earlier) }
   loop {
     turn = min(turn, left.ceil_div(2))
+    if edit keeper is some(own) and own.run(fair, turn) { return :scheduled(own.board.visits()) }
     if placer.run(fair, turn) { return :scheduled(placer.board.visits()) }
     if left <= 0 { return :gave_up(placer.short_projects()) }
     suspects = fair.every_project().sorted_by(project => -placer.bumps[project])

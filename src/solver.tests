@@ -85,3 +85,14 @@ test "more work settles a deadlock, however little it took to find" {
   expect narrow(fair, fair.every_project(), each(1, 5_000, 20_000), plenty)
     == Deadlock { projects: culprits, is_exact: true }
 }
+
+test "earlier visits don't keep it from scheduling a fair with nothing to spare" {
+  fair = tight_fair(u64(each(0..3)), 6, 20, each(0.0, 0.1, 0.5))
+  outcome = find(fair, rules.visits_to(fair, fair.every_project()), plenty)
+  expect outcome is :scheduled(visits) and rules.check_schedule(fair, visits)
+}
+
+test "nor do they change what makes a fair impossible" {
+  (fair, culprits) = chain_among_bystanders(3, u64(each(0..3)))
+  expect find(fair, rules.visits_to(fair, fair.every_project()), plenty) == exactly(culprits)
+}
