@@ -14,7 +14,7 @@ pub type Limit =
 
 pub data Shortage { projects: List<Size>, limits: List<Limit> }
 
-spec fn counts_against(fair: Fair, limit: Limit, visit: Visit) -> Bool {
+pub spec fn counts_against(fair: Fair, limit: Limit, visit: Visit) -> Bool {
   match limit {
     :workload(judge) => visit.judge == judge
     :pairing(judge, project) => visit.judge == judge and visit.project == project

@@ -2,7 +2,7 @@
 part of shortage
 
 // Two visits that count against the same limit of one would clash.
-proof fn limit_is_kept(fair: Fair, limit: Limit, visits: [Visit]) {
+pub proof fn limit_is_kept(fair: Fair, limit: Limit, visits: [Visit]) {
   require rules.keeps_rules(fair, visits)
   claim visits.count(visit => counts_against(fair, limit, visit)) <= limit.capacity(fair)
 }
