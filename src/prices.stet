@@ -7,7 +7,7 @@ import ./fair { Earlier, Fair, Visit }
 import ./rules
 import ./shortage { Limit }
 
-pub const reward = 1_000_000
+pub const reward = 1 << 24
 
 // A project gets exactly its reviews, so its price may be below 0. A limit that isn't here is free.
 pub data Prices { by_limit: Map<Limit, Size>, by_project: List<Int> }
