@@ -12,19 +12,21 @@ const visit_work = 60
 
 pub type Verdict = served(List<Visit>) | refuted | unknown
 
-type Case { made: List<Visit> = [], skipped: List<Visit> = [] }
+pub data Case { made: List<Visit> = [], skipped: List<Visit> = [] }
 
-spec fn Case.includes(self, visits: [Visit]) -> Bool {
+pub spec fn Case.includes(self, visits: [Visit]) -> Bool {
   (every visit in @made { visits.has(visit) })
     and (every visit in @skipped { not visits.has(visit) })
 }
+
+pub fn Case.depth(self) -> Int { @made.size + @skipped.size }
 
 fn Case.allows(self, fair: Fair, visit: Visit) -> Bool {
   not @skipped.has(visit)
     and @made.all(made => made == visit or not rules.clashes(fair, made, visit))
 }
 
-fn Case.open_visits(self, fair: Fair, projects: [Size], possible: [Visit]) -> List<Visit> {
+pub fn Case.open_visits(self, fair: Fair, projects: [Size], possible: [Visit]) -> List<Visit> {
   proved require every visit: Visit {
     if projects.has(visit.project) and rules.is_allowed(fair, visit) { possible.has(visit) }
   }
@@ -58,7 +60,7 @@ pub fn search(fair: Fair, projects: [Size], edit work: Int) -> Verdict {
 
     case = pending.pop() else panic("a case is pending")
     open = case.open_visits(fair, projects, possible)
-    depth = case.made.size + case.skipped.size
+    depth = case.depth()
 
     // The first case also pays for listing the visits, which tried every judge for each project.
     listing = if depth == 0 { projects.size * fair.judges.size } else { 0 }

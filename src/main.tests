@@ -483,3 +483,94 @@ test "--now needs --from, and a time that slots.csv could have" with scenarios {
     expect odd.exit_code == 2 and odd.stderr.starts_with("judges: --now has to be a time ")
   })
 }
+
+test "when a judge drops out, another's visit moves only because it has to" with scenarios {
+  with_example(() => {
+    write_fair(
+      2,
+      judges: "Ann,art,,1,\nBob,art; bio,A,1,\nCy,bio,B,1,\nDi,geo,A; B,2,",
+      projects: "Ants,art,Ada,A; B,1\nBees,bio,Ben,A; B,1\nCaves,geo,Cleo,A; B,1",
+    )
+    write_file("plan.csv", "slot,judge,project\nA,Ann,Ants\nA,Bob,Bees\nB,Di,Caves\n")
+    stdout = """
+      SCHEDULED: 3 reviews of 3 projects, with 4 judges.
+
+      Changes: 2 cancelled, 2 added, 1 kept.
+        Cancel A: Ann at Ants
+        Cancel A: Bob at Bees
+        Add A: Bob at Ants
+        Add B: Cy at Bees
+
+      Judges' timetables
+
+      Ann (0 reviews, at most 1) CHANGED
+
+      Bob (1 review, at most 1) CHANGED
+        09:00-09:20  A  Ants
+
+      Cy (1 review, at most 1) CHANGED
+        09:20-09:40  B  Bees
+
+      Di (1 review, at most 2)
+        09:20-09:40  B  Caves
+
+      Projects' visitors
+
+      Ants (art), by Ada CHANGED
+        09:00-09:20  A  Bob
+
+      Bees (bio), by Ben CHANGED
+        09:20-09:40  B  Cy
+
+      Caves (geo), by Cleo
+        09:20-09:40  B  Di
+
+      """
+    expect run_command("fair --from plan.csv") == CommandResult { exit_code: 0, stdout }
+  })
+}
+
+test "a past visit with a conflict that was found late is made up for" with scenarios {
+  with_example(() => {
+    write_fair(
+      3,
+      judges: "Ann,art,A; B; C,2,\nBob,art,A; B,2,\nCy,art,A,1,",
+      projects: "Ants,art,Ada,A; B; C,1\nBees,art,Ben,A; B,1\nCaves,art,Cleo,A; B; C,1",
+    )
+    write_file("fair/ties.csv", "judge,student,tie\nAnn,Ada,mentor\n")
+    write_file("plan.csv", "slot,judge,project\nA,Ann,Ants\nA,Cy,Caves\nB,Bob,Bees\n")
+    stdout = """
+      SCHEDULED: 3 reviews of 3 projects, with 3 judges.
+
+      Changes: 2 cancelled, 2 added, 1 kept.
+        Cancel A: Ann at Ants
+        Cancel B: Bob at Bees
+        Add B: Ann at Bees
+        Add B: Bob at Ants
+
+      Judges' timetables
+
+      Ann (1 review, at most 2) CHANGED
+        09:20-09:40  B  Bees
+
+      Bob (1 review, at most 2) CHANGED
+        09:20-09:40  B  Ants
+
+      Cy (1 review, at most 1)
+        09:00-09:20  A  Caves
+
+      Projects' visitors
+
+      Ants (art), by Ada CHANGED
+        09:20-09:40  B  Bob
+
+      Bees (art), by Ben CHANGED
+        09:20-09:40  B  Ann
+
+      Caves (art), by Cleo
+        09:00-09:20  A  Cy
+
+      """
+    expect run_command("fair --from plan.csv --now 09:20") == CommandResult { exit_code: 0, stdout }
+  })
+}

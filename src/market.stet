@@ -14,7 +14,7 @@ const passes_per_round = 16
 const margin = 0.1
 
 // The work of setting up, for each possible visit.
-pub const offer_work = 30
+pub const offer_work = 60
 
 // A limit, or a project's reviews. Only a project's price can go below 0.
 type Good { capacity: F64, lowest_price: F64 = 0.0, price: F64 = 0.0, booked: F64 = 0.0 }

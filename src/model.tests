@@ -11,7 +11,7 @@ pub fn is_on(fair: Fair, student: Str, project: Size) -> Bool {
   fair.projects[project].students.any(member => member.name == student)
 }
 
-fn may_add(fair: Fair, booked: [Visit], visit: Visit) -> Bool {
+pub fn may_add(fair: Fair, booked: [Visit], visit: Visit) -> Bool {
   judge = fair.judges[visit.judge]
   project = fair.projects[visit.project]
   for student in project.students {
@@ -87,14 +87,15 @@ pub fn is_schedule(fair: Fair, visits: [Visit]) -> Bool {
   true
 }
 
-// Whether any one review could go to a judge who has at least two fewer.
-pub fn can_be_evened(fair: Fair, visits: [Visit]) -> Bool {
+// Whether any one review that isn't fixed could go to a judge who has at least two fewer, in a slot
+// from `from` on.
+pub fn can_be_evened(fair: Fair, visits: [Visit], fixed: [Visit] = [], from: Size = 0) -> Bool {
   workloads = List.filled_by(fair.judges.size, j => visits.count(visit => visit.judge == j))
-  for visit in visits {
+  for visit in visits.filter(one => not fixed.has(one)) {
     rest = visits.filter(other => other != visit)
     for offer in offers_to(fair, [visit.project]) {
       is_lighter = workloads[offer.judge] + 2 <= workloads[visit.judge]
-      if is_lighter and may_add(fair, rest, offer) { return true }
+      if is_lighter and offer.slot >= from and may_add(fair, rest, offer) { return true }
     }
   }
 
@@ -102,7 +103,7 @@ pub fn can_be_evened(fair: Fair, visits: [Visit]) -> Bool {
 }
 
 // With only three students to draw from, most of these fairs have one on several projects.
-fn random_fair(seed: u64, has_sharing: Bool) -> Fair {
+pub fn random_fair(seed: u64, has_sharing: Bool) -> Fair {
   var rng = random.new(seed)
   slots: List<Size> = [0, 1, 2, 3]
   subjects: List<Text> = ["art", "biology"]

@@ -1,5 +1,6 @@
 // Decides a fair whose schedule has been handed out, and cancels as few of its visits as it can.
 import ./fair { Earlier, Fair, Visit, in_order }
+import ./fewest
 import ./past
 import ./rules
 import ./solver { Outcome }
@@ -17,9 +18,12 @@ pub fn replan(fair: Fair, earlier: Earlier, work: Int) -> Replanned {
   left = past.what_is_left(fair, earlier, stood)
   wanted = in_order(earlier.visits.keys().filter(visit => rules.check_visit(left, visit)))
   outcome = solver.find(left, wanted, work)
-  :scheduled(found) = outcome else return Replanned { outcome, left }
-  visits = solver.finish(fair, earlier, stood + found)
+  if outcome is :short(_) | :deadlocked(_) { return Replanned { outcome, left } }
+  first: List<Visit>? = if outcome is :scheduled(found) { found } else { none }
+  best = fewest.search(left, earlier, wanted, first, work)
+  rest = best.visits else return Replanned { outcome, left }
+  visits = solver.finish(fair, earlier, stood + rest)
   if not past.check_kept(fair, earlier, visits) { panic("the search's schedule changes the past") }
-  is_fewest = earlier.kept(visits) >= stood.size + wanted.size
+  is_fewest = earlier.kept(visits) >= stood.size + best.most
   Replanned { outcome: :scheduled(visits), left, is_fewest }
 }

@@ -1,0 +1,104 @@
+// Looks for the schedule that keeps the most earlier visits. Like the complete search, it splits
+// the possibilities by whether some visit is made. In each case the market's shares suggest a
+// schedule, and its prices limit what any could keep. A case is dropped once it can't beat the
+// best.
+import ./cases { Case }
+import ./fair { Earlier, Fair, Visit }
+import ./market { Market, Share }
+import ./placer { Placer }
+import ./rules
+
+// The work that a case takes, and that each possible visit adds to a case and to a check of prices.
+const case_work = 2_000
+const visit_work = 3
+const check_work = 30
+
+// A case is split after this many rounds, even if its shares haven't settled.
+const max_rounds = 30
+
+// Shares and figures that differ by less than this are taken to be the same.
+const tolerance = 0.05
+
+// The best schedule that was found is only a proposal, but no schedule keeps more than `most`.
+pub data Best { visits: List<Visit>?, most: Int }
+
+// None of the case's schedules keeps more than `most`.
+type Pending { case: Case, most: Int }
+
+// `wanted` has the earlier visits that the fair allows, and `found` is the schedule to beat.
+pub fn search(
+  fair: Fair,
+  earlier: Earlier,
+  wanted: [Visit],
+  take found: List<Visit>?,
+  work: Int,
+) -> Best {
+  var best = found, kept = if best is some(visits) { earlier.kept(visits) } else { -1 }
+  if kept >= wanted.size { return Best { visits: best, most: wanted.size } }
+  projects = fair.every_project()
+  possible = rules.visits_to(fair, projects)
+  var left = work - possible.size * market.offer_work
+  if left <= 0 { return Best { visits: best, most: wanted.size } }
+
+  var trade = Market(fair, earlier, possible), placer = Placer(fair, wanted)
+  var pending: List<Pending> = [Pending { case: Case {}, most: wanted.size }]
+  loop {
+    // Of the cases that promise most, the newest is the nearest to a schedule.
+    most = pending.map(one => one.most).max() else kept
+    if most <= kept or left <= 0 { return Best { visits: best, most: max(most, kept) } }
+    at = pending.find_last_where(one => one.most == most) else panic("one case promises most")
+    case = pending.remove(at).case
+    open = case.open_visits(fair, projects, possible)
+    left -= case_work + pending.size + possible.size * (visit_work + case.depth())
+
+    before = left
+    trade.restrict(case.made, open)
+    if settle(edit trade, most, edit left) {
+      left -= possible.size * check_work
+      lower = trade.prices(fair).most_kept(fair, earlier, case.made, open)
+      if lower < most {
+        if lower > kept { pending.push(Pending { case, most: lower }) }
+        continue
+      }
+    }
+
+    shares = trade.shares().sorted_by(share => -share.size)
+    turn = min((before - left) / 2, max(left, 0))
+    left -= turn
+    placer.start_from(fair, shares.map(share => share.visit))
+    if placer.run(fair, turn) and earlier.kept(placer.board.visits()) > kept {
+      best = placer.board.visits()
+      kept = earlier.kept(placer.board.visits())
+    }
+
+    pending.append(split(case, shares).map(half => Pending { case: half, most }))
+  }
+}
+
+// Runs the market until its shares settle, and takes that from `work`. It returns true as soon as
+// the prices seem to show that fewer than `most` visits can be kept.
+fn settle(edit trade: Market, most: Int, edit work: Int) -> Bool {
+  for _ in 0..max_rounds {
+    if work <= 0 { break }
+    work -= trade.run_round()
+    ceiling = trade.most_kept()
+    if ceiling < F64(most) - tolerance { return true }
+    (kept, miss) = trade.progress()
+    if miss < tolerance and ceiling < kept + tolerance { break }
+  }
+
+  false
+}
+
+// Splits on the visit that's most in doubt, and an earlier one if any is. The likelier half is
+// last.
+fn split(case: Case, shares: [Share]) -> List<Case> {
+  chosen = shares.filter(share => not case.made.has(share.visit)).min_by(share => {
+    certainty = (share.size - 0.5).abs()
+    (not (share.is_earlier and certainty < 0.5 - tolerance), certainty)
+  }) else return [case]
+
+  with_it = Case { ..case, made: case.made + [chosen.visit] }
+  without_it = Case { ..case, skipped: case.skipped + [chosen.visit] }
+  if chosen.size > 0.5 { [without_it, with_it] } else { [with_it, without_it] }
+}
