@@ -21,12 +21,12 @@ pub spec fn Case.includes(self, visits: [Visit]) -> Bool {
 
 pub fn Case.depth(self) -> Int { @made.size + @skipped.size }
 
-fn Case.allows(self, fair: Fair, visit: Visit) -> Bool {
+pub fn Case.allows(self, fair: Fair, visit: Visit) -> Bool {
   not @skipped.has(visit)
     and @made.all(made => made == visit or not rules.clashes(fair, made, visit))
 }
 
-pub fn Case.open_visits(self, fair: Fair, projects: [Size], possible: [Visit]) -> List<Visit> {
+fn Case.open_visits(self, fair: Fair, projects: [Size], possible: [Visit]) -> List<Visit> {
   proved require every visit: Visit {
     if projects.has(visit.project) and rules.is_allowed(fair, visit) { possible.has(visit) }
   }

@@ -9,7 +9,7 @@ pub fn between(earlier: Earlier, visits: [Visit]) -> Changes {
       and result.added.has(visit) == (visits.has(visit) and not earlier.visits.has(visit))
   }
 
-  claim result.cancelled.size == earlier.visits.keys().count(visit => not visits.has(visit))
+  claim result.cancelled.size == earlier.cancelled(visits)
   claim result.added.size == visits.size - earlier.kept(visits)
 
   current = Set.of(visits)

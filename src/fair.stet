@@ -42,7 +42,13 @@ pub data Project {
 // The slots are in order of time.
 pub data Fair { slots: List<Slot>, judges: List<Judge>, projects: List<Project> }
 
-pub fn Fair.every_project(self) -> List<Size> { List.filled_by(@projects.size, at => Size(at)) }
+pub fn Fair.every_project(self) -> List<Size> {
+  claim every project: Size { result.has(project) == (project < @projects.size) } by {
+    prove if project < @projects.size { result[project] == project }
+  }
+
+  List.filled_by(@projects.size, at => Size(at))
+}
 
 // One judge reviews one project in one slot. Each is a position in the fair's lists.
 pub data Visit { judge: Size, project: Size, slot: Size }
@@ -60,4 +66,14 @@ pub fn Earlier.is_past(self, fair: Fair, slot: Size) -> Bool {
 }
 
 // Returns how many of these visits are earlier ones.
-pub fn Earlier.kept(self, visits: [Visit]) -> Int { visits.count(visit => @visits.has(visit)) }
+pub spec fn Earlier.kept(self, visits: [Visit]) -> Int { visits.count(visit => @visits.has(visit)) }
+
+pub fn Earlier.count_kept(self, visits: [Visit]) -> Int {
+  claim result == @kept(visits)
+
+  visits.count(visit => @visits.has(visit))
+}
+
+pub spec fn Earlier.cancelled(self, visits: [Visit]) -> Int {
+  @visits.keys().count(visit => not visits.has(visit))
+}

@@ -6,6 +6,7 @@ import ./cases { Case }
 import ./fair { Earlier, Fair, Visit }
 import ./market { Market, Share }
 import ./placer { Placer }
+import ./prices
 import ./rules
 
 // The work that a case takes, and that each possible visit adds to a case and to a check of prices.
@@ -33,22 +34,53 @@ pub fn search(
   take found: List<Visit>?,
   work: Int,
 ) -> Best {
-  var best = found, kept = if best is some(visits) { earlier.kept(visits) } else { -1 }
+  proved require every visit: Visit {
+    if earlier.visits.has(visit) and rules.is_allowed(fair, visit) { wanted.has(visit) }
+  }
+
+  claim every visits: List<Visit> {
+    if rules.is_schedule(fair, visits) { earlier.kept(visits) <= result.most }
+  }
+
+  // Running out of work never loses a schedule.
+  claim if old found is some(first) {
+    result.visits is some(last) and earlier.kept(last) >= earlier.kept(first)
+  }
+
+  prove every visits: List<Visit> {
+    if rules.is_schedule(fair, visits) { earlier.kept(visits) <= wanted.size }
+  } by {
+    pigeonhole(visits.filter(visit => earlier.visits.has(visit)), visit => visit, wanted)
+  }
+
+  var best = found, kept = if best is some(visits) { earlier.count_kept(visits) } else { -1 }
   if kept >= wanted.size { return Best { visits: best, most: wanted.size } }
-  projects = fair.every_project()
-  possible = rules.visits_to(fair, projects)
+  possible = rules.visits_to(fair, fair.every_project())
   var left = work - possible.size * market.offer_work
   if left <= 0 { return Best { visits: best, most: wanted.size } }
 
   var trade = Market(fair, earlier, possible), placer = Placer(fair, wanted)
   var pending: List<Pending> = [Pending { case: Case {}, most: wanted.size }]
   loop {
+    // No case is dropped that has a better schedule in it.
+    invariant every visits: List<Visit> {
+      if rules.is_schedule(fair, visits) and earlier.kept(visits) > kept {
+        any one in pending {
+          one.case.includes(visits) and earlier.kept(visits) <= one.most
+        }
+      }
+    }
+
+    invariant if old found is some(first) {
+      best is some(last) and earlier.kept(last) == kept and kept >= earlier.kept(first)
+    }
+
     // Of the cases that promise most, the newest is the nearest to a schedule.
     most = pending.map(one => one.most).max() else kept
     if most <= kept or left <= 0 { return Best { visits: best, most: max(most, kept) } }
     at = pending.find_last_where(one => one.most == most) else panic("one case promises most")
     case = pending.remove(at).case
-    open = case.open_visits(fair, projects, possible)
+    open = open_visits(fair, case, possible)
     left -= case_work + pending.size + possible.size * (visit_work + case.depth())
 
     before = left
@@ -66,13 +98,24 @@ pub fn search(
     turn = min((before - left) / 2, max(left, 0))
     left -= turn
     placer.start_from(fair, shares.map(share => share.visit))
-    if placer.run(fair, turn) and earlier.kept(placer.board.visits()) > kept {
+    if placer.run(fair, turn) and earlier.count_kept(placer.board.visits()) > kept {
       best = placer.board.visits()
-      kept = earlier.kept(placer.board.visits())
+      kept = earlier.count_kept(placer.board.visits())
     }
 
     pending.append(split(case, shares).map(half => Pending { case: half, most }))
   }
+}
+
+fn open_visits(fair: Fair, case: Case, possible: [Visit]) -> List<Visit> {
+  proved require every visit: Visit { possible.has(visit) or not rules.is_allowed(fair, visit) }
+  claim every visits: List<Visit> {
+    if rules.is_schedule(fair, visits) and case.includes(visits) {
+      prices.lies_between(case.made, result, visits)
+    }
+  }
+
+  possible.filter(visit => case.allows(fair, visit))
 }
 
 // Runs the market until its shares settle, and takes that from `work`. It returns true as soon as
@@ -93,6 +136,12 @@ fn settle(edit trade: Market, most: Int, edit work: Int) -> Bool {
 // Splits on the visit that's most in doubt, and an earlier one if any is. The likelier half is
 // last.
 fn split(case: Case, shares: [Share]) -> List<Case> {
+  claim every visits: List<Visit> {
+    if case.includes(visits) {
+      any half in result { half.includes(visits) }
+    }
+  }
+
   chosen = shares.filter(share => not case.made.has(share.visit)).min_by(share => {
     certainty = (share.size - 0.5).abs()
     (not (share.is_earlier and certainty < 0.5 - tolerance), certainty)

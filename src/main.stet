@@ -111,6 +111,13 @@ fn main() -> u8 {
   }
 
   // The same goes for a replan, with the visits that are in the earlier file.
+  claim before saved.parse(given, _, text) {
+    last load.parse_fair returned read
+      and given == read
+      and last io.read_text returned contents
+      and text == contents
+  }
+
   claim before replan.replan(given, earlier, _) {
     last load.parse_fair returned read
       and given == read

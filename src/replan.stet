@@ -11,19 +11,79 @@ pub data Replanned {
   is_fewest: Bool = false,  // Whether it has been shown that no schedule cancels fewer visits.
 }
 
-// Fails if the visits that stand break a rule together.
+// A schedule that keeps all the rules, and whose past slots hold exactly the visits that stand.
+spec fn is_replan(fair: Fair, earlier: Earlier, visits: [Visit]) -> Bool {
+  rules.is_schedule(fair, visits) and past.is_kept(fair, earlier, visits)
+}
+
+// Finding a schedule may take about this much work, and so may cancelling fewer visits.
 pub fn replan(fair: Fair, earlier: Earlier, work: Int) -> Replanned {
+  // It only refuses a past whose visits break a rule together.
+  claim fails == not past.fit_together(fair, past.standing(fair, earlier))
+  claim if succeeds and result.outcome is :scheduled(visits) {
+    is_replan(fair, earlier, visits) and rules.is_even(fair, earlier, visits)
+  }
+
+  claim if succeeds and result.outcome is :scheduled(visits) and result.is_fewest {
+    every other: List<Visit> {
+      if is_replan(fair, earlier, other) { earlier.cancelled(visits) <= earlier.cancelled(other) }
+    }
+  }
+
+  // No visit that isn't past can make a fair impossible, and the figures are true of what's left.
+  claim if succeeds and result.outcome.is_impossible() {
+    every visits: List<Visit> { not is_replan(fair, earlier, visits) }
+  }
+
+  claim if succeeds {
+    past.is_left(fair, earlier, past.standing(fair, earlier), result.left)
+      and result.outcome.is_explained(result.left)
+  }
+
+  // A schedule that was found is never lost.
+  claim if succeeds and solver.find returned :scheduled(_) { result.outcome is :scheduled(_) }
+
   stood = past.standing(fair, earlier)
   if past.find_breach(fair, stood) is some(breach) { fail breach }
   left = past.what_is_left(fair, earlier, stood)
   wanted = in_order(earlier.visits.keys().filter(visit => rules.check_visit(left, visit)))
   outcome = solver.find(left, wanted, work)
-  if outcome is :short(_) | :deadlocked(_) { return Replanned { outcome, left } }
+  if outcome is :short(_) | :deadlocked(_) {
+    prove every other: List<Visit> { not is_replan(fair, earlier, other) } by {
+      if is_replan(fair, earlier, other) {
+        past.rest_is_a_schedule(fair, earlier, stood, left, other)
+      }
+    }
+
+    return Replanned { outcome, left }
+  }
+
+  // Even if that search gave up, this one may find a schedule.
   first: List<Visit>? = if outcome is :scheduled(found) { found } else { none }
   best = fewest.search(left, earlier, wanted, first, work)
   rest = best.visits else return Replanned { outcome, left }
   visits = solver.finish(fair, earlier, stood + rest)
   if not past.check_kept(fair, earlier, visits) { panic("the search's schedule changes the past") }
-  is_fewest = earlier.kept(visits) >= stood.size + best.most
+  is_fewest = earlier.count_kept(visits) >= stood.size + best.most
+  prove every other: List<Visit> {
+    if is_fewest and is_replan(fair, earlier, other) {
+      earlier.cancelled(visits) <= earlier.cancelled(other)
+    }
+  } by {
+    past.rest_is_a_schedule(fair, earlier, stood, left, other)
+    kept_or_cancelled(earlier, visits)
+    kept_or_cancelled(earlier, other)
+  }
+
   Replanned { outcome: :scheduled(visits), left, is_fewest }
+}
+
+proof fn kept_or_cancelled(earlier: Earlier, visits: [Visit]) {
+  require visits.all_distinct(visit => visit)
+  claim earlier.kept(visits) + earlier.cancelled(visits) == earlier.visits.size
+
+  ours = visits.filter(visit => earlier.visits.has(visit))
+  theirs = earlier.visits.keys().filter(visit => visits.has(visit))
+  pigeonhole(ours, visit => visit, theirs)
+  pigeonhole(theirs, visit => visit, ours)
 }

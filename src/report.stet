@@ -18,7 +18,7 @@ pub fn describe_replan(fair: Fair, earlier: Earlier, replanned: Replanned) -> Te
     replanned.outcome else return to_text(answer(replanned.left, replanned.outcome, earlier.now))
 
   changed = changes.between(earlier, visits)
-  listed = change_lines(fair, changed, earlier.kept(visits), replanned.is_fewest)
+  listed = change_lines(fair, changed, earlier.count_kept(visits), replanned.is_fewest)
   to_text([headline(fair, visits), ""] + listed + day_lines(fair, visits, changed))
 }
 
@@ -94,26 +94,27 @@ fn visit_text(fair: Fair, visit: Visit) -> Text {
 fn day_lines(fair: Fair, visits: [Visit], changed: Changes) -> List<Text> {
   moved = changed.cancelled + changed.added
   var lines: List<Text> = ["", "Judges' timetables"]
-  for timetable in judge_timetables(fair, visits, moved) { lines.append(timetable.lines()) }
+  for j, timetable in judge_timetables(fair, visits) {
+    lines.append(timetable.lines(has_changed: moved.any(visit => visit.judge == j)))
+  }
 
   lines.extend(["", "Projects' visitors"])
-  for timetable in visitor_lists(fair, visits, moved) { lines.append(timetable.lines()) }
+  for p, timetable in visitor_lists(fair, visits) {
+    lines.append(timetable.lines(has_changed: moved.any(visit => visit.project == p)))
+  }
+
   lines
 }
 
 // A judge's or a project's day. Each entry names the project or the judge that they meet.
-data Timetable { heading: Text, has_changed: Bool, entries: List<Entry> }
+data Timetable { heading: Text, entries: List<Entry> }
 data Entry { slot: Slot, name: Text }
 
 // Each judge has a timetable under their name, with an entry for each of their visits and no
-// others. It has changed if any of the visits that were cancelled or added is theirs.
-fn judge_timetables(fair: Fair, visits: [Visit], moved: [Visit]) -> List<Timetable> {
+// others.
+fn judge_timetables(fair: Fair, visits: [Visit]) -> List<Timetable> {
   claim result.size == fair.judges.size
   claim every j, timetable in result { timetable.heading.starts_with("{fair.judges[j].name} (") }
-  claim every j, timetable in result {
-    timetable.has_changed == any visit in moved { visit.judge == j }
-  }
-
   claim every j, timetable in result {
     own = visits.sorted_by(visit => visit.slot).filter(visit => visit.judge == j)
     timetable.entries.size == own.size
@@ -129,7 +130,6 @@ fn judge_timetables(fair: Fair, visits: [Visit], moved: [Visit]) -> List<Timetab
     own = in_order.filter(visit => visit.judge == j)
     timetables.push(Timetable {
       heading: "{judge.name} ({reviews(own.size)}, at most {judge.max_reviews})",
-      has_changed: moved.any(visit => visit.judge == j),
       entries: own.map(visit => Entry {
         slot: fair.slots[visit.slot],
         name: fair.projects[visit.project].name,
@@ -141,13 +141,9 @@ fn judge_timetables(fair: Fair, visits: [Visit], moved: [Visit]) -> List<Timetab
 }
 
 // The same for each project.
-fn visitor_lists(fair: Fair, visits: [Visit], moved: [Visit]) -> List<Timetable> {
+fn visitor_lists(fair: Fair, visits: [Visit]) -> List<Timetable> {
   claim result.size == fair.projects.size
   claim every p, timetable in result { timetable.heading.starts_with("{fair.projects[p].name} (") }
-  claim every p, timetable in result {
-    timetable.has_changed == any visit in moved { visit.project == p }
-  }
-
   claim every p, timetable in result {
     own = visits.sorted_by(visit => visit.slot).filter(visit => visit.project == p)
     timetable.entries.size == own.size
@@ -164,7 +160,6 @@ fn visitor_lists(fair: Fair, visits: [Visit], moved: [Visit]) -> List<Timetable>
     students = project.students.map(student => student.name).join(", ")
     timetables.push(Timetable {
       heading: "{title(project)}, by {students}",
-      has_changed: moved.any(visit => visit.project == p),
       entries: own.map(visit => Entry {
         slot: fair.slots[visit.slot],
         name: fair.judges[visit.judge].name,
@@ -175,9 +170,9 @@ fn visitor_lists(fair: Fair, visits: [Visit], moved: [Visit]) -> List<Timetable>
   timetables
 }
 
-fn Timetable.lines(self) -> List<Text> {
+fn Timetable.lines(self, has_changed: Bool) -> List<Text> {
   rows: List<List<Text>> = @entries.map(entry => [hours(entry.slot), entry.slot.name, entry.name])
-  mark = if @has_changed { " CHANGED" } else { "" }
+  mark = if has_changed { " CHANGED" } else { "" }
   ["", "{@heading}{mark}"] + unicode.format_table(rows, []).lines().map(line => "  {line}")
 }
 
