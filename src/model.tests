@@ -2,7 +2,7 @@
 // SPEC.md and NOTES.md, and calls none of the program's code.
 import random
 import ./cases
-import ./fair { Count, Fair, Judge, Project, Student, Visit }
+import ./fair { Count, Earlier, Fair, Judge, Project, Student, Visit }
 import ./placer { Placer }
 import ./samples { fair_of, some_of, tight_fair, with_separate_students }
 import ./solver
@@ -26,6 +26,7 @@ pub fn may_add(fair: Fair, booked: [Visit], visit: Visit) -> Bool {
   judge.subjects.has(project.subject)
     and judge.slots.has(visit.slot)
     and project.slots.has(visit.slot)
+    and not project.visitors.has(visit.judge)
     and own.size < judge.max_reviews
     and own.all(other => other.slot != visit.slot and other.project != visit.project)
     and booked.all(other => other.project != visit.project or other.slot != visit.slot)
@@ -139,6 +140,49 @@ pub fn random_fair(seed: u64, has_sharing: Bool) -> Fair {
 
   fair = fair_of(slots.size, judges, projects)
   if has_sharing { fair } else { with_separate_students(fair) }
+}
+
+// The visits are any at all, or allowed ones, or ones that keep the rules together.
+pub fn draw_earlier(fair: Fair, seed: u64) -> Earlier {
+  var rng = random.new(seed), visits = List<Visit>()
+  var offers = offers_to(fair, fair.every_project())
+  rng.shuffle(edit offers)
+  is_tidy = rng.chance(0.6)
+  for offer in some_of(edit rng, offers, 0.4) {
+    is_needed =
+      visits.count(one => one.project == offer.project) < fair.projects[offer.project].reviews
+    if not is_tidy or (is_needed and may_add(fair, visits, offer)) { visits.push(offer) }
+  }
+
+  for _ in 0..rng.below(3) {
+    visits.push(Visit {
+      judge: rng.below(fair.judges.size),
+      project: rng.below(fair.projects.size),
+      slot: rng.below(4),
+    })
+  }
+
+  now = fair.slots[rng.below(4)].start.plus(1m * rng.below(2))
+  Earlier { visits: Set.of(visits), now: if rng.chance(0.5) { now } else { none } }
+}
+
+// Returns the first slot that isn't past, and the visits that stand.
+pub fn past_of(fair: Fair, earlier: Earlier) -> (Size, List<Visit>) {
+  from = Size(fair.slots.count(slot => earlier.now is some(now) and slot.start < now))
+  var unlimited = copy fair  // A maximum isn't among the rules that a visit can break by itself.
+  for edit judge in unlimited.judges { judge.max_reviews = 1 }
+  (from, earlier.visits.keys().filter(one => one.slot < from and may_add(unlimited, [], one)))
+}
+
+pub fn is_refused(fair: Fair, stood: [Visit]) -> Bool {
+  for at, one in stood {
+    reviews = stood.count(other => other.project == one.project)
+    if reviews > fair.projects[one.project].reviews or not may_add(fair, stood[..at], one) {
+      return true
+    }
+  }
+
+  false
 }
 
 test "every small fair is decided, and rightly" {

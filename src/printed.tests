@@ -2,10 +2,12 @@
 // would, and checks all that it says against the fair that was drawn.
 import random
 import ./drawn { Drawn, Typist, draw, draw_with_deadlock }
-import ./fair { Fair, Judge, Project, Visit }
+import ./fair { Earlier, Fair, Judge, Project, Visit }
 import ./load
 import ./model
+import ./replan
 import ./report
+import ./saved
 import ./solver
 
 // Matches the text against a pattern, and returns the part that each * stands for.
@@ -70,7 +72,8 @@ fn read_timetable(fair: Fair, lines: [Str]) -> List<(Size, Text)> {
   entries
 }
 
-fn check_schedule(fair: Fair, text: Str) {
+// Returns the visits. Only those that aren't fixed have to be even, in the slots from `from` on.
+fn check_schedule(fair: Fair, text: Str, fixed: [Visit] = [], from: Size = 0) -> List<Visit> {
   parts = fields_in(
     text,
     "SCHEDULED: * of *, with *.\n\nJudges' timetables\n\n*\n\nProjects' visitors\n\n*\n",
@@ -99,8 +102,9 @@ fn check_schedule(fair: Fair, text: Str) {
   }
 
   expect parts[..3].map(part => number(part)) == [visits.size, fair.projects.size, fair.judges.size]
-  expect model.is_schedule(fair, visits) and not model.can_be_evened(fair, visits)
+  expect model.is_schedule(fair, visits) and not model.can_be_evened(fair, visits, fixed, from)
   expect visitors.size == visits.size and Set.of(visitors) == Set.of(visits)
+  visits
 }
 
 // Reads "Ants (art) needs 2 reviews", and returns the project.
@@ -186,8 +190,14 @@ fn check_reasons(fair: Fair, projects: [Size], text: Str) {
   limits = section(text, "What limits them")
   var expected = 0
   for project in projects.map(p => fair.projects[p]) {
-    for judge in fair.judges.filter(one => one.subjects.has(project.subject)) {
-      reasons = true_reasons(judge, project)
+    for j, judge in fair.judges {
+      if not judge.subjects.has(project.subject) { continue }
+      reasons: List<Text> = if project.visitors.has(j) {
+        ["already visited it"]
+      } else {
+        true_reasons(judge, project)
+      }
+
       is_full = limits.any(limit => limit.ends_with("workload of {judge.name}"))
       if reasons.is_empty() or is_full { continue }
       expect reasons.any(reason => lines.has("{judge.name}, for {project.name}: {reason}"))
@@ -260,21 +270,23 @@ fn check_answer(original: Drawn, seed: u64) -> Text {
   var typist = Typist(seed)
   loaded = load.parse_fair(typist.files(original))
   text = report.describe(loaded, solver.solve(loaded, 100_000_000))
-  if not text.starts_with("IMPOSSIBLE: ") {
-    check_schedule(original.fair, text)
-    return text
-  }
-
-  causes = check_subjects(original.fair, text)
-  if causes.cut_text("\n\n").1 is some(body) and body.starts_with("Shortage 1: ") {
-    named =
-      body.split_text("\n\n").map(one => check_shortage(original.fair, one)).flat_map(own => own)
-    expect Set.of(named).size == named.size
+  if text.starts_with("IMPOSSIBLE: ") {
+    check_impossible(original.fair, text)
   } else {
-    check_deadlock(original.fair, causes)
+    _ = check_schedule(original.fair, text)
   }
 
   text
+}
+
+fn check_impossible(fair: Fair, text: Str) {
+  causes = check_subjects(fair, text)
+  if causes.cut_text("\n\n").1 is some(body) and body.starts_with("Shortage 1: ") {
+    named = body.split_text("\n\n").map(one => check_shortage(fair, one)).flat_map(own => own)
+    expect Set.of(named).size == named.size
+  } else {
+    check_deadlock(fair, causes)
+  }
 }
 
 test "all that's printed about a drawn fair is true" (seed: u64) {
@@ -328,5 +340,91 @@ test "and for fairs with mistyped subjects" {
   hinted = answers.filter(text => text.contains("Check the spelling"))
   for phrase in ["no judge lists it", "no project has it", "Shortage 1", "can only get"] {
     expect hinted.count(text => text.contains(phrase)) >= 10
+  }
+}
+
+// Checks the list of changes, and which headings are marked.
+fn check_changes(fair: Fair, earlier: Earlier, visits: [Visit], listed: Str, days: Str) {
+  var cancelled = List<Text>(), added = List<Text>(), marked = Set<(Int, Int)>()
+  for slot, hour in fair.slots {
+    for judge, who in fair.judges {
+      for project, what in fair.projects {
+        visit = Visit { judge, project, slot }
+        if earlier.visits.has(visit) == visits.has(visit) { continue }
+        line = "{hour.name}: {who.name} at {what.name}"
+        if visits.has(visit) {
+          added.push("  Add {line}")
+        } else {
+          cancelled.push("  Cancel {line}")
+        }
+
+        marked.extend([(0, judge), (1, project)])
+      }
+    }
+  }
+
+  kept = earlier.visits.size - cancelled.size
+  counts: List<Text> = ["Changes: {cancelled.size} cancelled, {added.size} added, {kept} kept."]
+  expect listed == (counts + cancelled + added).join("\n")
+  for side, lists in fields_in(days, "Judges' timetables\n\n*\n\nProjects' visitors\n\n*") {
+    for at, list in lists.split_text("\n\n").list() {
+      expect list.lines()[0].ends_with(" CHANGED") == marked.has((side, at))
+    }
+  }
+}
+
+fn left_of(fair: Fair, from: Size, stood: [Visit]) -> Fair {
+  var left = copy fair
+  for visit in stood {
+    left.judges[visit.judge].max_reviews -= 1
+    left.projects[visit.project].reviews -= 1
+    left.projects[visit.project].visitors.push(visit.judge)
+  }
+
+  for edit judge in left.judges { judge.slots.retain(slot => slot >= from) }
+  left
+}
+
+// Returns the answer that it checked.
+fn check_replan(original: Drawn, seed: u64) -> Text {
+  fair = original.fair
+  earlier = model.draw_earlier(fair, seed + 1)
+  (from, stood) = model.past_of(fair, earlier)
+  if model.is_refused(fair, stood) { return "" }
+  var typist = Typist(seed)
+  loaded = load.parse_fair(typist.files(original))
+  read = Earlier {
+    ..earlier,
+    visits: saved.parse(loaded, "plan.csv", saved.format(fair, earlier.visits.keys())),
+  }
+
+  text = report.describe_replan(loaded, read, replan.replan(loaded, read, 100_000_000))
+  if text.starts_with("IMPOSSIBLE: ") {
+    var lines = text.lines()
+    if earlier.now is some(now) {
+      expect lines.remove(2) == "Only what's left from {"{now}".first_bytes(5)} is counted."
+    }
+
+    expect lines[2] == ""
+    check_impossible(left_of(fair, from, stood), "{lines.join("\n")}\n")
+    return text
+  }
+
+  parts = fields_in(text, "*\n\n*\n\n*")
+  plain = "{parts[0]}\n\n{parts[2].replace(" CHANGED\n", "\n")}"
+  visits = check_schedule(fair, plain, earlier.visits.keys(), from)
+  check_changes(fair, earlier, visits, parts[1], parts[2])
+  text
+}
+
+test "all that's printed about a replan is true" {
+  var answers = List<Text>()
+  for seed in u64(0)..1_000 {
+    original = if seed % 5 == 0 { draw_with_deadlock(seed) } else { draw(seed) }
+    answers.push(check_replan(if seed % 3 == 0 { original } else { original.apart() }, seed))
+  }
+
+  for phrase in ["  Cancel ", "  Add ", "Only what's left", "already visited it", "can only get"] {
+    expect answers.count(text => text.contains(phrase)) >= 20
   }
 }

@@ -1,14 +1,15 @@
 // Compares replans with trying everything, on small random fairs. Like model.tests, this is written
 // from the rules in README.md and NOTES.md.
-import random
-import ./model { can_be_evened, is_schedule, may_add, offers_to, random_fair }
-import ./samples { some_of, tight_fair, visit }
+import ./model {
+  can_be_evened, draw_earlier, is_refused, is_schedule, may_add, past_of, random_fair,
+}
+import ./samples { tight_fair, visit }
 
 const plenty = 100_000_000
 
 // Returns the fewest visits that a schedule cancels, or none if there is no schedule. It tries each
 // way to give the project a review from the judge `first` or a later one, in a slot from `from` on.
-pub fn fewest_cancelled(
+fn fewest_cancelled(
   fair: Fair,
   earlier: Earlier,
   from: Size,
@@ -36,48 +37,9 @@ pub fn fewest_cancelled(
   counts.min()
 }
 
-// The visits are any at all, or allowed ones, or ones that keep the rules together.
-pub fn draw_earlier(fair: Fair, seed: u64) -> Earlier {
-  var rng = random.new(seed), visits = List<Visit>()
-  var offers = offers_to(fair, fair.every_project())
-  rng.shuffle(edit offers)
-  is_tidy = rng.chance(0.6)
-  for offer in some_of(edit rng, offers, 0.4) {
-    is_needed =
-      visits.count(one => one.project == offer.project) < fair.projects[offer.project].reviews
-    if not is_tidy or (is_needed and may_add(fair, visits, offer)) { visits.push(offer) }
-  }
-
-  for _ in 0..rng.below(3) {
-    visits.push(visit(rng.below(fair.judges.size), rng.below(fair.projects.size), rng.below(4)))
-  }
-
-  now = fair.slots[rng.below(4)].start.plus(1m * rng.below(2))
-  Earlier { visits: Set.of(visits), now: if rng.chance(0.5) { now } else { none } }
-}
-
-// Returns the first slot that isn't past, and the visits that stand.
-pub fn model_past(fair: Fair, earlier: Earlier) -> (Size, List<Visit>) {
-  from = Size(fair.slots.count(slot => earlier.now is some(now) and slot.start < now))
-  var unlimited = copy fair  // A maximum isn't among the rules that a visit can break by itself.
-  for edit judge in unlimited.judges { judge.max_reviews = 1 }
-  (from, earlier.visits.keys().filter(one => one.slot < from and may_add(unlimited, [], one)))
-}
-
-pub fn is_refused(fair: Fair, stood: [Visit]) -> Bool {
-  for at, one in stood {
-    reviews = stood.count(other => other.project == one.project)
-    if reviews > fair.projects[one.project].reviews or not may_add(fair, stood[..at], one) {
-      return true
-    }
-  }
-
-  false
-}
-
 // Returns what kind of answer it checked.
 fn check_replan(fair: Fair, earlier: Earlier, work: Int) -> Str {
-  (from, stood) = model_past(fair, earlier)
+  (from, stood) = past_of(fair, earlier)
   replanned = replan(fair, earlier, work) catch _ {
     expect is_refused(fair, stood)
     return "refused"
