@@ -1,0 +1,131 @@
+#!/usr/bin/env python3
+"""Replans fairs of real size with the built program, and checks what it prints and saves."""
+import csv
+import os
+import random
+import subprocess
+
+from large import HEADERS, add_project, check_schedule, clock, make_fair, run, share_students
+
+WARNING = "Fewer changes may be possible. Try a larger --effort."
+
+
+def school_fair(judge_count, most, seed):
+    """120 projects that need 3 reviews each, in 10 slots."""
+    rng = random.Random(seed)
+    slots = [f"S{i}" for i in range(10)]
+    fair = {name: [] for name in HEADERS}
+    fair["slots"] = [[slot, clock(i), clock(i + 1)] for i, slot in enumerate(slots)]
+    fair["schools"] = [[f"School {i}"] for i in range(12)]
+    for p in range(120):
+        fair["students"].append([f"Student {p}", rng.choice(fair["schools"])])
+        fair["projects"].append([f"P{p}", f"art {p % 6}", [f"Student {p}"], rng.sample(slots, 6), 3])
+    for j in range(judge_count):
+        known = [f"art {j % 6}", f"art {rng.randrange(6)}"]
+        fair["judges"].append([f"J{j}", known, rng.sample(slots, 9), most, rng.choice(fair["schools"])])
+    return fair
+
+
+def read_plan(name):
+    with open(name, newline="") as file:
+        return [tuple(row) for row in csv.reader(file)][1:]
+
+
+def hand_out(fair):
+    assert run(fair, "--save", "plan.csv")[0] == 0
+    return read_plan("plan.csv")
+
+
+def replan(fair, *options):
+    """Returns the visits that were cancelled and added, whether it warned, and its seconds."""
+    start = os.times().children_user
+    code, output = run(fair, "--from", "plan.csv", "--save", "new.csv", *options)
+    seconds = os.times().children_user - start
+    assert code == 0, output[:500]
+    check_schedule(fair, output)
+
+    before, after = read_plan("plan.csv"), read_plan("new.csv")
+    kept = set(before) & set(after)
+    cancelled, added = ([visit for visit in own if visit not in kept] for own in (before, after))
+    counts, *lines = output.split("\n\n")[1].split("\n")
+    assert counts == f"Changes: {len(cancelled)} cancelled, {len(added)} added, {len(kept)} kept."
+    has_warning = lines[:1] == [WARNING]
+    assert lines[has_warning:] == [
+        f"  {verb} {slot}: {judge} at {project}"
+        for verb, visits in (("Cancel", cancelled), ("Add", added))
+        for slot, judge, project in visits
+    ]
+    return cancelled, added, has_warning, seconds
+
+
+def lose_each_judge(fair, count):
+    """Yields how many other judges' visits are cancelled, and the seconds that it took."""
+    hand_out(fair)
+    for judge in fair["judges"][:count]:
+        slots, judge[2] = judge[2], []
+        cancelled, _, has_warning, seconds = replan(fair)
+        assert not has_warning
+        yield sum(name != judge[0] for _, name, _ in cancelled), seconds
+        judge[2] = slots
+
+
+def test_judges_to_spare():
+    for others, seconds in lose_each_judge(school_fair(60, 10, seed=1), 12):
+        assert others == 0 and seconds < 1, (others, seconds)
+
+
+def test_few_judges_to_spare():
+    """Without their own judge, most projects can only get one who has to give up another visit."""
+    others = [count for count, _ in lose_each_judge(school_fair(42, 9, seed=1), 12)]
+    assert 0 < max(others) <= 12, others
+
+
+def test_large_fair_at_noon():
+    fair = make_fair()
+    share_students(fair, 4)
+    hand_out(fair)
+    for judge in fair["judges"][:10]:
+        judge[2] = [slot for slot in judge[2] if int(slot[1:]) < 12]
+    add_project(fair, "Late", "subject 0", ["S11", "S12", "S13", "S14"], 3)
+    cancelled, added, has_warning, _ = replan(fair, "--now", "12:00")
+    assert not has_warning and len(added) == len(cancelled) + 3
+    assert all(int(slot[1:]) >= 12 for slot, _, _ in cancelled + added)
+
+
+def test_effort():
+    """These visits were drawn at random, so it's hard to tell how many of them can be kept."""
+    fair, rng = school_fair(44, 9, seed=2), random.Random(1)
+    share_students(fair, 2)
+    visits = [
+        (slot, judge[0], project[0])
+        for judge in fair["judges"]
+        for project in fair["projects"]
+        for slot in project[3]
+        if project[1] in judge[1]
+    ]
+    rows = sorted(rng.sample(visits, 1500), key=lambda row: [int(name[1:]) for name in row])
+    with open("plan.csv", "w", newline="") as file:
+        csv.writer(file).writerows([("slot", "judge", "project"), *rows])
+    _, _, has_warning, seconds = replan(fair, "--effort", "1")
+    assert has_warning and seconds < 10, seconds
+
+
+def test_lost_output():
+    """The list of changes can only be printed again if the earlier file is still there."""
+    fair = school_fair(60, 10, seed=1)
+    before = hand_out(fair)
+    fair["judges"][0][2] = []
+    run(fair)
+    reader, writer = os.pipe()
+    os.close(reader)
+    command = [os.environ["PROGRAM"], "fair", "--from", "plan.csv", "--save", "plan.csv"]
+    done = subprocess.run(command, stdout=writer, stderr=subprocess.PIPE)
+    assert done.returncode == 4 and read_plan("plan.csv") == before, done
+
+
+if __name__ == "__main__":
+    test_judges_to_spare()
+    test_few_judges_to_spare()
+    test_large_fair_at_noon()
+    test_effort()
+    test_lost_output()
