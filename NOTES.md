@@ -26,7 +26,8 @@ None.
 
 ## Other rules
 - A conflict doesn't pass from person to person. A judge is kept from the students that the files
-  tie them to, but not from those students' siblings, or from the students whom a colleague mentored.
+  tie them to, but not from those students' siblings, or from the students whom a colleague
+  mentored.
 - A fair that can't be fully scheduled gets no partial timetable, so that nobody hands out one that
   leaves a project short.
 - There's no file of subjects. A misspelled one is a subject of its own, and so is `"art, music"`
@@ -37,7 +38,9 @@ None.
   In a replan only added visits are moved, but a workload counts kept and past ones too.
 - The same files and `--effort` always give the same output. With `--effort 0`, it only looks for
   shortages, and sees whether the earlier visits are enough as they are.
-- A replan has the whole `--effort` to find a schedule, and as much again to cancel fewer visits.
+- A replan finds a schedule whenever a new run of what's left would. With the work of keeping visits
+  on top, it can search for two or three times as long at the same `--effort`.
+- Of the schedules that cancel fewest, any one may be given, even if another marks fewer headings.
 - No two shortages in a report share a project. A student's is looked for last, so another shortage
   of the same projects hides it until that's mended.
 - A deadlock is narrowed to the projects at fault with the effort that's left. If a fair has several
@@ -57,7 +60,7 @@ None.
   numbers can be up to 1,000,000,000.
 - One slot may start at the minute that another ends. No time is left for walking or breaks.
 - A schedule is saved only if all of it was printed, so that a list of changes can't be lost. If the
-  file can't be opened, nothing is printed.
+  file can't be opened, nothing is printed. A pipe or a terminal can't be saved to.
 - A saved name is spelled as in its own file, even if a spreadsheet would take it for a formula.
 - A past visit by a judge whose maximum is 0, or to a project that needs 0 reviews, still stands, so
   the file is refused.

@@ -7,6 +7,9 @@ list for each project, or else says what's in the way.
     stet build                      # writes tmp/main
     tmp/main example                # schedules the fair in example/
     tmp/main example --effort 100   # searches longer before giving up (20 by default)
+    tmp/main example --save plan.csv                               # also saves the schedule
+    tmp/main example --from plan.csv --save plan.csv               # replans, with few changes
+    tmp/main example --from plan.csv --save plan.csv --now 9:20    # and leaves the past alone
 
 | First word | Exit code | Meaning |
 |-|-|-|
@@ -14,7 +17,8 @@ list for each project, or else says what's in the way.
 | IMPOSSIBLE | 1 | No schedule exists. The projects and shortages in the way follow. |
 | UNDECIDED | 3 | The search gave up. There may or may not be a schedule, so try more `--effort`. |
 
-A mistake in the files or options exits with 2, and an answer that couldn't be written with 4.
+A mistake in the files or options exits with 2, and an answer that couldn't be printed or saved
+with 4.
 
 ## The files
 Put six CSV files in a folder, in UTF-8 and with commas between cells. Copy example/ to start.
@@ -32,7 +36,8 @@ Put six CSV files in a folder, in UTF-8 and with commas between cells. Copy exam
 - A time from `1:00` to `6:59` is refused if its hour has one digit, so write `13:00` or `01:00`.
   `01:00` and `7:00` still mean the morning, even if you meant otherwise.
 - Case doesn't matter. Nor do extra spaces, invisible characters, full-width letters or the style of
-  quotes and dashes, but accents do. Two people with the same name need something to tell them apart.
+  quotes and dashes, but accents do. Two people with the same name need something to tell them
+  apart.
 - A school, student, judge or slot has to be in its own file before another file can name it, so a
   misspelling is refused and doesn't hide a conflict.
 - List each school once. Two whose names differ only in spaces, punctuation or accents on Latin
@@ -41,6 +46,46 @@ Put six CSV files in a folder, in UTF-8 and with commas between cells. Copy exam
 - A student may be on several projects, which are then never visited in the same slot.
 - Any file may also have a `notes` column, which is ignored. So is a column whose heading and cells
   are all blank. Other columns are refused, even if they have no heading.
+
+## Replanning
+`--save FILE` writes the schedule as CSV, with the columns `slot`, `judge` and `project`. The file
+is replaced whole, and only on SCHEDULED. When something changes, edit the six files and run again
+with `--from FILE`. The new schedule keeps every rule, and cancels as few visits as possible:
+
+    Changes: 1 cancelled, 1 added, 5 kept.
+      Cancel A: Ann at Ants
+      Add B: Bob at Ants
+
+Reprint only the timetables and visitor lists whose headings end with CHANGED. Only added visits are
+evened out. Unless it has been shown that no schedule cancels fewer, the list begins with `Fewer
+changes may be possible. Try a larger --effort.` The earlier file is read like the others, and a
+repeated row or an unlisted name is refused. So don't delete or rename anyone who is in it.
+
+During the day, add `--now TIME`. A slot that starts before TIME is past, and nothing is added to
+it.
+- An earlier visit in a past slot stands, and counts toward the project's reviews and the judge's
+  maximum. But if it has a conflict, the wrong subject or a slot that either can't attend, it's
+  cancelled and made up for.
+- If the visits that stand break a rule together, or give a project too many reviews, the file is
+  refused.
+- IMPOSSIBLE means that no schedule keeps the past, and its report counts only what's left.
+
+| To record | Give them | As in |
+|-|-|-|
+| A judge who never came | no slots | `Ann,art,,4,` |
+| A judge who leaves early | the slots until they leave | `Ann,art,A; B,4,` |
+| A project that arrives late | the slots from then on | `Ants,art,Ada,C; D,2` |
+| A project that's entered late | a new row, and rows for its students | `Dunes,art,Dev,C; D,2` |
+| A withdrawn project | no slots and 0 reviews | `Ants,art,Ada,,0` |
+| One that's withdrawn after a review | the slot and the review that it had | `Ants,art,Ada,A,1` |
+
+Keep the past slots of anyone who was there, or their visits are cancelled as if they never took
+place.
+
+A local search begins with the earlier visits. If it has to move any, a second search looks for the
+fewest, with linear programs as its bounds. A fair of 120 projects that loses a judge takes well
+under a second, and one of 1,500 about as long as a new run. If all of those can get every judge in
+every slot, and visits have to move, it takes up to 5 GB and may end with the warning.
 
 ## When there's no schedule
 If Mr. Ruiz had mentored Dev Shah in the example, the report would have:
@@ -82,6 +127,7 @@ If the files are accepted, these are proved (src/reading.stet, src/load.stet):
 - No two schools' names are equal once spaces, punctuation and accents on Latin letters are taken
   out. Taking them out is only tested.
 - The slots are in order of time, and none overlap.
+- An earlier schedule has a different visit for each row, with the names in it (src/saved.stet).
 
 ### A schedule
 These rules are checked on every run before anything is printed, and the check is proved to pass
@@ -95,7 +141,7 @@ exactly the schedules that keep them (src/rules.stet):
 
 These are proved, and need no check:
 - No single review could go to a judge who has at least two fewer, in any slot, without breaking a
-  rule (src/solver.stet).
+  rule (src/solver.stet). In a replan, that's said of added reviews and the slots to come.
 - The timetable that's drawn up for each judge, and the list for each project, has their name and
   exactly their visits, in order of time (src/report.stet). Laying those out is only tested.
 
@@ -115,9 +161,23 @@ Those proofs rest on checks that run on every call: of each shortage, and of the
 project to be at fault. If one of them or the check of a schedule ever failed, the program would
 crash and print no answer.
 
+### A replan
+Whatever the earlier file holds, a replanned schedule passes the same check, and another that its
+past slots hold exactly the visits that stand. These are proved (src/replan.stet, src/changes.stet):
+- If the search says that it has the fewest changes, no schedule that keeps the past cancels fewer.
+  That the warning is printed otherwise is only tested.
+- The visits that are cancelled and added are exactly the difference.
+- "Impossible" means that no schedule keeps the past, however the other visits were moved. All
+  that's said above of its report is true of what's left, which has just the reviews still needed,
+  what remains of each maximum and the slots to come.
+- The past is refused exactly when the visits that stand break a rule together, or give a project
+  too many reviews.
+- If the first search finds a schedule, the answer is a schedule, however little effort is left.
+
 ### The command
-It's proved that the solver gets the fair that was read, that nothing but the report on its answer
-or the help goes to standard output, and that the exit code matches the answer (src/main.stet).
+It's proved that the solver gets the fair and the earlier visits that were read, that nothing but
+the report on its answer or the help goes to standard output, and that the exit code matches the
+answer (src/main.stet). A file is only written when the answer is a schedule.
 
 ### Only tested
 - **From files to cells:** opening the six files, splitting CSV, reading times of day, which
@@ -127,10 +187,14 @@ or the help goes to standard output, and that the exit code matches the answer (
   limits and reasons, and the lists of shared students and unmatched subjects. What's printed for
   4,700 drawn fairs is read back and checked against the fair, by trying everything
   (src/printed.tests). A separate script checks two very large schedules.
+- **Saving and replanning:** that what's saved is what's printed and reads back, reading `--now`,
+  the order and wording of changes and refusals, and the CHANGED marks. Replans of 4,000 small fairs
+  match trying everything, with no warning, and what's printed for 1,000 more is read back.
+  test/replans.py checks the time and the changes for fairs of 120 and 1,500 projects.
 - **That the searches reach an answer,** and that evening out ends. They match trying everything on
   4,000 small fairs, but the problem is NP-hard, and a fair with almost nothing to spare can end as
   UNDECIDED. So can one whose teams overlap so much that the slots run out, though no one
   student's do.
-- **That `--effort` limits the time spent searching,** on five hard fairs (test/large.py, which needs
-  the optimized build of `stet test --thorough --scripts`).
+- **That `--effort` limits the time spent searching,** on five hard fairs (test/large.py, which
+  needs the optimized build of `stet test --thorough --scripts`).
 - **That the same files and `--effort` give the same output.**

@@ -1,7 +1,6 @@
 // Looks for the schedule that keeps the most earlier visits. Like the complete search, it splits
 // the possibilities by whether some visit is made. In each case the market's shares suggest a
-// schedule, and its prices limit what any could keep. A case is dropped once it can't beat the
-// best.
+// schedule, and its prices limit what any could keep. Cases that can't do better are dropped.
 import ./cases { Case }
 import ./fair { Earlier, Fair, Visit }
 import ./market { Market, Share }
@@ -133,8 +132,7 @@ fn settle(edit trade: Market, most: Int, edit work: Int) -> Bool {
   false
 }
 
-// Splits on the visit that's most in doubt, and an earlier one if any is. The likelier half is
-// last.
+// Splits on the visit that's most in doubt, preferring earlier ones. The likelier half comes last.
 fn split(case: Case, shares: [Share]) -> List<Case> {
   claim every visits: List<Visit> {
     if case.includes(visits) {

@@ -19,10 +19,12 @@ def school_fair(judge_count, most, seed):
     fair["schools"] = [[f"School {i}"] for i in range(12)]
     for p in range(120):
         fair["students"].append([f"Student {p}", rng.choice(fair["schools"])])
-        fair["projects"].append([f"P{p}", f"art {p % 6}", [f"Student {p}"], rng.sample(slots, 6), 3])
+        free = rng.sample(slots, 6)
+        fair["projects"].append([f"P{p}", f"art {p % 6}", [f"Student {p}"], free, 3])
     for j in range(judge_count):
         known = [f"art {j % 6}", f"art {rng.randrange(6)}"]
-        fair["judges"].append([f"J{j}", known, rng.sample(slots, 9), most, rng.choice(fair["schools"])])
+        free = rng.sample(slots, 9)
+        fair["judges"].append([f"J{j}", known, free, most, rng.choice(fair["schools"])])
     return fair
 
 
