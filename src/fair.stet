@@ -43,9 +43,7 @@ pub data Project {
 pub data Fair { slots: List<Slot>, judges: List<Judge>, projects: List<Project> }
 
 pub fn Fair.every_project(self) -> List<Size> {
-  claim every project: Size { result.has(project) == (project < @projects.size) } by {
-    prove if project < @projects.size { result[project] == project }
-  }
+  claim every project: Size { result.has(project) == (project < @projects.size) }
 
   List.filled_by(@projects.size, at => Size(at))
 }

@@ -175,9 +175,7 @@ pub fn Roster.of(file: Str, names: [Text]) -> Roster {
   claim result.names == names
 
   var roster = Roster(file)
-  for at, name in names {
-    invariant roster.names == names[..at]
-
+  for name in names {
     roster.add(Row { file, line: 0, cells: Map() }, name) catch _ { panic("a file's names differ") }
   }
 

@@ -43,7 +43,6 @@ pub proof fn part_of_sum<T: Exact>(part: [T], whole: [T], f: fn(T) -> Int) {
   if part.size > 0 {
     rest = part[..part.size - 1]
     if whole.find(part[part.size - 1]) is some(at) {
-      sum_without(whole, at, f)
       part_of_sum(rest, whole.without(at), f)
     } else {
       part_of_sum(rest, whole, f)
@@ -56,7 +55,6 @@ proof fn Prices.pays_no_more(self, fair: Fair, visit: Visit, own: [Limit]) {
   require every limit in own { shortage.counts_against(fair, limit, visit) }
   claim own.sum(limit => @of(limit)) <= @limits_due(fair, visit)
 
-  sum_same(own, limit => @of(limit), limit => @due(fair, limit, visit))
   part_of_sum(own, @by_limit.keys(), limit => @due(fair, limit, visit))
 }
 
@@ -83,12 +81,6 @@ proof fn Prices.limits_bound_dues(self, fair: Fair, visits: [Visit]) {
     @limit_is_paid_per_visit(fair, limit, visits)
     shortage.limit_is_kept(fair, limit, visits)
   }
-
-  sum_le(
-    limits,
-    limit => visits.sum(visit => @due(fair, limit, visit)),
-    limit => @of(limit) * limit.capacity(fair),
-  )
 }
 
 spec fn Prices.dues_below(self, visits: [Visit], count: Int) -> Int {
