@@ -1,7 +1,9 @@
 # Notes
 
 ## Open questions
-None.
+- The stand-in ticket's conditions for a handover leave out conflicts of interest, past slots, and a
+  handover that would leave no schedule. Rules 1, 5 and 10 outrank it, so such a visit isn't handed
+  over, though it counts in the total. Should a stand-in's visits before `--now` be recordable?
 
 ## Rules that must always hold
 1. Nobody reviews a project if they share a school with any of its students, are related to one or
@@ -23,6 +25,11 @@ None.
 10. With `--now`, the past slots hold exactly the visits that stand. "Impossible" then means that no
     schedule keeps the past, and its figures count only what's left.
 11. The file that's saved is replaced whole, only on SCHEDULED, and reads back.
+12. When a stand-in takes all of a judge's visits and nothing else has changed, no project's times
+    change, and nor does any other judge's timetable.
+13. Keeping visits comes before handing them over. Without the warning, a visit that a judge can't
+    attend goes to their stand-in unless that would break a rule, leave no schedule, cancel more
+    visits or displace a handover that's no later. Evening out never moves one that was handed over.
 
 ## Other rules
 - A conflict doesn't pass from person to person. A judge is kept from the students that the files
@@ -35,12 +42,18 @@ None.
 - 24:00 is refused, so the latest that a slot can end is 23:59.
 - Workloads are evened out by number of reviews, and not as a share of each maximum, until no single
   review can go to a judge who has at least two fewer. That isn't always the most even schedule.
-  In a replan only added visits are moved, but a workload counts kept and past ones too.
+  In a replan, kept, past and handed-over visits aren't moved, but count toward a workload.
 - The same files and `--effort` always give the same output. With `--effort 0`, it only looks for
-  shortages, and sees whether the earlier visits are enough as they are.
+  shortages, and sees whether the earlier visits and handovers are enough as they are.
 - A replan finds a schedule whenever a new run of what's left would. With the work of keeping visits
-  on top, it can search for two or three times as long at the same `--effort`.
-- Of the schedules that cancel fewest, any one may be given, even if another marks fewer headings.
+  on top, it can search for two or three times as long at the same `--effort`, and a stand-in can
+  add as much as a new run takes.
+- Of the schedules that cancel fewest and hand over the same visits, any one may be given, even if
+  another marks fewer headings.
+- Whatever keeps a stand-in from taking every visit, the earliest comes first, even if two later
+  ones could be had in its place. Within a slot, the order is that of projects.csv.
+- The warning is also printed if the effort runs out before it's known whether a visit can be handed
+  over.
 - No two shortages in a report share a project. A student's is looked for last, so another shortage
   of the same projects hides it until that's mended.
 - A deadlock is narrowed to the projects at fault with the effort that's left. If a fair has several
