@@ -56,8 +56,33 @@ pub fn in_order(visits: [Visit]) -> List<Visit> {
   visits.sorted_by(visit => (visit.slot, visit.judge, visit.project))
 }
 
+// The new judge takes over what the old one can't attend. Each is a position in the fair's judges.
+pub data StandIn { old_judge: Size, new_judge: Size }
+
 // The schedule that has been handed out, if any. Its visits may break any rule.
-pub data Earlier { visits: Set<Visit> = Set(), now: time.TimeOfDay? = none }
+pub data Earlier {
+  visits: Set<Visit> = Set(),
+  now: time.TimeOfDay? = none,
+  stand_in: StandIn? = none,
+}
+
+// Whether this is the stand-in's copy of an earlier visit that the old judge can't attend. It may
+// break any rule.
+pub fn Earlier.is_handover(self, fair: Fair, visit: Visit) -> Bool {
+  @stand_in is some(pair)
+    and visit.judge == pair.new_judge
+    and @visits.has(Visit { ..visit, judge: pair.old_judge })
+    and fair.judges.get(pair.old_judge) is some(absent)
+    and not absent.slots.has(visit.slot)
+}
+
+// Lists all such visits, earliest first.
+pub fn Earlier.handovers(self, fair: Fair) -> List<Visit> {
+  pair = @stand_in else return []
+  own = @visits.keys().filter(visit => visit.judge == pair.old_judge)
+  copies = own.map(visit => Visit { ..visit, judge: pair.new_judge })
+  in_order(copies.filter(visit => @is_handover(fair, visit)))
+}
 
 pub fn Earlier.is_past(self, fair: Fair, slot: Size) -> Bool {
   @now is some(now) and slot < fair.slots.size and fair.slots[slot].start < now

@@ -1,4 +1,4 @@
-// judges FOLDER [--effort N] [--save FILE] [--from FILE [--now TIME]]
+// judges FOLDER [--effort N] [--save FILE] [--from FILE [--now TIME] [--replace OLD --with NEW]]
 import cli
 import io
 import system
@@ -9,6 +9,7 @@ import ./report
 import ./saved
 import ./sheet
 import ./solver
+import ./stand_in
 
 // Effort is counted in work and not by the clock, so that a run gives the same answer anywhere.
 const work_per_effort = 100_000_000
@@ -23,14 +24,22 @@ data Options {
   save: cli.File?,      // also write the schedule to this CSV file
   from: cli.File?,      // replan from a file that was saved, with as few changes as possible
   now: Text?,           // with --from, leave alone the slots that start before this time
-} where from is not none or now is none, "--now needs --from"
+  old_judge: Text?,     // with --from, hand over the visits that this judge can't attend
+  new_judge: Text?,     // the stand-in who takes them, at the same times
+}
+  where from is not none or now is none, "--now needs --from",
+    old_judge is none or (new_judge is not none and from is not none),
+    "--replace needs --with and --from",
+    new_judge is none or old_judge is not none, "--with needs --replace and --from"
 
 Options is cli.Cli {
   folder as "FOLDER",
   effort as "--effort N",
   save as "--save FILE",
   from as "--from FILE",
-  now as "--now TIME"
+  now as "--now TIME",
+  old_judge as "--replace OLD",
+  new_judge as "--with NEW"
 }
 
 table Exit    | code: u8 {
@@ -166,7 +175,13 @@ fn main() -> u8 {
 
   rows = io.read_text(from.path()) catch e { return stop(:bad_input, "{e}") }
   visits = saved.parse(fair, from.text(), rows) catch e { return refuse(e) }
-  earlier = Earlier { visits, now }
+  var earlier = Earlier { visits, now }
+  if options.old_judge is some(old_name) and options.new_judge is some(new_name) {
+    earlier.stand_in = stand_in.identify(fair, earlier.visits, old_name, new_name) catch refusal {
+      return stop(:bad_input, report.describe_refusal(refusal, from.text()))
+    }
+  }
+
   replanned = replan.replan(fair, earlier, work) catch breach {
     return stop(:bad_input, "{from.text()}: {report.describe_breach(fair, breach)}")
   }

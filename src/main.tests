@@ -574,3 +574,51 @@ test "a past visit with a conflict that was found late is made up for" with scen
     expect run_command("fair --from plan.csv --now 09:20") == CommandResult { exit_code: 0, stdout }
   })
 }
+
+const three_projects = "Ants,art,Ada,A; B; C,1\nBees,art,Ben,A; B; C,1\nCaves,art,Cleo,A; B; C,1"
+const ann_to_zoe = "fair --from plan.csv --replace Ann --with Zoe"
+
+// In the earlier schedule, Ann visits Bees, Caves and then Ants.
+fn write_anns_day(judges: Str, projects: Str = three_projects) {
+  write_fair(3, judges, projects)
+  write_file("plan.csv", "slot,judge,project\nC,Ann,Ants\nA,Ann,Bees\nB,Ann,Caves\n")
+}
+
+test "--replace and --with need each other, and --from" with scenarios {
+  (options, message) = each(
+    ("--replace Ann --with Zoe", "--replace needs --with and --from"),
+    ("--replace Ann --from plan.csv", "--replace needs --with and --from"),
+    ("--with Zoe --from plan.csv", "--with needs --replace and --from"),
+    ("--with Zoe", "--with needs --replace and --from"),
+  )
+  with_example(() => {
+    write_anns_day("Ann,art,,3,\nBob,art,A; B; C,3,\nZoe,art,A; B; C,3,")
+    run = run_command("fair {options}")
+    expect run.exit_code == 2 and run.stdout == "" and run.stderr.contains(message)
+  })
+}
+
+test "a stand-in has to be another listed judge, with no earlier visit" with scenarios {
+  (options, message) = each(
+    ("--replace Ann --with Zed", "\"Zed\" isn't in judges.csv"),
+    ("--replace Anne --with Zoe", "\"Anne\" isn't in judges.csv"),
+    ("--replace zoe --with ZOE", "--replace and --with both name Zoe"),
+    ("--replace Bob --with ann", "Ann already has a visit in plan.csv, so can't be a stand-in"),
+  )
+  with_example(() => {
+    write_anns_day("Ann,art,,3,\nBob,art,A; B; C,3,\nZoe,art,A; B; C,3,")
+    expect run_command("fair --from plan.csv --save new.csv {options}")
+      == CommandResult { exit_code: 2, stderr: "judges: {message}\n" }
+    expect read_file("new.csv") is none
+  })
+}
+
+test "a judge who can still attend hands nothing over" with scenarios {
+  with_example(() => {
+    write_anns_day("Ann,art,all,3,\nZoe,art,all,3,")
+    run = run_command("fair --from plan.csv --replace \u{200e}ANN\u{a0} --with ｚoe")
+    expect run.exit_code == 0
+    expect run.stdout.split_text("\n\n").get(1)
+      == "Changes: 0 cancelled, 0 added, 3 kept.\nHanded over: 0 of 0, from Ann to Zoe."
+  })
+}

@@ -10,6 +10,7 @@ import ./rules { Conflict }
 import ./sharing
 import ./shortage { Limit, Shortage }
 import ./solver { Deadlock, Outcome }
+import ./stand_in { Refusal }
 
 pub fn describe(fair: Fair, outcome: Outcome) -> Text { to_text(answer(fair, outcome)) }
 
@@ -19,7 +20,16 @@ pub fn describe_replan(fair: Fair, earlier: Earlier, replanned: Replanned) -> Te
 
   changed = changes.between(earlier, visits)
   listed = change_lines(fair, changed, earlier.count_kept(visits), replanned.is_fewest)
+    + handover_lines(fair, earlier, visits)
   to_text([headline(fair, visits), ""] + listed + day_lines(fair, visits, changed))
+}
+
+pub fn describe_refusal(refusal: Refusal, earlier_file: Str) -> Text {
+  match refusal {
+    :unlisted(name) => "\"{name}\" isn't in judges.csv"
+    :same_judge(name) => "--replace and --with both name {name}"
+    :has_visit(name) => "{name} already has a visit in {earlier_file}, so can't be a stand-in"
+  }
 }
 
 pub fn describe_breach(fair: Fair, breach: Breach) -> Text {
@@ -84,6 +94,14 @@ fn change_lines(fair: Fair, changed: Changes, kept: Int, is_fewest: Bool) -> Lis
   for visit in changed.cancelled { lines.push("  Cancel {visit_text(fair, visit)}") }
   for visit in changed.added { lines.push("  Add {visit_text(fair, visit)}") }
   lines
+}
+
+fn handover_lines(fair: Fair, earlier: Earlier, visits: [Visit]) -> List<Text> {
+  pair = earlier.stand_in else return []
+  (from, to) = (fair.judges[pair.old_judge].name, fair.judges[pair.new_judge].name)
+  handovers = earlier.handovers(fair)
+  made = handovers.count(visit => visits.has(visit))
+  ["Handed over: {made} of {handovers.size}, from {from} to {to}."]
 }
 
 fn visit_text(fair: Fair, visit: Visit) -> Text {
