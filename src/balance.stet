@@ -8,8 +8,8 @@ import ./rules
 // The visits as they were when a round began. Only the proof uses them.
 type RoundStart = ProofOnly<List<Visit>>
 
-// Hands reviews over, one at a time, until none can go to a judge who has at least two fewer. That
-// ends, since each handover lowers the sum of the workloads' squares. Earlier visits stay, and
+// Moves reviews, one at a time, until none can go to a judge who has at least two fewer. That ends,
+// since each move lowers the sum of the workloads' squares. Earlier visits and handovers stay, and
 // nothing moves to a past slot.
 pub fn balance(fair: Fair, earlier: Earlier, visits: [Visit]) -> List<Visit> {
   claim rules.is_even(fair, earlier, result)
@@ -39,7 +39,7 @@ pub fn balance(fair: Fair, earlier: Earlier, visits: [Visit]) -> List<Visit> {
   }
 }
 
-// Returns whether any of the project's reviews was handed over.
+// Returns whether any of the project's reviews was moved.
 fn balance_project(
   fair: Fair,
   earlier: Earlier,
@@ -64,14 +64,14 @@ fn balance_project(
         and (every seen in booked[..at] { is_settled(fair, earlier, before, seen) })
     }
 
-    if hand_over(fair, earlier, edit board, visit, possible, before) { has_changed = true }
+    if reassign(fair, earlier, edit board, visit, possible, before) { has_changed = true }
   }
 
   has_changed
 }
 
 // Replaces the visit with one from the least busy judge who can take it, if that's more even.
-fn hand_over(
+fn reassign(
   fair: Fair,
   earlier: Earlier,
   edit board: Board,
@@ -87,7 +87,7 @@ fn hand_over(
     board.shows(before) and is_settled(fair, earlier, before, visit)
   }
 
-  if earlier.visits.has(visit) { return false }
+  if earlier.is_fixed(fair, visit) { return false }
   board.cancel(visit)
   var best = visit
   for at, other in possible {

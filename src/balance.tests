@@ -1,4 +1,4 @@
-import ./fair { Judge }
+import ./fair { Judge, StandIn }
 import ./samples { fair_of, judge, project, share, visit }
 
 const day: [Size; 6] = [0, 1, 2, 3, 4, 5]
@@ -46,4 +46,17 @@ test "a review isn't moved to a past slot" {
   visits = [visit(0, 0, 1), visit(0, 1, 2)]
   expect balance(fair, Earlier { now: fair.slots[1].start }, visits) == visits
   expect balance(fair, Earlier { now: fair.slots[0].start }, visits) != visits
+}
+
+test "handovers stay too, but a stand-in's other visits are evened out" {
+  judges = [judge("Zoe", day, 6), judge("Bob", day, 6), judge("Ann", [], 6)]
+  fair = fair_of(6, judges, day.map(p => project("P{p}", day, 1)))
+  visits = day.map(p => visit(0, p, p))
+  earlier = Earlier {
+    visits: Set.of(visits[..4].map(one => Visit { ..one, judge: 2 })),
+    stand_in: StandIn { old_judge: 2, new_judge: 0 },
+  }
+
+  balanced = balance(fair, earlier, visits)
+  expect balanced[..4] == visits[..4] and balanced[4..].all(one => one.judge == 1)
 }

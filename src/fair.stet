@@ -84,6 +84,11 @@ pub fn Earlier.handovers(self, fair: Fair) -> List<Visit> {
   in_order(copies.filter(visit => @is_handover(fair, visit)))
 }
 
+// Whether evening out has to leave the visit alone.
+pub fn Earlier.is_fixed(self, fair: Fair, visit: Visit) -> Bool {
+  @visits.has(visit) or @is_handover(fair, visit)
+}
+
 pub fn Earlier.is_past(self, fair: Fair, slot: Size) -> Bool {
   @now is some(now) and slot < fair.slots.size and fair.slots[slot].start < now
 }

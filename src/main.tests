@@ -622,3 +622,203 @@ test "a judge who can still attend hands nothing over" with scenarios {
       == "Changes: 0 cancelled, 0 added, 3 kept.\nHanded over: 0 of 0, from Ann to Zoe."
   })
 }
+
+test "a stand-in takes over a whole timetable, at any effort, and it's saved" with scenarios {
+  with_example(() => {
+    write_anns_day("Ann,art,,3,\nBob,art,A; B; C,3,\nZoe,art,A; B; C,3,")
+    stdout = """
+      SCHEDULED: 3 reviews of 3 projects, with 3 judges.
+
+      Changes: 3 cancelled, 3 added, 0 kept.
+        Cancel A: Ann at Bees
+        Cancel B: Ann at Caves
+        Cancel C: Ann at Ants
+        Add A: Zoe at Bees
+        Add B: Zoe at Caves
+        Add C: Zoe at Ants
+      Handed over: 3 of 3, from Ann to Zoe.
+
+      Judges' timetables
+
+      Ann (0 reviews, at most 3) CHANGED
+
+      Bob (0 reviews, at most 3)
+
+      Zoe (3 reviews, at most 3) CHANGED
+        09:00-09:20  A  Bees
+        09:20-09:40  B  Caves
+        09:40-10:00  C  Ants
+
+      Projects' visitors
+
+      Ants (art), by Ada CHANGED
+        09:40-10:00  C  Zoe
+
+      Bees (art), by Ben CHANGED
+        09:00-09:20  A  Zoe
+
+      Caves (art), by Cleo CHANGED
+        09:20-09:40  B  Zoe
+
+      """
+    expect run_command("{ann_to_zoe} --save plan.csv{each("", " --effort 0")}")
+      == CommandResult { exit_code: 0, stdout }
+
+    opening = "SCHEDULED: 3 reviews of 3 projects, with 3 judges."
+    days = stdout.split_text("\n\n").list()[2..].join("\n\n").replace(" CHANGED", "")
+    unchanged = "{opening}\n\nChanges: 0 cancelled, 0 added, 3 kept.\n\n{days}"
+    expect run_command("fair --from plan.csv") == CommandResult { exit_code: 0, stdout: unchanged }
+
+    stderr = "judges: Zoe already has a visit in plan.csv, so can't be a stand-in\n"
+    expect run_command(ann_to_zoe) == CommandResult { exit_code: 2, stderr }
+  })
+}
+
+test "a visit in another subject, or a slot that the stand-in lacks, is replanned" with scenarios {
+  with_example(() => {
+    write_anns_day(
+      judges: "Ann,art; bio,,3,\nBob,bio,A,3,\nZoe,art,B; C,3,",
+      projects: three_projects.replace("Caves,art", "Caves,bio"),
+    )
+    stdout = """
+      SCHEDULED: 3 reviews of 3 projects, with 3 judges.
+
+      Changes: 3 cancelled, 3 added, 0 kept.
+        Cancel A: Ann at Bees
+        Cancel B: Ann at Caves
+        Cancel C: Ann at Ants
+        Add A: Bob at Caves
+        Add B: Zoe at Bees
+        Add C: Zoe at Ants
+      Handed over: 1 of 3, from Ann to Zoe.
+
+      Judges' timetables
+
+      Ann (0 reviews, at most 3) CHANGED
+
+      Bob (1 review, at most 3) CHANGED
+        09:00-09:20  A  Caves
+
+      Zoe (2 reviews, at most 3) CHANGED
+        09:20-09:40  B  Bees
+        09:40-10:00  C  Ants
+
+      Projects' visitors
+
+      Ants (art), by Ada CHANGED
+        09:40-10:00  C  Zoe
+
+      Bees (art), by Ben CHANGED
+        09:20-09:40  B  Zoe
+
+      Caves (bio), by Cleo CHANGED
+        09:00-09:20  A  Bob
+
+      """
+    expect run_command(ann_to_zoe) == CommandResult { exit_code: 0, stdout }
+  })
+}
+
+test "a stand-in whose maximum is too small takes the earliest visits by the clock" with scenarios {
+  with_example(() => {
+    write_anns_day("Ann,art,,3,\nBob,art,A,1,\nZoe,art,A; B; C,2,")
+    write_file("fair/slots.csv", "slot,start,end\nC,09:40,10:00\nA,09:00,09:20\nB,09:20,09:40\n")
+    stdout = """
+      SCHEDULED: 3 reviews of 3 projects, with 3 judges.
+
+      Changes: 3 cancelled, 3 added, 0 kept.
+        Cancel A: Ann at Bees
+        Cancel B: Ann at Caves
+        Cancel C: Ann at Ants
+        Add A: Bob at Ants
+        Add A: Zoe at Bees
+        Add B: Zoe at Caves
+      Handed over: 2 of 3, from Ann to Zoe.
+
+      Judges' timetables
+
+      Ann (0 reviews, at most 3) CHANGED
+
+      Bob (1 review, at most 1) CHANGED
+        09:00-09:20  A  Ants
+
+      Zoe (2 reviews, at most 2) CHANGED
+        09:00-09:20  A  Bees
+        09:20-09:40  B  Caves
+
+      Projects' visitors
+
+      Ants (art), by Ada CHANGED
+        09:00-09:20  A  Bob
+
+      Bees (art), by Ben CHANGED
+        09:00-09:20  A  Zoe
+
+      Caves (art), by Cleo CHANGED
+        09:20-09:40  B  Zoe
+
+      """
+    expect run_command("fair --from plan.csv --replace ANN --with zoe")
+      == CommandResult { exit_code: 0, stdout }
+  })
+}
+
+test "a judge who leaves early hands over the rest of the day" with scenarios {
+  with_example(() => {
+    write_anns_day("Ann,art,A,3,\nBob,art,A; B; C,3,\nZoe,art,B; C,3,")
+    stdout = """
+      SCHEDULED: 3 reviews of 3 projects, with 3 judges.
+
+      Changes: 2 cancelled, 2 added, 1 kept.
+        Cancel B: Ann at Caves
+        Cancel C: Ann at Ants
+        Add B: Zoe at Caves
+        Add C: Zoe at Ants
+      Handed over: 2 of 2, from Ann to Zoe.
+
+      Judges' timetables
+
+      Ann (1 review, at most 3) CHANGED
+        09:00-09:20  A  Bees
+
+      Bob (0 reviews, at most 3)
+
+      Zoe (2 reviews, at most 3) CHANGED
+        09:20-09:40  B  Caves
+        09:40-10:00  C  Ants
+
+      Projects' visitors
+
+      Ants (art), by Ada CHANGED
+        09:40-10:00  C  Zoe
+
+      Bees (art), by Ben
+        09:00-09:20  A  Ann
+
+      Caves (art), by Cleo CHANGED
+        09:20-09:40  B  Zoe
+
+      """
+    expect run_command("{ann_to_zoe} --now 09:20") == CommandResult { exit_code: 0, stdout }
+  })
+}
+
+test "a visit isn't handed over in a past slot, or despite a conflict of interest" with scenarios {
+  with_example(() => {
+    write_anns_day(
+      judges: "Ann,art,,3,\nBob,art,B,1,\nZoe,art,all,3,",
+      projects: three_projects.replace("Ben,A; B; C", "Ben,A; C"),
+    )
+    write_file("fair/ties.csv", "judge,student,tie\nZoe,Ada,{each("relative", "mentor")}\n")
+    expect run_command("{ann_to_zoe} --now 09:20").stdout.split_text("\n\n").get(1) == """
+      Changes: 3 cancelled, 3 added, 0 kept.
+        Cancel A: Ann at Bees
+        Cancel B: Ann at Caves
+        Cancel C: Ann at Ants
+        Add B: Bob at Ants
+        Add B: Zoe at Caves
+        Add C: Zoe at Bees
+      Handed over: 1 of 3, from Ann to Zoe.
+      """
+  })
+}

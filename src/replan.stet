@@ -47,7 +47,8 @@ pub fn replan(fair: Fair, earlier: Earlier, work: Int) -> Replanned {
   if past.find_breach(fair, stood) is some(breach) { fail breach }
   left = past.what_is_left(fair, earlier, stood)
   wanted = in_order(earlier.visits.keys().filter(visit => rules.check_visit(left, visit)))
-  outcome = solver.find(left, wanted, work)
+  offers = earlier.handovers(fair).filter(visit => rules.check_visit(left, visit))
+  outcome = solver.find(left, wanted, work, offers)
   if outcome is :short(_) | :deadlocked(_) {
     prove every other: List<Visit> { not is_replan(fair, earlier, other) } by {
       if is_replan(fair, earlier, other) {

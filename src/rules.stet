@@ -97,12 +97,12 @@ pub spec fn workload(visits: [Visit], judge: Int) -> Int {
 }
 
 // Giving any one review to a judge who has at least two fewer, in any slot to come, would break a
-// rule or cancel an earlier visit.
+// rule, cancel an earlier visit or undo a handover.
 pub spec fn is_even(fair: Fair, earlier: Earlier, visits: [Visit]) -> Bool {
   every at, visit in visits {
     every other: Visit {
       if other.project == visit.project
-          and not earlier.visits.has(visit)
+          and not earlier.is_fixed(fair, visit)
           and not earlier.is_past(fair, other.slot)
           and workload(visits, other.judge) + 2 <= workload(visits, visit.judge) {
         not keeps_rules(fair, visits.with_item_at(at, other))

@@ -61,9 +61,9 @@ pub fn solve(fair: Fair, work: Int) -> Outcome {
   if outcome is :scheduled(found) { :scheduled(finish(fair, Earlier {}, found)) } else { outcome }
 }
 
-// Tries to keep these earlier visits, which the fair has to allow. A schedule that it returns is
-// only a proposal, for `finish`.
-pub fn find(fair: Fair, earlier: [Visit], work: Int) -> Outcome {
+// Tries to keep these earlier visits, and starts with the handovers too. The fair has to allow each
+// of them. A schedule that it returns is only a proposal, for `finish`.
+pub fn find(fair: Fair, earlier: [Visit], work: Int, handovers: [Visit] = []) -> Outcome {
   claim result.is_explained(fair)
   claim if result.is_impossible() {
     every visits: List<Visit> { not rules.is_schedule(fair, visits) }
@@ -81,7 +81,8 @@ pub fn find(fair: Fair, earlier: [Visit], work: Int) -> Outcome {
   // The two searches take turns, which double in length, since either may be the one that can tell.
   // Earlier visits can help or hinder, so a placer that keeps them gets a turn of its own.
   var placer = Placer(fair), left = work, turn = first_turn_work
-  var keeper: Placer? = if earlier.is_empty() { none } else { Placer(fair, earlier) }
+  is_fresh = earlier.is_empty() and handovers.is_empty()
+  var keeper: Placer? = if is_fresh { none } else { Placer(fair, earlier, handovers) }
   loop {
     turn = min(turn, left.ceil_div(2))
     if edit keeper is some(own) and own.run(fair, turn) { return :scheduled(own.board.visits()) }

@@ -1,4 +1,4 @@
-// Why a schedule is even once a whole round has handed nothing over.
+// Why a schedule is even once a whole round has moved nothing.
 part of balance
 
 spec fn can_take_over(
@@ -10,7 +10,7 @@ spec fn can_take_over(
 ) -> Bool {
   rules.is_allowed(fair, other)
     and other.project == visit.project
-    and not earlier.visits.has(visit)
+    and not earlier.is_fixed(fair, visit)
     and not earlier.is_past(fair, other.slot)
     and rules.workload(visits, other.judge) + 2 <= rules.workload(visits, visit.judge)
     and rules.workload(visits, other.judge) < fair.judges[other.judge].max_reviews
@@ -45,7 +45,7 @@ proof fn settled_is_even(
   prove every at, visit in after {
     every other: Visit {
       if other.project == visit.project
-          and not earlier.visits.has(visit)
+          and not earlier.is_fixed(fair, visit)
           and not earlier.is_past(fair, other.slot)
           and rules.workload(after, other.judge) + 2 <= rules.workload(after, visit.judge)
           and rules.keeps_rules(fair, after.with_item_at(at, other)) {
