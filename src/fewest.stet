@@ -25,13 +25,15 @@ pub data Best { visits: List<Visit>?, most: Int }
 // None of the case's schedules keeps more than `most`.
 type Pending { case: Case, most: Int }
 
-// `wanted` has the earlier visits that the fair allows, and `found` is the schedule to beat.
+// `wanted` has the earlier visits that the fair allows, and `found` is the schedule to beat. It
+// takes what it does from the work that's `left`, and stops early if a schedule keeps `enough`.
 pub fn search(
   fair: Fair,
   earlier: Earlier,
   wanted: [Visit],
   take found: List<Visit>?,
-  work: Int,
+  edit left: Int,
+  enough: Int,
 ) -> Best {
   proved require every visit: Visit {
     if earlier.visits.has(visit) and rules.is_allowed(fair, visit) { wanted.has(visit) }
@@ -55,7 +57,7 @@ pub fn search(
   var best = found, kept = if best is some(visits) { earlier.count_kept(visits) } else { -1 }
   if kept >= wanted.size { return Best { visits: best, most: wanted.size } }
   possible = rules.visits_to(fair, fair.every_project())
-  var left = work - possible.size * market.offer_work
+  left -= possible.size * market.offer_work
   if left <= 0 { return Best { visits: best, most: wanted.size } }
 
   var trade = Market(fair, earlier, possible), placer = Placer(fair, wanted)
@@ -76,7 +78,10 @@ pub fn search(
 
     // Of the cases that promise most, the newest is the nearest to a schedule.
     most = pending.map(one => one.most).max() else kept
-    if most <= kept or left <= 0 { return Best { visits: best, most: max(most, kept) } }
+    if most <= kept or kept >= enough or left <= 0 {
+      return Best { visits: best, most: max(most, kept) }
+    }
+
     at = pending.find_last_where(one => one.most == most) else panic("one case promises most")
     case = pending.remove(at).case
     open = open_visits(fair, case, possible)

@@ -2,7 +2,7 @@
 // SPEC.md and NOTES.md, and calls none of the program's code.
 import random
 import ./cases
-import ./fair { Count, Earlier, Fair, Judge, Project, Student, Visit }
+import ./fair { Count, Earlier, Fair, Judge, Project, StandIn, Student, Visit }
 import ./placer { Placer }
 import ./samples { fair_of, some_of, tight_fair, with_separate_students }
 import ./solver
@@ -158,12 +158,46 @@ pub fn draw_earlier(fair: Fair, seed: u64) -> Earlier {
     visits.push(Visit {
       judge: rng.below(fair.judges.size),
       project: rng.below(fair.projects.size),
-      slot: rng.below(4),
+      slot: rng.below(fair.slots.size),
     })
   }
 
-  now = fair.slots[rng.below(4)].start.plus(1m * rng.below(2))
+  now = fair.slots[rng.below(fair.slots.size)].start.plus(1m * rng.below(2))
   Earlier { visits: Set.of(visits), now: if rng.chance(0.5) { now } else { none } }
+}
+
+// Draws an earlier schedule without the last judge, who then stands in for the busiest one.
+pub fn draw_stand_in(edit fair: Fair, seed: u64) -> Earlier {
+  var rng = random.new(seed + 1), before = copy fair
+  new_judge = Size(fair.judges.size - 1)
+  before.judges[new_judge].slots = []
+  var earlier = draw_earlier(before, seed)
+  earlier.visits.retain(one => one.judge != new_judge)
+  workloads = List.filled_by(new_judge, j => earlier.visits.count(one => one.judge == j))
+  old_judge = workloads.find_max_by(count => count) else return earlier
+  fair.judges[old_judge].slots = some_of(edit rng, before.judges[old_judge].slots, 0.15)
+  for slot in some_of(edit rng, before.judges[old_judge].slots, 0.8) {
+    fair.judges[new_judge].slots.push_unique(slot)
+  }
+
+  fair.judges[new_judge].slots.sort()
+  Earlier { ..earlier, stand_in: StandIn { old_judge, new_judge } }
+}
+
+// Lists the old judge's visits in slots that they can't attend, as the stand-in would make them.
+pub fn handovers_of(fair: Fair, earlier: Earlier) -> List<Visit> {
+  pair = earlier.stand_in else return []
+  var found = List<Visit>()
+  for slot in 0..fair.slots.size {
+    if fair.judges[pair.old_judge].slots.has(slot) { continue }
+    for project in 0..fair.projects.size {
+      if earlier.visits.has(Visit { judge: pair.old_judge, project, slot }) {
+        found.push(Visit { judge: pair.new_judge, project, slot })
+      }
+    }
+  }
+
+  found
 }
 
 // Returns the first slot that isn't past, and the visits that stand.

@@ -1,14 +1,16 @@
 // Decides a fair whose schedule has been handed out, and cancels as few of its visits as it can.
 import ./fair { Earlier, Fair, Visit, in_order }
 import ./fewest
+import ./handover
 import ./past
 import ./rules
 import ./solver { Outcome }
 
 pub data Replanned {
-  outcome: Outcome,         // A schedule is for the whole day. Any other outcome is about `left`.
-  left: Fair,               // What's left of the fair, after the visits that stand.
-  is_fewest: Bool = false,  // Whether it has been shown that no schedule cancels fewer visits.
+  outcome: Outcome,  // A schedule is for the whole day. Any other outcome is about `left`.
+  left: Fair,        // What's left of the fair, after the visits that stand.
+  // Whether it has been shown that no schedule cancels fewer visits, and no handover was missed.
+  is_fewest: Bool = false,
 }
 
 // A schedule that keeps all the rules, and whose past slots hold exactly the visits that stand.
@@ -16,7 +18,8 @@ spec fn is_replan(fair: Fair, earlier: Earlier, visits: [Visit]) -> Bool {
   rules.is_schedule(fair, visits) and past.is_kept(fair, earlier, visits)
 }
 
-// Finding a schedule may take about this much work, and so may cancelling fewer visits.
+// Finding a schedule may take about this much work, and so may cancelling fewer visits, and handing
+// more over.
 pub fn replan(fair: Fair, earlier: Earlier, work: Int) -> Replanned {
   // It only refuses a past whose visits break a rule together.
   claim fails == not past.fit_together(fair, past.standing(fair, earlier))
@@ -61,11 +64,13 @@ pub fn replan(fair: Fair, earlier: Earlier, work: Int) -> Replanned {
 
   // Even if that search gave up, this one may find a schedule.
   first: List<Visit>? = if outcome is :scheduled(found) { found } else { none }
-  best = fewest.search(left, earlier, wanted, first, work)
+  var unspent = work
+  best = fewest.search(left, earlier, wanted, first, edit unspent, enough: wanted.size)
   rest = best.visits else return Replanned { outcome, left }
-  visits = solver.finish(fair, earlier, stood + rest)
+  handed = handover.search(left, earlier, wanted, offers, rest, work)
+  visits = solver.finish(fair, earlier, stood + handed.visits)
   if not past.check_kept(fair, earlier, visits) { panic("the search's schedule changes the past") }
-  is_fewest = earlier.count_kept(visits) >= stood.size + best.most
+  is_fewest = handed.is_decided and earlier.count_kept(visits) >= stood.size + best.most
   prove every other: List<Visit> {
     if is_fewest and is_replan(fair, earlier, other) {
       earlier.cancelled(visits) <= earlier.cancelled(other)

@@ -1,40 +1,49 @@
 // Compares replans with trying everything, on small random fairs. Like model.tests, this is written
 // from the rules in README.md and NOTES.md.
+import ./fair { Judge, StandIn }
 import ./model {
-  can_be_evened, draw_earlier, is_refused, is_schedule, may_add, past_of, random_fair,
+  can_be_evened, draw_earlier, draw_stand_in, handovers_of, is_refused, is_schedule, may_add,
+  past_of, random_fair,
 }
 import ./samples { tight_fair, visit }
 
 const plenty = 100_000_000
 
-// Returns the fewest visits that a schedule cancels, or none if there is no schedule. It tries each
-// way to give the project a review from the judge `first` or a later one, in a slot from `from` on.
-fn fewest_cancelled(
+// Lower is better: the visits that are cancelled, then whether each handover is missed, in order.
+type Rank = (Int, List<Bool>)
+
+fn rank(fair: Fair, earlier: Earlier, visits: [Visit]) -> Rank {
+  missed = handovers_of(fair, earlier).map(one => not visits.has(one))
+  (earlier.visits.count(one => not visits.has(one)), missed)
+}
+
+// Returns the best rank of any schedule, or none if there is no schedule. It tries each way to give
+// the project a review from the judge `first` or a later one, in a slot from `from` on.
+fn best_rank(
   fair: Fair,
   earlier: Earlier,
   from: Size,
   booked: [Visit],
   project: Size = 0,
   first: Size = 0,
-) -> Int? {
-  if project == fair.projects.size { return earlier.visits.count(one => not booked.has(one)) }
+) -> Rank? {
+  if project == fair.projects.size { return rank(fair, earlier, booked) }
   if booked.count(one => one.project == project) == fair.projects[project].reviews {
-    return fewest_cancelled(fair, earlier, from, booked, project + 1)
+    return best_rank(fair, earlier, from, booked, project + 1)
   }
 
-  var counts = List<Int>()
+  var ranks = List<Rank>()
   for judge in first..fair.judges.size {
     for slot in from..fair.slots.size {
       next = visit(judge, project, slot)
       if may_add(fair, booked, next)
-          and fewest_cancelled(fair, earlier, from, booked + [next], project, judge + 1)
-            is some(n) {
-        counts.push(n)
+          and best_rank(fair, earlier, from, booked + [next], project, judge + 1) is some(best) {
+        ranks.push(best)
       }
     }
   }
 
-  counts.min()
+  ranks.min()
 }
 
 // Returns what kind of answer it checked.
@@ -46,7 +55,7 @@ fn check_replan(fair: Fair, earlier: Earlier, work: Int) -> Str {
   }
 
   expect not is_refused(fair, stood)
-  least = fewest_cancelled(fair, earlier, from, stood)
+  least = best_rank(fair, earlier, from, stood)
   visits = match replanned.outcome {
     :scheduled(found) => found
     :short(_) | :deadlocked(_) => {
@@ -56,10 +65,11 @@ fn check_replan(fair: Fair, earlier: Earlier, work: Int) -> Str {
     :gave_up(_) => return "undecided"
   }
 
-  expect is_schedule(fair, visits) and not can_be_evened(fair, visits, earlier.visits.keys(), from)
+  fixed = earlier.visits.keys() + handovers_of(fair, earlier)
+  expect is_schedule(fair, visits) and not can_be_evened(fair, visits, fixed, from)
   expect Set.of(visits.filter(one => one.slot < from)) == Set.of(stood)
   if not replanned.is_fewest { return "warned" }
-  expect least == earlier.visits.count(one => not visits.has(one))
+  expect least == rank(fair, earlier, visits)
   has_moved = earlier.visits.any(one => may_add(fair, [], one) and not visits.has(one))
   if has_moved { "moved" } else { "kept" }
 }
@@ -85,10 +95,16 @@ test "so is one with nothing to spare, whose schedules are far apart" {
 }
 
 test "wherever the work runs out, what's said is true and no schedule is lost" {
+  has_stand_in = each(false, true)
   var warned = 0
   for seed in u64(0)..200 {
-    fair = random_fair(seed, false)
-    earlier = draw_earlier(fair, seed + 1)
+    var fair = random_fair(seed, false)
+    earlier = if has_stand_in {
+      draw_stand_in(edit fair, seed + 1)
+    } else {
+      draw_earlier(fair, seed + 1)
+    }
+
     var was_found = false
     for work in [0, 300, 1_000, 3_000, 10_000, 30_000] {
       kind = check_replan(fair, earlier, work)
@@ -99,4 +115,47 @@ test "wherever the work runs out, what's said is true and no schedule is lost" {
   }
 
   expect warned > 20
+}
+
+test "a stand-in gets the earliest visits that any schedule with the fewest changes allows" {
+  has_sharing = each(false, true)
+  var counts = Map<Text, Int>()
+  for seed in u64(0)..2_000 {
+    var fair = random_fair(seed, has_sharing)
+    earlier = draw_stand_in(edit fair, seed + 1)
+    counts.increment(check_replan(fair, earlier, plenty))
+  }
+
+  expect counts.keys().sorted() == ["impossible", "kept", "moved", "refused"]
+  expect counts.all((_, count) => count > 50)
+}
+
+// The stand-in knows every subject, so others' projects compete for their time.
+test "that goes for a fair with little to spare, where a second judge may lose a slot" {
+  var scheduled = 0
+  for seed in u64(0)..300 {
+    var fair = tight_fair(seed, 3, 4, 0.5)
+    subjects = fair.projects.map(one => one.subject)
+    fair.judges.push(Judge { name: "Zoe", subjects, slots: [0, 1, 2], max_reviews: 3 })
+    earlier = Earlier { ..draw_stand_in(edit fair, seed), now: none }
+    if seed % 2 == 0 { _ = fair.judges[3].slots.pop() }
+    kind = check_replan(fair, earlier, plenty)
+    expect kind is "kept" | "moved" | "impossible"
+    scheduled += Int(kind != "impossible")
+  }
+
+  expect scheduled > 100
+}
+
+test "a judge's double takes all their visits and nothing else changes, at any effort" (seed: u64) {
+  var fair = tight_fair(seed, 4, 6, 0.5)
+  :scheduled(before) = solver.solve(fair, plenty) else panic("it's built around a schedule")
+  fair.judges.push(Judge { ..fair.judges[0], name: "Zoe" })
+  fair.judges.push(Judge { ..fair.judges[0], name: "Idle" })
+  fair.judges[0].slots = []
+  earlier = Earlier { visits: Set.of(before), stand_in: StandIn { old_judge: 0, new_judge: 6 } }
+  replanned = replan(fair, earlier, each(0, plenty))
+  after = before.map(one => if one.judge == 0 { Visit { ..one, judge: 6 } } else { one })
+  expect replanned.outcome is :scheduled(visits) and in_order(visits) == in_order(after)
+  expect replanned.is_fewest
 }
