@@ -40,3 +40,11 @@ test "if either of two visits can be cancelled, it's the one that's in a handove
   expect decide(fair, wanted, [offer], [wanted[0], visit(0, 1, 0)], plenty)
     == Set.of([offer, wanted[1]])
 }
+
+test "offers that only displace added visits are taken together, with no search" {
+  day: List<Size> = [0, 1, 2]
+  fair = fair_of(3, [judge("Zoe", day, 3)], day.map(p => project("P{p}", day, 1)))
+  offers = day.map(p => visit(0, p, p))
+  found = day.map(p => visit(0, p, (p + 1) % 3))
+  expect decide(fair, [], offers, found, work: 0) == Set.of(offers)
+}

@@ -35,9 +35,9 @@ pub type Placer {
   rng: random.Rng,
 }
 
-// It begins with as many of these earlier visits as fit, and then of the handovers, which it bumps
+// It begins with as many of these earlier visits as fit, and then of the others, which it bumps
 // as readily as any new visit. The fair has to allow each of them.
-pub fn Placer.new(fair: Fair, earlier: [Visit] = [], handovers: [Visit] = []) -> Placer {
+pub fn Placer.new(fair: Fair, earlier: [Visit] = [], others: [Visit] = []) -> Placer {
   var rng = random.new(1), choices = List<List<Choice>>()
   for project in fair.every_project() {
     var visits = rules.possible_visits(fair, project)
@@ -56,7 +56,7 @@ pub fn Placer.new(fair: Fair, earlier: [Visit] = [], handovers: [Visit] = []) ->
     rng,
   }
 
-  placer.start_from(fair, earlier + handovers)
+  placer.start_from(fair, earlier + others)
   placer
 }
 

@@ -51,6 +51,12 @@ def replan(fair, *options):
     cancelled, added = ([visit for visit in own if visit not in kept] for own in (before, after))
     counts, *lines = output.split("\n\n")[1].split("\n")
     assert counts == f"Changes: {len(cancelled)} cancelled, {len(added)} added, {len(kept)} kept."
+    if "--replace" in options:
+        old, new = (options[options.index(name) + 1] for name in ("--replace", "--with"))
+        free = next(judge[2] for judge in fair["judges"] if judge[0] == old)
+        due = {(s, new, p) for s, judge, p in before if judge == old and s not in free}
+        made = due & set(after)
+        assert lines.pop() == f"Handed over: {len(made)} of {len(due)}, from {old} to {new}."
     has_warning = lines[:1] == [WARNING]
     assert lines[has_warning:] == [
         f"  {verb} {slot}: {judge} at {project}"
@@ -94,6 +100,48 @@ def test_large_fair_at_noon():
     assert all(int(slot[1:]) >= 12 for slot, _, _ in cancelled + added)
 
 
+def send_stand_in(fair, at):
+    """Returns the fair with Zoe in place of this judge, and the options that say so."""
+    judges = [list(judge) for judge in fair["judges"]]
+    judges.append(["Zoe", *judges[at][1:]])
+    judges[at][2] = []
+    return {**fair, "judges": judges}, "--replace", judges[at][0], "--with", "Zoe"
+
+
+def test_stand_in_alone():
+    fair = school_fair(42, 9, seed=1)
+    before = hand_out(fair)
+    for at in range(42):
+        cancelled, added, has_warning, seconds = replan(*send_stand_in(fair, at))
+        assert cancelled == [visit for visit in before if visit[1] == f"J{at}"]
+        assert added == [(slot, "Zoe", project) for slot, _, project in cancelled]
+        assert not has_warning and seconds < 1, seconds
+
+
+def test_stand_in_with_few_to_spare():
+    """A second judge is all but lost, so Zoe is needed elsewhere too."""
+    hand_out(school_fair(42, 9, seed=1))
+    for at in range(12):
+        fair = school_fair(42, 9, seed=1)
+        del fair["judges"][at + 6][2][2:]
+        changed, *options = send_stand_in(fair, at)
+        cancelled, _, has_warning, _ = replan(changed, *options)
+        assert not has_warning and len(cancelled) == len(replan(changed)[0])
+
+
+def test_stand_in_at_a_large_fair():
+    """So many judges leave that others' visits move. A search for each handover would need more
+    effort than this."""
+    fair = make_fair()
+    share_students(fair, 4)
+    before = hand_out(fair)
+    for judge in fair["judges"][10:45]:
+        del judge[2][2:]
+    _, added, has_warning, _ = replan(*send_stand_in(fair, 2), "--effort", "8")
+    assert not has_warning
+    assert all((slot, "Zoe", project) in added for slot, judge, project in before if judge == "J2")
+
+
 def test_effort():
     """These visits were drawn at random, so it's hard to tell how many of them can be kept."""
     fair, rng = school_fair(44, 9, seed=2), random.Random(1)
@@ -129,5 +177,8 @@ if __name__ == "__main__":
     test_judges_to_spare()
     test_few_judges_to_spare()
     test_large_fair_at_noon()
+    test_stand_in_alone()
+    test_stand_in_with_few_to_spare()
+    test_stand_in_at_a_large_fair()
     test_effort()
     test_lost_output()
