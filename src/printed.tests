@@ -365,7 +365,14 @@ fn check_changes(fair: Fair, earlier: Earlier, visits: [Visit], listed: Str, day
 
   kept = earlier.visits.size - cancelled.size
   counts: List<Text> = ["Changes: {cancelled.size} cancelled, {added.size} added, {kept} kept."]
-  expect listed == (counts + cancelled + added).join("\n")
+  var lines = counts + cancelled + added
+  if earlier.stand_in is some(pair) {
+    due = model.handovers_of(fair, earlier)
+    names = "from {fair.judges[pair.old_judge].name} to {fair.judges[pair.new_judge].name}"
+    lines.push("Handed over: {visits.count(visit => due.has(visit))} of {due.size}, {names}.")
+  }
+
+  expect listed == lines.join("\n")
   for side, lists in fields_in(days, "Judges' timetables\n\n*\n\nProjects' visitors\n\n*") {
     for at, list in lists.split_text("\n\n").list() {
       expect list.lines()[0].ends_with(" CHANGED") == marked.has((side, at))
@@ -386,9 +393,8 @@ fn left_of(fair: Fair, from: Size, stood: [Visit]) -> Fair {
 }
 
 // Returns the answer that it checked.
-fn check_replan(original: Drawn, seed: u64) -> Text {
+fn check_replan(original: Drawn, earlier: Earlier, seed: u64) -> Text {
   fair = original.fair
-  earlier = model.draw_earlier(fair, seed + 1)
   (from, stood) = model.past_of(fair, earlier)
   if model.is_refused(fair, stood) { return "" }
   var typist = Typist(seed)
@@ -412,7 +418,8 @@ fn check_replan(original: Drawn, seed: u64) -> Text {
 
   parts = fields_in(text, "*\n\n*\n\n*")
   plain = "{parts[0]}\n\n{parts[2].replace(" CHANGED\n", "\n")}"
-  visits = check_schedule(fair, plain, earlier.visits.keys(), from)
+  fixed = earlier.visits.keys() + model.handovers_of(fair, earlier)
+  visits = check_schedule(fair, plain, fixed, from)
   check_changes(fair, earlier, visits, parts[1], parts[2])
   text
 }
@@ -421,10 +428,24 @@ test "all that's printed about a replan is true" {
   var answers = List<Text>()
   for seed in u64(0)..1_000 {
     original = if seed % 5 == 0 { draw_with_deadlock(seed) } else { draw(seed) }
-    answers.push(check_replan(if seed % 3 == 0 { original } else { original.apart() }, seed))
+    chosen = if seed % 3 == 0 { original } else { original.apart() }
+    answers.push(check_replan(chosen, model.draw_earlier(chosen.fair, seed + 1), seed))
   }
 
   for phrase in ["  Cancel ", "  Add ", "Only what's left", "already visited it", "can only get"] {
     expect answers.count(text => text.contains(phrase)) >= 20
+  }
+}
+
+test "and about a replan with a stand-in" {
+  var answers = List<Text>()
+  for seed in u64(0)..1_000 {
+    var original = if seed % 3 == 0 { draw(seed) } else { draw(seed).apart() }
+    earlier = model.draw_stand_in(edit original.fair, seed + 1)
+    answers.push(check_replan(original, earlier, seed))
+  }
+
+  for phrase in ["over: 0 of 0", "over: 0 of 1", "over: 1 of 1", "IMPOSSIBLE"] {
+    expect answers.count(text => text.contains(phrase)) >= 10
   }
 }
