@@ -13,14 +13,24 @@ type RoundStart = ProofOnly<List<Visit>>
 // nothing moves to a past slot.
 pub fn balance(fair: Fair, earlier: Earlier, visits: [Visit]) -> List<Visit> {
   claim rules.is_even(fair, earlier, result)
+  claim every visit in visits { result.has(visit) or not earlier.is_fixed(fair, visit) }
 
   var board = Board(fair)
-  for visit in visits { board.book(visit) }
+  for at, visit in visits {
+    invariant every seen in visits[..at] { board.has(seen) }
+
+    board.book(visit)
+  }
+
+  spec first = board
   loop {
+    invariant keeps_fixed(fair, earlier, first, board)
+
     spec before = board.by_project.flat_map(own => own)
     proof board.shows_joined_visits()
     var has_changed = false
     for project in 0..fair.projects.size {
+      invariant keeps_fixed(fair, earlier, first, board)
       invariant has_changed or board.shows(before)
       invariant has_changed or every visit in before {
         if visit.project < project { is_settled(fair, earlier, before, visit) }
@@ -47,6 +57,7 @@ fn balance_project(
   project: Size,
   before: RoundStart,
 ) -> Bool {
+  claim keeps_fixed(fair, earlier, old board, board)
   claim if (old board).shows(before) and not result {
     board.shows(before)
       and (every visit in before {
@@ -59,6 +70,7 @@ fn balance_project(
   proof board.lists_visits_to(project)
   var has_changed = false
   for at, visit in booked {
+    invariant keeps_fixed(fair, earlier, old board, board)
     invariant if (old board).shows(before) and not has_changed {
       board.shows(before)
         and (every seen in booked[..at] { is_settled(fair, earlier, before, seen) })
@@ -83,6 +95,7 @@ fn reassign(
     if other.project == visit.project and rules.is_allowed(fair, other) { possible.has(other) }
   }
 
+  claim keeps_fixed(fair, earlier, old board, board)
   claim if (old board).shows(before) and not result {
     board.shows(before) and is_settled(fair, earlier, before, visit)
   }

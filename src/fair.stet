@@ -51,6 +51,12 @@ pub fn Fair.every_project(self) -> List<Size> {
 // One judge reviews one project in one slot. Each is a position in the fair's lists.
 pub data Visit { judge: Size, project: Size, slot: Size }
 
+pub spec fn are_by_time(visits: [Visit]) -> Bool {
+  every i in 0..visits.size {
+    every j in 0..i { visits[j].slot <= visits[i].slot }
+  }
+}
+
 // Orders visits by time, then as judges.csv does, then as projects.csv does.
 pub fn in_order(visits: [Visit]) -> List<Visit> {
   visits.sorted_by(visit => (visit.slot, visit.judge, visit.project))
@@ -71,6 +77,7 @@ pub data Earlier {
 pub fn Earlier.is_handover(self, fair: Fair, visit: Visit) -> Bool {
   @stand_in is some(pair)
     and visit.judge == pair.new_judge
+    and not @visits.has(visit)
     and @visits.has(Visit { ..visit, judge: pair.old_judge })
     and fair.judges.get(pair.old_judge) is some(absent)
     and not absent.slots.has(visit.slot)
@@ -78,6 +85,9 @@ pub fn Earlier.is_handover(self, fair: Fair, visit: Visit) -> Bool {
 
 // Lists all such visits, earliest first.
 pub fn Earlier.handovers(self, fair: Fair) -> List<Visit> {
+  claim every visit: Visit { result.has(visit) == @is_handover(fair, visit) }
+  claim result.all_distinct(visit => visit) and are_by_time(result)
+
   pair = @stand_in else return []
   own = @visits.keys().filter(visit => visit.judge == pair.old_judge)
   copies = own.map(visit => Visit { ..visit, judge: pair.new_judge })

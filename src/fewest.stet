@@ -43,6 +43,8 @@ pub fn search(
     if rules.is_schedule(fair, visits) { earlier.kept(visits) <= result.most }
   }
 
+  claim if result.visits is some(last) { earlier.kept(last) <= result.most }
+
   // Running out of work never loses a schedule.
   claim if old found is some(first) {
     result.visits is some(last) and earlier.kept(last) >= earlier.kept(first)
@@ -55,7 +57,7 @@ pub fn search(
   }
 
   var best = found, kept = if best is some(visits) { earlier.count_kept(visits) } else { -1 }
-  if kept >= wanted.size { return Best { visits: best, most: wanted.size } }
+  if kept >= wanted.size { return Best { visits: best, most: kept } }
   possible = rules.visits_to(fair, fair.every_project())
   left -= possible.size * market.offer_work
   if left <= 0 { return Best { visits: best, most: wanted.size } }
@@ -72,9 +74,8 @@ pub fn search(
       }
     }
 
-    invariant if old found is some(first) {
-      best is some(last) and earlier.kept(last) == kept and kept >= earlier.kept(first)
-    }
+    invariant if best is some(last) { earlier.kept(last) == kept }
+    invariant if old found is some(first) { best is not none and kept >= earlier.kept(first) }
 
     // Of the cases that promise most, the newest is the nearest to a schedule.
     most = pending.map(one => one.most).max() else kept

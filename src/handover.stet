@@ -1,5 +1,8 @@
 // Gives a stand-in each visit that they can take, earliest first, without cancelling any more.
+part proofs/handover
+
 import ./board { Board }
+import ./cases { Verdict }
 import ./fair { Earlier, Fair, Visit }
 import ./fewest
 import ./placer { Placer }
@@ -11,8 +14,23 @@ const shortcut_parts = 100
 // The schedule is only a proposal. It's decided if each offer that it lacks has been ruled out.
 pub data Handed { visits: List<Visit>, is_decided: Bool }
 
-// `wanted` and `offers` have the earlier visits and the handovers that the fair allows, and `found`
-// is the schedule to improve.
+// These are the earlier visits that the fair allows.
+pub spec fn are_wanted(fair: Fair, earlier: Earlier, wanted: [Visit]) -> Bool {
+  every visit: Visit {
+    wanted.has(visit) == (earlier.visits.has(visit) and rules.is_allowed(fair, visit))
+  }
+}
+
+// If `other` has this offer and `visits` lacks it, there's one before it where it's the reverse.
+pub spec fn is_not_missed(offers: [Visit], at: Int, visits: [Visit], other: [Visit]) -> Bool {
+  if 0 <= at < offers.size and other.has(offers[at]) and not visits.has(offers[at]) {
+    any before in 0..at { visits.has(offers[before]) and not other.has(offers[before]) }
+  } else {
+    true
+  }
+}
+
+// `offers` has the handovers that the fair allows, and `found` is the schedule to improve.
 pub fn search(
   fair: Fair,
   earlier: Earlier,
@@ -21,30 +39,101 @@ pub fn search(
   found: [Visit],
   work: Int,
 ) -> Handed {
+  proved require are_wanted(fair, earlier, wanted), offers.all_distinct(offer => offer)
+  proved require every offer in offers { not earlier.visits.has(offer) }
+  claim earlier.kept(result.visits) >= earlier.kept(found)
+  claim every other: List<Visit> {
+    if result.is_decided and keeps_as_many(fair, earlier, earlier.kept(found), other) {
+      every at in 0..offers.size { is_not_missed(offers, at, result.visits, other) }
+    }
+  }
+
+  kept = earlier.count_kept(found)
   turn = work / shortcut_parts
   var best = take_together(fair, earlier, offers, found, turn)
   var is_decided = true, left = work - turn
   for at, offer in offers {
-    if best.has(offer) { continue }
-    taken = offers[..at].filter(visit => best.has(visit))
-    kept = earlier.count_kept(best)
-    if is_crowded_out(fair, if kept >= wanted.size { wanted + taken } else { taken }, offer) {
-      continue
+    invariant earlier.kept(best) >= kept
+    invariant every other: List<Visit> {
+      if is_decided and keeps_as_many(fair, earlier, kept, other) {
+        every seen in 0..at { is_not_missed(offers, seen, best, other) }
+      }
     }
 
-    if left <= 0 { return Handed { visits: best, is_decided: false } }
-
-    // If these handovers count as earlier visits, a schedule that adds the offer keeps one more.
-    goal = wanted + taken + [offer]
-    enough = kept + taken.size + 1
-    tried = fewest.search(fair, Earlier { visits: Set.of(goal) }, goal, best, edit left, enough)
-    best = tried.visits else panic("a schedule is never lost")
-    is_decided = is_decided
-      and taken.all(visit => best.has(visit))
-      and (best.has(offer) or tried.most < enough)
+    if best.has(offer) { continue }
+    taken = offers[..at].filter(visit => best.has(visit))
+    match try_offer(fair, earlier, wanted, kept, taken, offer, best, edit left) {
+      :served(visits) => best = visits
+      :refuted => {}
+      :unknown => is_decided = false
+    }
   }
 
   Handed { visits: best, is_decided }
+}
+
+pub spec fn keeps_as_many(fair: Fair, earlier: Earlier, kept: Int, other: [Visit]) -> Bool {
+  rules.is_schedule(fair, other) and earlier.kept(other) >= kept
+}
+
+// Looks for a schedule that keeps this many visits, and has the offer as well as those taken. It
+// takes what it does from `work`.
+fn try_offer(
+  fair: Fair,
+  earlier: Earlier,
+  wanted: [Visit],
+  kept: Int,
+  taken: [Visit],
+  offer: Visit,
+  found: [Visit],
+  edit work: Int,
+) -> Verdict {
+  proved require are_wanted(fair, earlier, wanted), not earlier.visits.has(offer)
+  proved require taken.all_distinct(visit => visit), not taken.has(offer)
+  proved require every visit in taken { not earlier.visits.has(visit) }
+  claim if result is :served(visits) {
+    earlier.kept(visits) >= kept
+      and visits.has(offer)
+      and (every visit in taken { visits.has(visit) })
+  }
+
+  claim every other: List<Visit> {
+    if result is :refuted and keeps_as_many(fair, earlier, kept, other) and other.has(offer) {
+      any visit in taken { not other.has(visit) }
+    }
+  }
+
+  held = if kept >= wanted.size { wanted + taken } else { copy taken }
+  made = taken + [offer]
+  prove every other: List<Visit> {
+    if keeps_as_many(fair, earlier, kept, other) and (every visit in made { other.has(visit) }) {
+      has_room(fair, held, offer)
+    }
+  } by {
+    keeps_all_wanted(fair, earlier, wanted, other)
+    schedule_has_room(fair, other, held, offer)
+  }
+
+  if not check_room(fair, held, offer) { return :refuted }
+  if work <= 0 { return :unknown }
+
+  // If these handovers count as earlier visits, a schedule that adds the offer keeps one more.
+  goal = wanted + made
+  widened = Earlier { visits: Set.of(goal) }
+  enough = kept + made.size
+  prove every other: List<Visit> {
+    if keeps_as_many(fair, earlier, kept, other) and (every visit in made { other.has(visit) }) {
+      widened.kept(other) >= enough
+    }
+  } by {
+    handovers_add_to_kept(earlier, widened, made, other)
+  }
+
+  best = fewest.search(fair, widened, goal, found, edit work, enough)
+  if best.most < enough { return :refuted }
+  visits = best.visits else panic("a schedule is never lost")
+  is_served = earlier.count_kept(visits) >= kept and made.all(visit => visits.has(visit))
+  if is_served { :served(visits) } else { :unknown }
 }
 
 // A search for each offer is slow in a large fair, and most offers only need added visits to make
@@ -70,9 +159,19 @@ fn take_together(
   if is_better { mended } else { found }
 }
 
-// Whether these visits plainly leave no room for the offer, which isn't among them.
-fn is_crowded_out(fair: Fair, held: [Visit], offer: Visit) -> Bool {
-  held.any(visit => rules.clashes(fair, visit, offer))
-    or held.count(visit => visit.judge == offer.judge) >= fair.judges[offer.judge].max_reviews
-    or held.count(visit => visit.project == offer.project) >= fair.projects[offer.project].reviews
+// The offer could be booked beside these visits, and its project would still need it.
+pub spec fn has_room(fair: Fair, held: [Visit], offer: Visit) -> Bool {
+  offer.judge < fair.judges.size
+    and offer.project < fair.projects.size
+    and (every visit in held { not rules.clash(fair, visit, offer) })
+    and rules.workload(held, offer.judge) < fair.judges[offer.judge].max_reviews
+    and held.count(visit => visit.project == offer.project) < fair.projects[offer.project].reviews
+}
+
+fn check_room(fair: Fair, held: [Visit], offer: Visit) -> Bool {
+  claim result == has_room(fair, held, offer)
+
+  held.count(visit => visit.judge == offer.judge) < fair.judges[offer.judge].max_reviews
+    and held.count(visit => visit.project == offer.project) < fair.projects[offer.project].reviews
+    and not held.any(visit => rules.clashes(fair, visit, offer))
 }

@@ -134,6 +134,14 @@ fn main() -> u8 {
       and identical(earlier.visits, visits)
   }
 
+  claim before replan.replan(_, earlier, _) {
+    if earlier.stand_in is some(pair) {
+      last stand_in.identify returned named and pair == named
+    } else {
+      stand_in.identify never called
+    }
+  }
+
   claim before report.describe_replan(given, earlier, shown) {
     last replan.replan(solved, from, _) returned answer
       and given == solved

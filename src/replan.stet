@@ -1,5 +1,7 @@
 // Decides a fair whose schedule has been handed out, and cancels as few of its visits as it can.
-import ./fair { Earlier, Fair, Visit, in_order }
+part proofs/replan
+
+import ./fair { Earlier, Fair, Visit, are_by_time, in_order }
 import ./fewest
 import ./handover
 import ./past
@@ -18,6 +20,27 @@ spec fn is_replan(fair: Fair, earlier: Earlier, visits: [Visit]) -> Bool {
   rules.is_schedule(fair, visits) and past.is_kept(fair, earlier, visits)
 }
 
+// For each handover that only `other` has, `visits` has one that's no later, which `other` lacks.
+spec fn hands_over_as_early(fair: Fair, earlier: Earlier, visits: [Visit], other: [Visit]) -> Bool {
+  every missed in other {
+    if earlier.is_handover(fair, missed) and not visits.has(missed) {
+      any made in visits {
+        earlier.is_handover(fair, made) and made.slot <= missed.slot and not other.has(made)
+      }
+    }
+  }
+}
+
+// The stand-in has all that the old judge can't attend, each earlier visit that's still allowed is
+// as it was, and there's nothing else.
+spec fn is_only_handed_over(fair: Fair, earlier: Earlier, visits: [Visit]) -> Bool {
+  every visit: Visit {
+    visits.has(visit)
+      == (earlier.is_handover(fair, visit)
+        or (earlier.visits.has(visit) and rules.is_allowed(fair, visit)))
+  }
+}
+
 // Finding a schedule may take about this much work, and so may cancelling fewer visits, and handing
 // more over.
 pub fn replan(fair: Fair, earlier: Earlier, work: Int) -> Replanned {
@@ -30,6 +53,24 @@ pub fn replan(fair: Fair, earlier: Earlier, work: Int) -> Replanned {
   claim if succeeds and result.outcome is :scheduled(visits) and result.is_fewest {
     every other: List<Visit> {
       if is_replan(fair, earlier, other) { earlier.cancelled(visits) <= earlier.cancelled(other) }
+    }
+  }
+
+  // A handover is only missed for the sake of a kept visit, or of a handover that's no later.
+  claim if succeeds and result.outcome is :scheduled(visits) and result.is_fewest {
+    every other: List<Visit> {
+      if is_replan(fair, earlier, other) and earlier.cancelled(other) <= earlier.cancelled(visits) {
+        hands_over_as_early(fair, earlier, visits, other)
+      }
+    }
+  }
+
+  // If handing the timetable over is enough, nobody else's day changes.
+  claim if succeeds and result.outcome is :scheduled(visits) and result.is_fewest {
+    every other: List<Visit> {
+      if is_replan(fair, earlier, other) and is_only_handed_over(fair, earlier, other) {
+        is_only_handed_over(fair, earlier, visits)
+      }
     }
   }
 
@@ -50,7 +91,7 @@ pub fn replan(fair: Fair, earlier: Earlier, work: Int) -> Replanned {
   if past.find_breach(fair, stood) is some(breach) { fail breach }
   left = past.what_is_left(fair, earlier, stood)
   wanted = in_order(earlier.visits.keys().filter(visit => rules.check_visit(left, visit)))
-  offers = earlier.handovers(fair).filter(visit => rules.check_visit(left, visit))
+  offers = offers_in(fair, earlier, left)
   outcome = solver.find(left, wanted, work, offers)
   if outcome is :short(_) | :deadlocked(_) {
     prove every other: List<Visit> { not is_replan(fair, earlier, other) } by {
@@ -68,6 +109,7 @@ pub fn replan(fair: Fair, earlier: Earlier, work: Int) -> Replanned {
   best = fewest.search(left, earlier, wanted, first, edit unspent, enough: wanted.size)
   rest = best.visits else return Replanned { outcome, left }
   handed = handover.search(left, earlier, wanted, offers, rest, work)
+  spec proposed = handed.visits
   visits = solver.finish(fair, earlier, stood + handed.visits)
   if not past.check_kept(fair, earlier, visits) { panic("the search's schedule changes the past") }
   is_fewest = handed.is_decided and earlier.count_kept(visits) >= stood.size + best.most
@@ -81,15 +123,40 @@ pub fn replan(fair: Fair, earlier: Earlier, work: Int) -> Replanned {
     kept_or_cancelled(earlier, other)
   }
 
+  prove every other: List<Visit> {
+    if is_fewest
+        and is_replan(fair, earlier, other)
+        and earlier.cancelled(other) <= earlier.cancelled(visits) {
+      hands_over_as_early(fair, earlier, visits, other)
+    }
+  } by {
+    past.rest_is_a_schedule(fair, earlier, stood, left, other)
+    kept_or_cancelled(earlier, visits)
+    kept_or_cancelled(earlier, other)
+    offers_decide_the_day(fair, earlier, left, offers, proposed, visits, other)
+  }
+
+  prove every other: List<Visit> {
+    if is_fewest and is_replan(fair, earlier, other) and is_only_handed_over(fair, earlier, other) {
+      is_only_handed_over(fair, earlier, visits)
+    }
+  } by {
+    handing_over_is_best(fair, earlier, visits, other)
+  }
+
   Replanned { outcome: :scheduled(visits), left, is_fewest }
 }
 
-proof fn kept_or_cancelled(earlier: Earlier, visits: [Visit]) {
-  require visits.all_distinct(visit => visit)
-  claim earlier.kept(visits) + earlier.cancelled(visits) == earlier.visits.size
+// These are the handovers that what's left of the fair allows, earliest first.
+spec fn are_offers(fair: Fair, earlier: Earlier, left: Fair, offers: [Visit]) -> Bool {
+  are_by_time(offers)
+    and (every visit: Visit {
+      offers.has(visit) == (earlier.is_handover(fair, visit) and rules.is_allowed(left, visit))
+    })
+}
 
-  ours = visits.filter(visit => earlier.visits.has(visit))
-  theirs = earlier.visits.keys().filter(visit => visits.has(visit))
-  pigeonhole(ours, visit => visit, theirs)
-  pigeonhole(theirs, visit => visit, ours)
+fn offers_in(fair: Fair, earlier: Earlier, left: Fair) -> List<Visit> {
+  claim are_offers(fair, earlier, left, result) and result.all_distinct(visit => visit)
+
+  earlier.handovers(fair).filter(visit => rules.check_visit(left, visit))
 }

@@ -177,6 +177,7 @@ fn narrow(fair: Fair, projects: [Size], first_limit: Int, work: Int) -> Deadlock
 pub fn finish(fair: Fair, earlier: Earlier, found: [Visit]) -> List<Visit> {
   claim rules.is_schedule(fair, result)
   claim rules.is_even(fair, earlier, result)
+  claim every visit in found { result.has(visit) or not earlier.is_fixed(fair, visit) }
 
   visits = balance.balance(fair, earlier, found)
   if not rules.check_schedule(fair, visits) { panic("the search's schedule breaks a rule") }

@@ -5,7 +5,18 @@ import ./spelling
 
 pub type Refusal = unlisted(name: Text) | same_judge(name: Text) | has_visit(name: Text)
 
+spec fn is_called(fair: Fair, judge: Size, name: Str) -> Bool {
+  judge < fair.judges.size and is_same_name(fair.judges[judge].name, name)
+}
+
 pub fn identify(fair: Fair, earlier: Set<Visit>, old_name: Str, new_name: Str) -> StandIn {
+  claim if succeeds {
+    is_called(fair, result.old_judge, old_name)
+      and is_called(fair, result.new_judge, new_name)
+      and result.old_judge != result.new_judge
+      and (every visit in earlier { visit.judge != result.new_judge })
+  }
+
   old_judge = find_judge(fair, old_name)
   new_judge = find_judge(fair, new_name)
   name = fair.judges[new_judge].name

@@ -1,6 +1,12 @@
 // Why a schedule is even once a whole round has moved nothing.
 part of balance
 
+spec fn keeps_fixed(fair: Fair, earlier: Earlier, before: Board, after: Board) -> Bool {
+  every visit: Visit {
+    if before.has(visit) and earlier.is_fixed(fair, visit) { after.has(visit) }
+  }
+}
+
 spec fn can_take_over(
   fair: Fair,
   earlier: Earlier,

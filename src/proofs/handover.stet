@@ -1,0 +1,48 @@
+// Why an offer that the search passes over can't be had without losing something that comes first.
+part of handover
+
+proof fn part_counts_no_more(part: [Visit], whole: [Visit], is_counted: fn(Visit) -> Bool) {
+  require part.all_distinct(visit => visit), every visit in part { whole.has(visit) }
+  claim part.count(is_counted) <= whole.count(is_counted)
+
+  pigeonhole(part.filter(is_counted), visit => visit, whole.filter(is_counted))
+}
+
+pub proof fn schedule_has_room(fair: Fair, visits: [Visit], held: [Visit], offer: Visit) {
+  require rules.is_schedule(fair, visits), visits.has(offer), not held.has(offer)
+  require held.all_distinct(visit => visit), every visit in held { visits.has(visit) }
+  claim has_room(fair, held, offer)
+
+  prove (held + [offer]).all_distinct(visit => visit)
+
+  part_counts_no_more(held + [offer], visits, visit => visit.judge == offer.judge)
+  part_counts_no_more(held + [offer], visits, visit => visit.project == offer.project)
+  prove every a in visits {
+    every b in visits { a == b or not rules.clash(fair, a, b) }
+  }
+}
+
+proof fn keeps_all_wanted(fair: Fair, earlier: Earlier, wanted: [Visit], visits: [Visit]) {
+  require are_wanted(fair, earlier, wanted), rules.is_schedule(fair, visits)
+  claim if earlier.kept(visits) >= wanted.size {
+    wanted.all_distinct(visit => visit) and (every visit in wanted { visits.has(visit) })
+  }
+
+  prove visits.all_distinct(visit => visit)
+
+  pigeonhole(visits.filter(visit => earlier.visits.has(visit)), visit => visit, wanted)
+}
+
+proof fn handovers_add_to_kept(earlier: Earlier, widened: Earlier, made: [Visit], visits: [Visit]) {
+  require made.all_distinct(visit => visit)
+  require every visit in made {
+    visits.has(visit) and widened.visits.has(visit) and not earlier.visits.has(visit)
+  }
+
+  require every visit in visits { widened.visits.has(visit) or not earlier.visits.has(visit) }
+  claim widened.kept(visits) >= earlier.kept(visits) + made.size
+
+  extra = visits.filter(visit => widened.visits.has(visit) and not earlier.visits.has(visit))
+  pigeonhole(made, visit => visit, extra)
+  prove widened.kept(visits) == earlier.kept(visits) + extra.size
+}
