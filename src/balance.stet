@@ -30,7 +30,6 @@ pub fn balance(fair: Fair, earlier: Earlier, visits: [Visit]) -> List<Visit> {
     proof board.shows_joined_visits()
     var has_changed = false
     for project in 0..fair.projects.size {
-      invariant keeps_fixed(fair, earlier, first, board)
       invariant has_changed or board.shows(before)
       invariant has_changed or every visit in before {
         if visit.project < project { is_settled(fair, earlier, before, visit) }
@@ -70,7 +69,6 @@ fn balance_project(
   proof board.lists_visits_to(project)
   var has_changed = false
   for at, visit in booked {
-    invariant keeps_fixed(fair, earlier, old board, board)
     invariant if (old board).shows(before) and not has_changed {
       board.shows(before)
         and (every seen in booked[..at] { is_settled(fair, earlier, before, seen) })

@@ -53,7 +53,6 @@ pub fn search(
   var best = take_together(fair, earlier, offers, found, turn)
   var is_decided = true, left = work - turn
   for at, offer in offers {
-    invariant earlier.kept(best) >= kept
     invariant every other: List<Visit> {
       if is_decided and keeps_as_many(fair, earlier, kept, other) {
         every seen in 0..at { is_not_missed(offers, seen, best, other) }

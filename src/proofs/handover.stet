@@ -13,8 +13,6 @@ pub proof fn schedule_has_room(fair: Fair, visits: [Visit], held: [Visit], offer
   require held.all_distinct(visit => visit), every visit in held { visits.has(visit) }
   claim has_room(fair, held, offer)
 
-  prove (held + [offer]).all_distinct(visit => visit)
-
   part_counts_no_more(held + [offer], visits, visit => visit.judge == offer.judge)
   part_counts_no_more(held + [offer], visits, visit => visit.project == offer.project)
   prove every a in visits {
@@ -27,8 +25,6 @@ proof fn keeps_all_wanted(fair: Fair, earlier: Earlier, wanted: [Visit], visits:
   claim if earlier.kept(visits) >= wanted.size {
     wanted.all_distinct(visit => visit) and (every visit in wanted { visits.has(visit) })
   }
-
-  prove visits.all_distinct(visit => visit)
 
   pigeonhole(visits.filter(visit => earlier.visits.has(visit)), visit => visit, wanted)
 }
@@ -44,5 +40,4 @@ proof fn handovers_add_to_kept(earlier: Earlier, widened: Earlier, made: [Visit]
 
   extra = visits.filter(visit => widened.visits.has(visit) and not earlier.visits.has(visit))
   pigeonhole(made, visit => visit, extra)
-  prove widened.kept(visits) == earlier.kept(visits) + extra.size
 }

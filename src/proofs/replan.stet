@@ -53,22 +53,14 @@ proof fn handing_over_is_best(fair: Fair, earlier: Earlier, visits: [Visit], oth
     is_only_handed_over(fair, earlier, visits)
   }
 
-  prove visits.all_distinct(visit => visit)
-  prove other.all_distinct(visit => visit)
-
   kept_or_cancelled(earlier, visits)
   kept_or_cancelled(earlier, other)
   ours = visits.filter(visit => earlier.visits.has(visit))
   theirs = other.filter(visit => earlier.visits.has(visit))
   pigeonhole(ours, visit => visit, theirs)
-  prove every visit in theirs { ours.has(visit) }
   if hands_over_as_early(fair, earlier, visits, other) {
-    prove every visit in other { visits.has(visit) }
     prove every visit in visits { other.has(visit) } by {
-      if not other.has(visit) {
-        handover.schedule_has_room(fair, visits, other, visit)
-        prove rules.is_reviewed(fair, other, visit.project)
-      }
+      if not other.has(visit) { handover.schedule_has_room(fair, visits, other, visit) }
     }
   }
 }
