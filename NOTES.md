@@ -46,8 +46,8 @@
 - The same files and `--effort` always give the same output. With `--effort 0`, it only looks for
   shortages, and sees whether the earlier visits and handovers are enough as they are.
 - A replan finds a schedule whenever a new run of what's left would. With the work of keeping visits
-  on top, it can search for two or three times as long at the same `--effort`, and a stand-in can
-  add as much as a new run takes.
+  on top, it can search for two or three times as long at the same `--effort`, or four with a
+  stand-in.
 - Of the schedules that cancel fewest and hand over the same visits, any one may be given, even if
   another marks fewer headings.
 - Whatever keeps a stand-in from taking every visit, the earliest comes first, even if two later

@@ -10,6 +10,7 @@ list for each project, or else says what's in the way.
     tmp/main example --save plan.csv                               # also saves the schedule
     tmp/main example --from plan.csv --save plan.csv               # replans, with few changes
     tmp/main example --from plan.csv --save plan.csv --now 9:20    # and leaves the past alone
+    tmp/main fair --from plan.csv --replace Ann --with Zoe         # hands Ann's visits to Zoe
 
 | First word | Exit code | Meaning |
 |-|-|-|
@@ -87,6 +88,32 @@ fewest, with linear programs as its bounds. A fair of 120 projects that loses a 
 under a second, and one of 1,500 about as long as a new run. If all of those can get every judge in
 every slot, and visits have to move, it takes up to 5 GB and may end with the warning.
 
+### A stand-in
+If Ann sends Zoe in her place, record Ann's absence in judges.csv as above, and give Zoe a row with
+her own schools. Put any relatives or mentees of hers in ties.csv.
+
+    Ann,art,,4,
+    Zoe,art,all,4,
+
+Then replan with `--from plan.csv --save plan.csv --replace Ann --with Zoe`. Each of Ann's visits in
+a slot that she can't attend goes to Zoe, at the same project in the same slot:
+
+    Changes: 1 cancelled, 1 added, 5 kept.
+      Cancel A: Ann at Ants
+      Add A: Zoe at Ants
+    Handed over: 1 of 1, from Ann to Zoe.
+
+- A handover keeps every rule, so there's none with a conflict of interest, or in a slot that's
+  past. Nor is there one that would cancel more visits, or leave no schedule. Such a visit still
+  counts in the total, and is replanned like any other, perhaps to Zoe at another time.
+- If Zoe can't take them all, she takes the earliest. Evening out never moves them.
+- If the effort runs out before a handover is made or ruled out, the list begins with the warning.
+- The two options need each other and `--from`, and two different judges who are in judges.csv. A
+  stand-in who has a visit in the earlier file is refused, so leave them out of later replans.
+
+Handing over a whole timetable takes about as long as any replan. If the stand-in is needed
+elsewhere, a fair of 1,500 projects can take twice as long: for the densest, 40 seconds and 5 GB.
+
 ## When there's no schedule
 If Mr. Ruiz had mentored Dev Shah in the example, the report would have:
 
@@ -141,7 +168,8 @@ exactly the schedules that keep them (src/rules.stet):
 
 These are proved, and need no check:
 - No single review could go to a judge who has at least two fewer, in any slot, without breaking a
-  rule (src/solver.stet). In a replan, that's said of added reviews and the slots to come.
+  rule (src/solver.stet). In a replan, that's said of the slots to come, and of added reviews that
+  weren't handed over.
 - The timetable that's drawn up for each judge, and the list for each project, has their name and
   exactly their visits, in order of time (src/report.stet). Laying those out is only tested.
 
@@ -174,6 +202,12 @@ past slots hold exactly the visits that stand. These are proved (src/replan.stet
   too many reviews.
 - If the first search finds a schedule, the answer is a schedule, however little effort is left.
 
+With a stand-in, these are proved too, if the search says that it has the fewest changes:
+- If another schedule keeps the past, cancels no more and hands over a visit that this one doesn't,
+  then it lacks one of this one's handovers, in the same slot or an earlier one.
+- If handing over all that the judge can't attend, and keeping every other visit that's still
+  allowed, makes a schedule that keeps the past, then the answer has exactly those visits.
+
 ### The command
 It's proved that the solver gets the fair and the earlier visits that were read, that nothing but
 the report on its answer or the help goes to standard output, and that the exit code matches the
@@ -191,6 +225,9 @@ answer (src/main.stet). A file is only written when the answer is a schedule.
   the order and wording of changes and refusals, and the CHANGED marks. Replans of 4,000 small fairs
   match trying everything, with no warning, and what's printed for 1,000 more is read back.
   test/replans.py checks the time and the changes for fairs of 120 and 1,500 projects.
+- **Stand-ins:** that a whole timetable is handed over with no warning at any `--effort`, the
+  `Handed over` line, and which options are refused. 4,300 small fairs match trying everything, and
+  what's printed for 1,000 more is read back. test/replans.py has the large ones.
 - **That the searches reach an answer,** and that evening out ends. They match trying everything on
   4,000 small fairs, but the problem is NP-hard, and a fair with almost nothing to spare can end as
   UNDECIDED. So can one whose teams overlap so much that the slots run out, though no one
