@@ -60,7 +60,8 @@ with `--from FILE`. The new schedule keeps every rule, and cancels as few visits
 Reprint only the timetables and visitor lists whose headings end with CHANGED. Only added visits are
 evened out. Unless it has been shown that no schedule cancels fewer, the list begins with `Fewer
 changes may be possible. Try a larger --effort.` The earlier file is read like the others, and a
-repeated row or an unlisted name is refused. So don't delete or rename anyone who is in it.
+repeated row or an unlisted name is refused. So don't delete or rename anyone who is in it. It
+doesn't hold the slots' times, so if you move a slot, nothing is marked: reprint all that have it.
 
 During the day, add `--now TIME`. A slot that starts before TIME is past, and nothing is added to
 it.
@@ -141,7 +142,8 @@ visit every project in every slot, it takes about 20 seconds and 2.5 GB, whateve
 
 ## How sure it is
 The proofs are about runs that finish. They begin at the rows and cells of the files, and end just
-before the answer is laid out as text.
+before the answer is laid out as text. So they can't notice a row that's lost before then, as when a
+file is cut short, or stray quotes make it part of a note.
 
 ### Reading the files
 If the files are accepted, these are proved (src/reading.stet, src/load.stet):
@@ -190,28 +192,35 @@ project to be at fault. If one of them or the check of a schedule ever failed, t
 crash and print no answer.
 
 ### A replan
-Whatever the earlier file holds, a replanned schedule passes the same check, and another that its
-past slots hold exactly the visits that stand. These are proved (src/replan.stet, src/changes.stet):
-- If the search says that it has the fewest changes, no schedule that keeps the past cancels fewer.
-  That the warning is printed otherwise is only tested.
-- The visits that are cancelled and added are exactly the difference.
+Whatever the earlier file holds, a replanned schedule passes the same check. It's also checked to
+keep the past, which means that its past slots hold exactly the visits that stand. These are proved
+(src/replan.stet, src/changes.stet):
+- The visits that are cancelled and added are exactly the difference. Slots are compared by name, so
+  a change to a slot's times doesn't count.
 - "Impossible" means that no schedule keeps the past, however the other visits were moved. All
   that's said above of its report is true of what's left, which has just the reviews still needed,
   what remains of each maximum and the slots to come.
 - The past is refused exactly when the visits that stand break a rule together, or give a project
   too many reviews.
-- If the first search finds a schedule, the answer is a schedule, however little effort is left.
+- Running out of effort while looking for fewer changes never loses the schedule that was found.
 
-With a stand-in, these are proved too, if the search says that it has the fewest changes:
-- If another schedule keeps the past, cancels no more and hands over a visit that this one doesn't,
-  then it lacks one of this one's handovers, in the same slot or an earlier one.
-- If handing over all that the judge can't attend, and keeping every other visit that's still
-  allowed, makes a schedule that keeps the past, then the answer has exactly those visits.
+These are proved only if the search finishes. That `Fewer changes may be possible` is printed
+whenever it doesn't is only tested.
+- No schedule that keeps the past cancels fewer visits.
+- A stand-in gets each visit that the judge can't attend, unless that would break a rule, change the
+  past, leave no schedule, cancel more visits, or displace a handover in the same or an earlier
+  slot.
+- If the handovers and the earlier visits that are still allowed make a full schedule that keeps the
+  past, then nothing else changes.
+
+The proofs take as given which slots are past, and which visits are the stand-in's to take. Working
+those out from `--now`, `--replace` and `--with` is only tested.
 
 ### The command
 It's proved that the solver gets the fair and the earlier visits that were read, that nothing but
 the report on its answer or the help goes to standard output, and that the exit code matches the
-answer (src/main.stet). A file is only written when the answer is a schedule.
+answer, unless that couldn't be printed or saved (src/main.stet). A file is only written when the
+answer is a schedule.
 
 ### Only tested
 - **From files to cells:** opening the six files, splitting CSV, reading times of day, which
@@ -221,10 +230,10 @@ answer (src/main.stet). A file is only written when the answer is a schedule.
   limits and reasons, and the lists of shared students and unmatched subjects. What's printed for
   4,700 drawn fairs is read back and checked against the fair, by trying everything
   (src/printed.tests). A separate script checks two very large schedules.
-- **Saving and replanning:** that what's saved is what's printed and reads back, reading `--now`,
-  the order and wording of changes and refusals, and the CHANGED marks. Replans of 4,000 small fairs
-  match trying everything, with no warning, and what's printed for 1,000 more is read back.
-  test/replans.py checks the time and the changes for fairs of 120 and 1,500 projects.
+- **Saving and replanning:** that what's saved is what's printed and reads back, the order and
+  wording of changes and refusals, and the CHANGED marks. Replans of 4,000 small fairs match trying
+  everything, with no warning, and what's printed for 1,000 more is read back. test/replans.py
+  checks the time and the changes for fairs of 120 and 1,500 projects.
 - **Stand-ins:** that a whole timetable is handed over with no warning at any `--effort`, the
   `Handed over` line, and which options are refused. 4,300 small fairs match trying everything, and
   what's printed for 1,000 more is read back. test/replans.py has the large ones.
