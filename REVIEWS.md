@@ -62,3 +62,74 @@ Each of these was seen, and could hurt a user, but the spec and tickets allow it
 7. **An earlier file that has lost whole rows is taken as complete.** With `--now`, the lost visits
    count as never made. With only its first two visits, example/'s plan gives IMPOSSIBLE at 10:00.
    Should the report say how many past visits it counted?
+
+## 2027-01-06, of commit fb5a8a9
+The code is the same as above. Two bugs: small fairs that are plainly impossible get minutes of
+search, and no shortage is named. No schedule broke a rule of the rows that were read, and nothing
+crashed.
+
+### What was tried
+The review above was mostly of stand-ins and files, so this one began with first schedules. A
+separate script checked the drawn fairs' schedules.
+- 1,200 fairs of 12 to 300 projects, each built around a known schedule with no workload to spare.
+  All were scheduled at `--effort 1`. Also 54 regular fairs of up to 60 slots.
+- About 1,270 fairs of 6 to 80 projects, with part-day judges and often students on two projects,
+  adding one judge at a time until there was a schedule. At `--effort 1`, 84 were UNDECIDED on the
+  way. A separate search found no schedule for the last such step of any of them.
+- About 1,700 replans for a lost slot, more or fewer reviews, lower maximums, merged teams, new
+  conflicts and late projects. 236 whole days, replanned at each slot from the file that was last
+  saved, checking the past, the counts and the CHANGED marks.
+- 1,500 projects with eight to a student, odd paths and options, UTF-16, a file pasted in twice,
+  files with only headers, the saved file's permissions, and two replans at once.
+
+### Bug 1: six projects that are one review short end as UNDECIDED
+**Input.** Eight slots, S1 to S8. Projects P1 to P6 have `art,K1,all,3` and so on, each with its own
+student, all from one school. Nine judges know art, and have a maximum of 8 and no school or tie. J1
+can attend S1 to S7, J2 S1 to S5, and J3 to J9 only S8.
+
+**Right answer.** IMPOSSIBLE at once, with the shortage, as SPEC.md asks: 18 reviews are needed, and
+at most 17 can be given. J1 can see each project once (6), J2 has 5 slots, and each project can see
+one judge in S8 (6). Lower J2's maximum to 5, which takes nothing away, and the program reports
+those figures even at `--effort 0`.
+
+**What it did.** UNDECIDED after 16 seconds, and after 155 at `--effort 200`. It names one project
+and no shortage, and advises more effort. README.md warns that a fair with almost nothing to spare
+can end so, but this is a count of the limits that its reports already use. Six of the 84 drawn
+fairs had no shared student either.
+
+### Bug 2: two students who need the same judge in one slot end as UNDECIDED
+**Input.** Six slots, S1 to S6. Students K1 and K3 are from one school, and there are no ties.
+
+    judge,subjects,slots,max_reviews,schools      project,subject,students,slots,reviews
+    J1,art,all,6,                                 P1,art,K1,all,3
+    J2,art,S1;S2;S3;S4;S5,6,                      P2,art,K1,all,3
+    J3,art,S1;S2;S3;S4;S5,6,                      P3,art,K3,all,3
+    J4,art,S1;S2;S3;S4;S5,6,                      P4,art,K3,all,3
+
+**Right answer.** IMPOSSIBLE at once, naming the four projects. Each student needs a judge in all
+six slots, and only J1 is there in S6. If J2 stays for S6, it's scheduled at once.
+
+**What it did.** UNDECIDED after 21 seconds, and after 197 at `--effort 200`. It names one project,
+and neither the students nor S6. It advises adding judges, but with 99 like J2 it's still UNDECIDED.
+Unlike question 5 above, no teams overlap. 78 of the 84 drawn fairs had a student on two projects.
+
+### More on the bug in the review above
+It needs no stand-in or new conflict. In a drawn fair of 120 projects, lower maximums left the
+judges 20 visits over in all, with no workload to spare. The replan, with `--now`, cancelled just
+20, but warned at the default effort (13 seconds) and at 200 (89). Three more fairs of 120, in which
+a quarter of the projects came late, ended with the warning in 20 to 29 seconds.
+
+### For the owner to decide
+These go on from the seven above, which are still open. Each was seen.
+
+8. **A person who is listed twice hides a conflict.** Add `Mr Ruiz,chemistry,all,2,` to example/,
+   which has `Mr. Ruiz`, and he's sent to his relative's Lemon Battery in B, while also due at Ant
+   Highways. List `Ben Ruíz` beside `Ben Ruiz` and give him Paper Bridges, and Mr. Ruiz reviews it.
+   Neither gets a warning. Should people's names that are so alike be refused, as schools' are?
+9. **A change of team marks nothing as CHANGED.** Save example/, add a student Eve to Paper Bridges,
+   and replan. The visitor list's heading now names her, but isn't marked, so it isn't reprinted.
+   Should README.md warn of that, as it does of a moved slot?
+10. **Of two replans at once, the last to finish wins.** One that dropped J1 was held up by a paused
+    terminal, while a second dropped J2 too and saved. The first then saved over it, so the plan had
+    J2's visits again, and both exited with 0. Should a save be refused if the file has changed
+    since it was read?
