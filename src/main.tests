@@ -138,6 +138,30 @@ test "a school that's listed again with other punctuation can't hide a conflict"
   })
 }
 
+fn add_row(file: Str, row: Str) {
+  rows = read_file(file) else panic("the example has {file}")
+  write_file(file, "{rows}{row}\n")
+}
+
+test "a judge who is listed again with other punctuation can't hide a conflict" with scenarios {
+  with_example(() => {
+    add_row("fair/judges.csv", "Mr Ruiz,chemistry,all,2,")
+    stderr =
+      "judges: judges.csv, line 6: \"Mr Ruiz\" is too like \"Mr. Ruiz\" to be another judge\n"
+    expect run_command("fair") == CommandResult { exit_code: 2, stderr }
+  })
+}
+
+test "nor can a student who is listed again with an accent" with scenarios {
+  with_example(() => {
+    add_row("fair/students.csv", "Ben Ruíz,Eastfield")
+    add_row("fair/projects.csv", "Kites,physics,Ben Ruíz,all,1")
+    stderr =
+      "judges: students.csv, line 6: \"Ben Ruíz\" is too like \"Ben Ruiz\" to be another student\n"
+    expect run_command("fair") == CommandResult { exit_code: 2, stderr }
+  })
+}
+
 // Leaves the fair with these rows, the slots A and B, and Ada and Ben of Eastfield.
 fn write_small_fair(judges: Str, projects: Str) {
   write_file("fair/slots.csv", "slot,start,end\nA,9:00,9:20\nB,9:20,9:40\n")
