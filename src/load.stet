@@ -58,7 +58,7 @@ pub fn parse_fair(files: Files) -> Fair {
   claim if succeeds { files.rows().describe(result) }
   claim if succeeds { files.rows().describe_sharing(result) }
   claim if succeeds { files.rows().have_no_strangers() }
-  claim if succeeds { reading.are_distinct_schools(files.school_rows()) }
+  claim if succeeds { files.rows().have_no_doubles() }
 
   var names = Names {
     slots: Roster("slots.csv"),
@@ -124,7 +124,7 @@ fn parse_slots(rows: [Row], edit names: Names) -> List<Slot> {
 fn add_schools(rows: [Row], edit names: Names) {
   proved require names.schools.names.is_empty()
   claim if succeeds { are_names(names.schools.names, rows, "school") }
-  claim if succeeds { reading.are_distinct_schools(rows) }
+  claim if succeeds { reading.are_distinct(rows, "school") }
 
   var listed = Map<Text, Text>()
   for row in rows {

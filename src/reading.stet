@@ -107,12 +107,19 @@ pub spec fn Rows.have_no_strangers(self) -> Bool {
 }
 
 // No two names differ only in spaces, punctuation or accents on Latin letters.
-pub spec fn are_distinct_schools(rows: [Row]) -> Bool {
+pub spec fn are_distinct(rows: [Row], column: Str) -> Bool {
   every at, row in rows {
     every earlier in 0..at {
-      spelling.loose_key(rows[earlier].text("school")) != spelling.loose_key(row.text("school"))
+      spelling.loose_key(rows[earlier].text(column)) != spelling.loose_key(row.text(column))
     }
   }
+}
+
+// No name that a conflict depends on has a second row, which would have none of its conflicts.
+pub spec fn Rows.have_no_doubles(self) -> Bool {
+  are_distinct(@schools, "school")
+    and are_distinct(@students, "student")
+    and are_distinct(@judges, "judge")
 }
 
 pub spec fn Rows.describe(self, fair: Fair) -> Bool {
