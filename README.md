@@ -37,13 +37,16 @@ Put six CSV files in a folder, in UTF-8 and with commas between cells. Copy exam
 - A time from `1:00` to `6:59` is refused if its hour has one digit, so write `13:00` or `01:00`.
   `01:00` and `7:00` still mean the morning, even if you meant otherwise.
 - Case doesn't matter. Nor do extra spaces, invisible characters, full-width letters or the style of
-  quotes and dashes, but accents do. Two people with the same name need something to tell them
-  apart.
+  quotes and dashes, but accents do.
 - A school, student, judge or slot has to be in its own file before another file can name it, so a
   misspelling is refused and doesn't hide a conflict.
-- List each school once. Two whose names differ only in spaces, punctuation or accents on Latin
-  letters, such as "St. Mary's" and "St Marys", are refused. Digits count. "Saint Mary's" isn't
-  caught, and would hide a conflict. Other files still need the spelling that's listed.
+- List each school, judge and student once. Two in one file whose names differ only in spaces,
+  punctuation or accents on Latin letters are refused, such as "St. Mary's" and "St Marys", or
+  "Ben Ruiz" and "Ben Ruíz". But "Saint Mary's" or "Benjamin Ruiz" isn't caught, and would hide a
+  conflict. Other files still need the spelling that's listed.
+- To tell two real people apart, add a word, an initial or a digit, as in "Ben Ruiz (grade 7)" or
+  "Ben A. Ruiz", and use that name in every file, including a saved schedule. A judge and a student
+  may share a name.
 - A student may be on several projects, which are then never visited in the same slot.
 - Any file may also have a `notes` column, which is ignored. So is a column whose heading and cells
   are all blank. Other columns are refused, even if they have no heading.
@@ -153,8 +156,8 @@ If the files are accepted, these are proved (src/reading.stet, src/load.stet):
 - Two projects share a student exactly when their rows list the same one.
 - Every school, student and judge that a row names is in its own file. A slip that spells another
   listed name can't be noticed.
-- No two schools' names are equal once spaces, punctuation and accents on Latin letters are taken
-  out. Taking them out is only tested.
+- No two schools, two judges or two students have names that are equal once spaces, punctuation and
+  accents on Latin letters are taken out. Taking them out is only tested.
 - The slots are in order of time, and none overlap.
 - An earlier schedule has a different visit for each row, with the names in it (src/saved.stet).
 

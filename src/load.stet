@@ -127,30 +127,40 @@ fn add_schools(rows: [Row], edit names: Names) {
   claim if succeeds { reading.are_distinct(rows, "school") }
 
   var listed = Map<Text, Text>()
-  for row in rows {
-    name = row.name("school")
-    names.schools.add(row, name)
+  for at, row in rows {
+    invariant are_listed(listed, rows[..at], "school")
 
-    // If one school passed for two, its teachers could be sent to its own students.
-    key = spelling.loose_key(name)
-    if listed.get(key) is some(earlier) {
-      fail row.mistake("\"{name}\" is too like \"{earlier}\" to be another school")
-    }
-
-    listed[key] = name
+    names.schools.add(row, row.name("school"))
+    add_distinct(row, "school", edit listed)
   }
+}
+
+// Adds the row's name to those that are listed, by its loose key. If one school or person passed
+// for two, a conflict that's recorded under one name would be missed under the other.
+fn add_distinct(row: Row, column: Str, edit listed: Map<Text, Text>) {
+  name = row.name(column)
+  key = spelling.loose_key(name)
+  if listed.get(key) is some(earlier) {
+    fail row.mistake("\"{name}\" is too like \"{earlier}\" to be another {column}")
+  }
+
+  listed[key] = name
 }
 
 fn parse_students(rows: [Row], edit names: Names) -> List<Student> {
   proved require names.students.names.is_empty()
   claim if succeeds { are_names(names.students.names, rows, "student") }
+  claim if succeeds { reading.are_distinct(rows, "student") }
   claim if succeeds { are_students(result, rows, names.schools.names) }
 
-  var students = List<Student>()
-  for row in rows {
+  var students = List<Student>(), listed = Map<Text, Text>()
+  for at, row in rows {
+    invariant are_listed(listed, rows[..at], "student")
+
     student = Student { name: row.name("student"), schools: schools_in(row, names) }
     if student.schools.is_empty() { fail row.mistake("a student needs a school") }
     names.students.add(row, student.name)
+    add_distinct(row, "student", edit listed)
     students.push(student)
   }
 
@@ -160,16 +170,20 @@ fn parse_students(rows: [Row], edit names: Names) -> List<Student> {
 fn parse_judges(rows: [Row], edit names: Names) -> List<Judge> {
   proved require names.judges.names.is_empty()
   claim if succeeds { are_names(names.judges.names, rows, "judge") }
+  claim if succeeds { reading.are_distinct(rows, "judge") }
   claim if succeeds {
     are_judges(result, rows, names.slots.names, names.schools.names)
   }
 
   claim if succeeds { have_no_ties(result) }
 
-  var judges = List<Judge>()
-  for row in rows {
+  var judges = List<Judge>(), listed = Map<Text, Text>()
+  for at, row in rows {
+    invariant are_listed(listed, rows[..at], "judge")
+
     name = row.name("judge")
     names.judges.add(row, name)
+    add_distinct(row, "judge", edit listed)
     judges.push(Judge {
       name,
       subjects: row.names("subjects").map(subject => spelling.key(subject)),

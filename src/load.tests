@@ -188,9 +188,42 @@ test "two spellings of a school are refused by name, and two schools never are" 
   }
 }
 
-test "other files need a school's listed spelling, and people's names may be nearly equal" {
+// Returns the sample with these two as more judges or students, and someone else between them.
+fn with_people(file: Str, first: Str, second: Str) -> Files {
+  rest = if file == "judges" { "art,all,1," } else { "North" }
+  adding(file, "\"{first}\",{rest}\nKim,{rest}\n\"{second}\",{rest}\n")
+}
+
+test "two people's names are refused, by name, exactly when two schools' would be" {
+  (file, line) = each(("judges", 5), ("students", 6))
+  for i, spellings in school_spellings {
+    for j, others in school_spellings {
+      for first in spellings {
+        for second in others.filter(other => other != first) {
+          files = with_people(file, first, second)
+          if i != j {
+            expect parse_fair(files).projects == parse_fair(sample()).projects
+            continue
+          }
+
+          expect parse_fair(files) fails mistake
+            and mistake.file == "{file}.csv"
+            and mistake.line == line
+            and [first, second].all(name => mistake.message.contains("\"{name}\""))
+        }
+      }
+    }
+  }
+}
+
+test "a judge and a student may share a name, or nearly" {
+  expect refusal("judges", "{each("Ada", "Adá")},art,all,1,") == "accepted"
+  expect refusal("students", "{each("Lin", "Lin.")},North") == "accepted"
+}
+
+test "other files need the spelling that's listed" {
   expect refusal("students", "Cy,Nörth") == `students.csv:4: "Nörth" isn't in schools.csv`
   expect refusal("judges", "Kim,art,all,1,North.") == `judges.csv:3: "North." isn't in schools.csv`
-  expect refusal("students", "Adá,North") == "accepted"
-  expect refusal("judges", "Lin.,art,all,1,") == "accepted"
+  expect refusal("ties", "Lin,Adá,mentor") == `ties.csv:2: "Adá" isn't in students.csv`
+  expect refusal("ties", "Lin.,Ada,mentor") == `ties.csv:2: "Lin." isn't in judges.csv`
 }
