@@ -128,6 +128,24 @@ test "ditto marks in the notes can't swallow a tie" with scenarios {
   })
 }
 
+test "nor can they if a row between them lacks its last comma" with scenarios {
+  with_example(() => {
+    write_file(
+      "fair/ties.csv",
+      """
+        judge,student,tie,notes
+        Mr. Ruiz,Ben Ruiz,relative,"
+        Mr. Ruiz,Dev Shah,mentor
+        Prof. Adams,Cleo Park,mentor,"
+
+        """,
+    )
+    message = "a quote here puts a line break in a cell, which this file can't have"
+    expect run_command("fair")
+      == CommandResult { exit_code: 2, stderr: "judges: ties.csv, line 2: {message}\n" }
+  })
+}
+
 test "a school that's listed again with other punctuation can't hide a conflict" with scenarios {
   with_example(() => {
     write_pair(judge: "Lin,biology,all,2,St Marys", project: "Ants,biology,Ada,all,1")
