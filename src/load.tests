@@ -227,3 +227,30 @@ test "other files need the spelling that's listed" {
   expect refusal("ties", "Lin,Adá,mentor") == `ties.csv:2: "Adá" isn't in students.csv`
   expect refusal("ties", "Lin.,Ada,mentor") == `ties.csv:2: "Lin." isn't in judges.csv`
 }
+
+test "wherever two quotes stray into ties.csv, every tie is read or the file is refused" {
+  (first, second, third) = ("Lin,Ada,relative", "Lin,Ben,mentor", "Lin,Ada,mentor")
+  tied = parse_fair(adding("ties", "{first}\n{second}\n{third}"))
+  line_end = each("\n", "\r\n", "\r")
+
+  // The notes come first or last, and the middle row may have too few commas or too many.
+  commas = each("", ",", ",,")
+  lines: List<Text> = if each(false, true) {
+    ["notes,judge,student,tie\n,{first}", "{commas}{second}", ",{third}\n"]
+  } else {
+    ["judge,student,tie,notes\n{first},", "{second}{commas}", "{third},\n"]
+  }
+
+  text = lines.join(line_end)
+  for close in 0..=text.size {
+    for open in 0..=close {
+      ties = "{text[..open]}\"{text[open..close]}\"{text[close..]}"
+      read = parse_fair(Files { ..sample(), ties }) catch mistake {
+        expect mistake.file == "ties.csv"
+        continue
+      }
+
+      expect read.judges == tied.judges
+    }
+  }
+}
