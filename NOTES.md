@@ -16,7 +16,7 @@
    the way are named, with true figures. A search that gives up says that it gave up.
 6. A name that isn't in its own file is refused, so that a misspelling doesn't hide a conflict. So
    are two schools, two judges or two students whose names differ only in spaces, punctuation or
-   accents on Latin letters.
+   accents on Latin letters. No quotes in ties.csv hide a tie, since no cell there has a line break.
 7. A deadlock's report without the warning names only projects that are at fault: without any one
    of them, the rest could get their reviews.
 8. Whatever the earlier file holds, a replanned schedule keeps all these rules, and a fair is never
@@ -63,8 +63,10 @@
   stops at the first one.
 - All six files are required, even if ties.csv has only its header.
 - Every row needs as many cells as the header, even if the last columns are blank.
-- A quoted cell may have line breaks. But if each of its row's lines has the commas of a whole row,
-  that's refused as stray quotes, except in schools.csv and in the names of an earlier schedule.
+- Outside ties.csv, a quoted cell may have line breaks. But if each of its row's lines has the
+  commas of a whole row, that's refused as stray quotes, except in schools.csv and in the names of
+  an earlier schedule.
+- In ties.csv, a line break is a CR or an LF, even in a heading or a cell that's otherwise blank.
 - In telling names apart, the stroke in ø, ł, đ, ħ and ŧ is an accent, and a symbol such as +
   isn't punctuation. Latin and Cyrillic letters that look alike are different letters.
 - Direction marks are dropped from every cell, even a number or a time. A name is otherwise printed

@@ -50,6 +50,9 @@ Put six CSV files in a folder, in UTF-8 and with commas between cells. Copy exam
 - A student may be on several projects, which are then never visited in the same slot.
 - Any file may also have a `notes` column, which is ignored. So is a column whose heading and cells
   are all blank. Other columns are refused, even if they have no heading.
+- In ties.csv, a cell with a line break is refused, even a real note, since two stray quotes such as
+  ditto marks make one cell of all the rows between them. The other files may have line breaks, so
+  stray quotes can still swallow a row there.
 
 ## Replanning
 `--save FILE` writes the schedule as CSV, with the columns `slot`, `judge` and `project`. The file
@@ -146,7 +149,7 @@ visit every project in every slot, it takes about 20 seconds and 2.5 GB, whateve
 ## How sure it is
 The proofs are about runs that finish. They begin at the rows and cells of the files, and end just
 before the answer is laid out as text. So they can't notice a row that's lost before then, as when a
-file is cut short, or stray quotes make it part of a note.
+file is cut short, or stray quotes outside ties.csv make it part of a note.
 
 ### Reading the files
 If the files are accepted, these are proved (src/reading.stet, src/load.stet):
@@ -228,7 +231,8 @@ answer is a schedule.
 ### Only tested
 - **From files to cells:** opening the six files, splitting CSV, reading times of day, which
   spellings count as the same name, and that good files are accepted. 500 drawn fairs are typed into
-  untidy files and have to read back exactly, down to each team's names and each kind of tie.
+  untidy files and have to read back exactly, down to each team's names and each kind of tie. Two
+  stray quotes are tried in every two places of a ties.csv, and never lose a tie.
 - **From the answer to text:** its first word, the layout of timetables, and the wording of figures,
   limits and reasons, and the lists of shared students and unmatched subjects. What's printed for
   4,700 drawn fairs is read back and checked against the fair, by trying everything

@@ -146,7 +146,7 @@ pub fn Typist.files(edit self, drawn: Drawn) -> Files {
     students: @sheet(["student", "schools"], students),
     judges: @sheet(["judge", "subjects", "slots", "max_reviews", "schools"], judges),
     projects: @sheet(["project", "subject", "students", "slots", "reviews"], projects),
-    ties: @sheet(["judge", "student", "tie"], ties),
+    ties: @sheet(["judge", "student", "tie"], ties, note: "Ask Ada, or Dr. Lin; North"),
   }
 }
 
@@ -216,7 +216,12 @@ fn Typist.clock(edit self, at: time.TimeOfDay) -> Text {
 }
 
 // A file may have a column of notes, and blank columns.
-fn Typist.sheet(edit self, columns: List<Text>, rows: [List<Text>]) -> Text {
+fn Typist.sheet(
+  edit self,
+  columns: List<Text>,
+  rows: [List<Text>],
+  note: Str = "Ask Ada, or\nDr. Lin; North",
+) -> Text {
   var order = List.filled_by(columns.size + @rng.below(2), at => at)
   order.grow_by(@rng.below(3), columns.size + 1)
   @rng.shuffle(edit order)
@@ -225,7 +230,7 @@ fn Typist.sheet(edit self, columns: List<Text>, rows: [List<Text>]) -> Text {
   writer.write_row(order.map(at => @untidy(header[at])))
   for row in rows {
     if @rng.chance(0.1) { writer.write_row(List.filled(order.size, Text())) }
-    cells = row + ["Ask Ada, or\nDr. Lin; North", @untidy("")]
+    cells = row + [note, @untidy("")]
     writer.write_row(order.map(at => cells[at]))
   }
 

@@ -34,7 +34,10 @@ fn Files.project_rows(self) -> List<Row> {
   sheet.rows("projects.csv", @projects, ["project", "subject", "students", "slots", "reviews"])
 }
 
-fn Files.tie_rows(self) -> List<Row> { sheet.rows("ties.csv", @ties, ["judge", "student", "tie"]) }
+// Nothing refers to a tie, so one that stray quotes made part of a note would never be missed.
+fn Files.tie_rows(self) -> List<Row> {
+  sheet.rows("ties.csv", @ties, ["judge", "student", "tie"], allows_line_breaks: false)
+}
 
 pub spec fn Files.rows(self) -> reading.Rows fails sheet.Mistake {
   reading.Rows {

@@ -254,3 +254,28 @@ test "wherever two quotes stray into ties.csv, every tie is read or the file is 
     }
   }
 }
+
+test "a line break in any cell of ties.csv is refused, on the line where its row begins" {
+  rows: List<List<Text>> = [
+    ["judge", "student", "tie", "notes", ""],
+    ["Lin", "Ada", "mentor", "since \"May\", she says", ""],
+    ["", "", "", "", ""],
+  ]
+
+  line_break = each("", "\n", "\r\n", "\r")
+  for at, row in rows {
+    for column in 0..row.size {
+      var broken = copy rows, writer = csv.Writer.for_programs(',')
+      broken[at][column] += line_break
+      for cells in broken { writer.write_row(cells) }
+      files = Files { ..sample(), ties: writer.take_text() }
+      if line_break == "" {
+        expect parse_fair(files).judges[0].mentees == ["Ada"]
+      } else {
+        expect parse_fair(files) fails mistake
+          and (mistake.file, mistake.line) == ("ties.csv", at + 1)
+          and mistake.message.contains("line break")
+      }
+    }
+  }
+}

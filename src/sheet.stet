@@ -12,21 +12,35 @@ pub type Row { file: Text, line: Size, cells: Map<Text, Text> }
 // Returns the rows below the header, without blank rows or columns. Any other column but these and
 // "notes" is refused, since it might hold conflicts that the organizer thinks are being honored.
 // If the columns only refer to other files, what stray quotes make of them is refused as unlisted.
-pub fn rows(file: Str, text: Str, columns: [Str], only_refers: Bool = false) -> List<Row> {
-  read_rows(file, text, columns, only_refers) catch csv.ParseError(e) {
+pub fn rows(
+  file: Str,
+  text: Str,
+  columns: [Str],
+  only_refers: Bool = false,
+  allows_line_breaks: Bool = true,
+) -> List<Row> {
+  read_rows(file, text, columns, only_refers, allows_line_breaks) catch csv.ParseError(e) {
     fail Mistake { file, line: e.line, message: "{e.kind.message()}" }
   }
 }
 
 // A csv.named_reader won't do, since it refuses two blank headings if each has a space in it.
-fn read_rows(file: Str, text: Str, columns: [Str], only_refers: Bool) -> List<Row> {
+fn read_rows(
+  file: Str,
+  text: Str,
+  columns: [Str],
+  only_refers: Bool,
+  allows_line_breaks: Bool,
+) -> List<Row> {
   var reader = csv.reader(text, ',')
   headings: List<Text> = if reader.next() { reader.row.map(cell => spelling.key(cell)) } else { [] }
   header = Row { file, line: reader.line, cells: Map() }
+  if not allows_line_breaks { check_one_line(file, reader) }
   check_headings(header, headings.filter(name => not name.is_empty()), columns)
 
   var found = List<Row>()
   while reader.next() {
+    if not allows_line_breaks { check_one_line(file, reader) }
     if reader.row.size != headings.size {
       fail csv.ParseError { line: reader.line, kind: :wrong_cell_count }
     }
@@ -70,6 +84,13 @@ fn check_headings(header: Row, names: [Text], columns: [Str]) {
     if name != "notes" and not columns.any(column => column == name) {
       fail header.mistake("the column \"{name}\" isn't one of {columns.join(", ")} and notes")
     }
+  }
+}
+
+fn check_one_line(file: Str, reader: csv.Reader) {
+  if reader.row.any(cell => cell.has('\n') or cell.has('\r')) {
+    message = "a quote here puts a line break in a cell, which this file can't have"
+    fail Mistake { file, line: reader.line, message }
   }
 }
 
