@@ -397,6 +397,55 @@ test "nothing is saved without a schedule" with scenarios {
   })
 }
 
+// Each judge is tied to one student, and one of them shares that student's name.
+fn write_tied_fair() {
+  write_fair(2, judges: "", projects: "Ants,art,Ada,A,1\nBees,art,Ben,B,1")
+  judges = "Ann,art,all,2,,\"Needs parking\nand lunch\"\nBen,art,all,2,,\n"
+  write_file("fair/judges.csv", "judge,subjects,slots,max_reviews,schools,notes\n{judges}")
+  ties = "Ben,Ben,relative,\"father, and son\"\nAnn,Ada,mentor,\n"
+  write_file("fair/ties.csv", "judge,student,tie,notes\n{ties}")
+}
+
+test "--save refuses one of the fair's own files" with scenarios {
+  with_example(() => {
+    write_tied_fair()
+    ties = read_file("fair/ties.csv")
+    stderr = "judges: --save would replace the fair's own ties.csv\n"
+    expect run_command("fair --save {each("fair/ties.csv", "./fair/../fair/ties.csv")}")
+      == CommandResult { exit_code: 2, stderr }
+    expect read_file("fair/ties.csv") == ties
+  })
+}
+
+test "--save takes another file in that folder, or a ties.csv elsewhere" with scenarios {
+  file = each("ties.csv", "fair/plan.csv")
+  with_example(() => {
+    write_tied_fair()
+    stdout = """
+      SCHEDULED: 2 reviews of 2 projects, with 2 judges.
+
+      Judges' timetables
+
+      Ann (1 review, at most 2)
+        09:20-09:40  B  Bees
+
+      Ben (1 review, at most 2)
+        09:00-09:20  A  Ants
+
+      Projects' visitors
+
+      Ants (art), by Ada
+        09:00-09:20  A  Ben
+
+      Bees (art), by Ben
+        09:20-09:40  B  Ann
+
+      """
+    expect run_command("fair --save {file}") == CommandResult { exit_code: 0, stdout }
+    expect read_file(file) == "slot,judge,project\nA,Ben,Ants\nB,Ann,Bees\n"
+  })
+}
+
 test "a file that can't be written exits with 4, and no schedule is printed" with scenarios {
   with_example(() => {
     run = run_command("fair --save {each("nowhere/plan.csv", "fair")}")
