@@ -1,0 +1,81 @@
+#!/usr/bin/env python3
+"""Checks that the built program leaves the fair's six files alone, on a real disk with links."""
+import os
+import subprocess
+from pathlib import Path
+
+from large import HEADERS, add_project, run
+
+FILES = [f"{name}.csv" for name in HEADERS]
+
+
+def write_fair(reviews):
+    """There's one judge, so it's impossible with more than one review."""
+    fair = {name: [] for name in HEADERS}
+    fair["slots"] = [["A", "09:00", "09:20"]]
+    fair["schools"] = [["School 0"]]
+    fair["judges"] = [["Ann", ["art"], ["A"], 1, []]]
+    add_project(fair, "Ants", "art", ["A"], reviews)
+    run(fair)
+
+
+def save(folder, path, *options):
+    before = [Path("fair", name).read_bytes() for name in FILES]
+    command = [os.environ["PROGRAM"], folder, "--save", path, *options]
+    done = subprocess.run(command, capture_output=True, text=True)
+    assert [Path("fair", name).read_bytes() for name in FILES] == before, f"{path} was replaced"
+    return done
+
+
+def check_refused(name, *arguments):
+    done = save(*arguments)
+    assert (done.returncode, done.stdout) == (2, ""), done
+    assert done.stderr == f"judges: --save would replace the fair's own {name}\n", done
+
+
+def paths_to(name):
+    os.symlink(name, f"fair/beside-{name}")
+    os.symlink(f"fair/{name}", f"link-{name}")
+    os.symlink(os.path.abspath(f"link-{name}"), f"chain-{name}")
+    os.link(f"fair/{name}", f"hard-{name}")
+    folders = ["fair/", "./fair/..//fair/./", f"{os.getcwd()}/fair/", "alias/", "below/../"]
+    return [start + name for start in folders + ["fair/beside-", "link-", "chain-", "hard-"]]
+
+
+def test_any_path():
+    os.symlink("fair", "alias")
+    os.mkdir("fair/old")
+    os.symlink("fair/old", "below")
+    for name in FILES:
+        for path in paths_to(name):
+            for folder in ("fair", "alias/"):
+                check_refused(name, folder, path)
+
+
+def test_file_that_is_a_link():
+    os.rename("fair/ties.csv", "fair/ties-2.csv")
+    os.symlink("ties-2.csv", "fair/ties.csv")
+    for path in ("fair/ties.csv", "fair/ties-2.csv"):
+        check_refused("ties.csv", "fair", path)
+
+
+def test_any_answer():
+    """A path that leads nowhere isn't refused, and only matters if there's a schedule to save."""
+    os.symlink("loop", "loop")
+    dead_ends = ["loop", "fair/ties.csv/", "fair/ties.csv/.", "fair/ties.csv/x", "x" * 300]
+    dead_ends += ["none/../fair/ties.csv", "fair/none/../ties.csv", "fair/slots.csv/../ties.csv"]
+    answers = [(1, [], 0), (1, ["--from", "plan.csv"], 0), (1, ["--effort", "0"], 3), (2, [], 1)]
+    for reviews, options, code in answers:
+        write_fair(reviews)
+        assert save("fair", "plan.csv", *options).returncode == code
+        check_refused("judges.csv", "fair", "fair/judges.csv", *options)
+        for path in dead_ends:
+            done = save("fair", path, *options)
+            assert done.returncode == (4 if code == 0 else code), done
+
+
+if __name__ == "__main__":
+    write_fair(1)
+    test_any_path()
+    test_any_answer()
+    test_file_that_is_a_link()
