@@ -25,7 +25,8 @@
    fewer. Running out of effort never loses a schedule that was found.
 10. With `--now`, the past slots hold exactly the visits that stand. "Impossible" then means that no
     schedule keeps the past, and its figures count only what's left.
-11. The file that's saved is replaced whole, only on SCHEDULED, and reads back.
+11. The file that's saved is replaced whole, only on SCHEDULED, and reads back. No run changes any
+    of the fair's six files.
 12. When a stand-in takes all of a judge's visits and nothing else has changed, no project's times
     change, and nor does any other judge's timetable.
 13. Keeping visits comes before handing them over. Without the warning, a visit that a judge can't
@@ -77,6 +78,8 @@
 - One slot may start at the minute that another ends. No time is left for walking or breaks.
 - A schedule is saved only if all of it was printed, so that a list of changes can't be lost. If the
   file can't be opened, nothing is printed. A pipe or a terminal can't be saved to.
+- A hard link to one of the six files counts as that file, so it can't be saved to. `--save` is also
+  refused if a disk error leaves it unknown whether its file is one of them.
 - A saved name is spelled as in its own file, even if a spreadsheet would take it for a formula.
 - A past visit by a judge whose maximum is 0, or to a project that needs 0 reviews, still stands, so
   the file is refused.

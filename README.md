@@ -56,8 +56,11 @@ Put six CSV files in a folder, in UTF-8 and with commas between cells. Copy exam
 
 ## Replanning
 `--save FILE` writes the schedule as CSV, with the columns `slot`, `judge` and `project`. The file
-is replaced whole, and only on SCHEDULED. When something changes, edit the six files and run again
-with `--from FILE`. The new schedule keeps every rule, and cancels as few visits as possible:
+is replaced whole, and only on SCHEDULED. If it's one of the fair's six files, by any path or link,
+the run is refused before it searches. Other files in that folder are fine.
+
+When something changes, edit the six files and run again with `--from FILE`. The new schedule keeps
+every rule, and cancels as few visits as possible:
 
     Changes: 1 cancelled, 1 added, 5 kept.
       Cancel A: Ann at Ants
@@ -226,7 +229,8 @@ those out from `--now`, `--replace` and `--with` is only tested.
 It's proved that the solver gets the fair and the earlier visits that were read, that nothing but
 the report on its answer or the help goes to standard output, and that the exit code matches the
 answer, unless that couldn't be printed or saved (src/main.stet). A file is only written when the
-answer is a schedule.
+answer is a schedule, and its path has passed the check against the fair's six files. That the check
+knows them by any path or link is only tested (test/saving.py).
 
 ### Only tested
 - **From files to cells:** opening the six files, splitting CSV, reading times of day, which

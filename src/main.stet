@@ -67,6 +67,20 @@ fn read_files(folder: Path) -> load.Files {
   }
 }
 
+// Returns the name of the fair's file that this path leads to, if any.
+fn own_file_at(folder: Path, path: Path) -> Text? {
+  for name in ["slots", "schools", "students", "judges", "projects", "ties"] {
+    is_same = io.is_same_file(path, "{folder}/{name}.csv") catch e {
+      // A path that can't be followed can't be saved to either, which is said if it comes to that.
+      if e.reason is :invalid | :denied { false } else { fail e }
+    }
+
+    if is_same { return "{name}.csv" }
+  }
+
+  none
+}
+
 fn stop(exit: Exit, message: Str) -> u8 {
   io.report(exit.code, "judges: {system.unquoted_line(message)}")
 }
@@ -160,6 +174,13 @@ fn main() -> u8 {
         and text == words)
   }
 
+  // Nothing is saved to a path that wasn't cleared.
+  claim before deliver(_, _, _, save) {
+    if save is some(file) {
+      last own_file_at(_, path) returned none and identical(path, file.path())
+    }
+  }
+
   claim never uses Stdout except [deliver, cli.read, cli.report]  // cli prints the help.
   claim never uses files except [files.read, deliver]
 
@@ -174,6 +195,14 @@ fn main() -> u8 {
   }
 
   files = read_files(options.folder.path()) catch e { return stop(:bad_input, "{e}") }
+  if options.save is some(file) {
+    own = own_file_at(options.folder.path(), file.path()) catch e { return stop(:bad_input, "{e}") }
+
+    if own is some(name) {
+      return stop(:bad_input, "--save would replace the fair's own {name}")
+    }
+  }
+
   fair = load.parse_fair(files) catch e { return refuse(e) }
   work = options.effort * work_per_effort
   from = options.from else {
