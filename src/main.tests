@@ -913,3 +913,44 @@ test "a visit isn't handed over in a past slot, or despite a conflict of interes
       """
   })
 }
+
+// In the earlier schedule, Ann visits Ants and then Bob visits Bees.
+fn write_two_visits(judges: Str) {
+  write_fair(2, judges, projects: "Ants,art,Ada,A,1\nBees,art,Ben,B,1")
+  write_file("plan.csv", "slot,judge,project\nA,Ann,Ants\nB,Bob,Bees\n")
+}
+
+// Gives every option once, and then these.
+fn check_repeat(more: Str, named: Str) {
+  write_two_visits("Ann,art,,2,\nBob,art,,2,\nZoe,art,A; B,2,\nYan,art,A; B,2,")
+  plan = read_file("plan.csv")
+  run = run_command("{ann_to_zoe} --save plan.csv --now 9:00 --effort 1 {more}")
+  expect run.exit_code == 2 and run.stdout == ""
+  expect run.stderr.starts_with("judges: {named} was given twice")
+  expect read_file("plan.csv") == plan and read_file("new.csv") is none
+}
+
+test "a second stand-in is refused, by the first option that repeats" with scenarios {
+  with_example(() => {
+    check_repeat("--replace Bob --with Yan", named: "--replace")
+    check_repeat("--with Yan --replace Bob", named: "--with")
+  })
+}
+
+test "so is any option that's given twice, even with the same value" with scenarios {
+  repeats = [
+    ("--effort", "1"),
+    ("--save", "plan.csv"),
+    ("--save", "new.csv"),
+    ("--from", "plan.csv"),
+    ("--now", "9:00"),
+    ("--replace", "Ann"),
+    ("--with", "Zoe"),
+  ]
+
+  (name, value) = repeats[each(0..repeats.size)]
+  with_example(() => {
+    check_repeat("{name}={value}", name)
+    for (next, its_value) in repeats { check_repeat("{name} {value} {next} {its_value}", name) }
+  })
+}
