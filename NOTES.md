@@ -32,6 +32,7 @@
 13. Keeping visits comes before handing them over. Without the warning, a visit that a judge can't
     attend goes to their stand-in unless that would break a rule, leave no schedule, cancel more
     visits or displace a handover that's no later. Evening out never moves one that was handed over.
+14. No option's value is silently dropped. The first option that repeats is refused by name.
 
 ## Other rules
 - A conflict doesn't pass from person to person. A judge is kept from the students that the files

@@ -19,7 +19,7 @@ list for each project, or else says what's in the way.
 | UNDECIDED | 3 | The search gave up. There may or may not be a schedule, so try more `--effort`. |
 
 A mistake in the files or options exits with 2, and an answer that couldn't be printed or saved
-with 4.
+with 4. Giving an option twice is a mistake, even with the same value.
 
 ## The files
 Put six CSV files in a folder, in UTF-8 and with commas between cells. Copy example/ to start.

@@ -189,7 +189,7 @@ fn main() -> u8 {
   claim if cli.read<Options> returned _ and deliver never called { result == 2 }
   claim every deliver returned code { result == code }
 
-  options = cli.read<Options>("judges") catch e { return cli.report(e) }
+  options = cli.read<Options>("judges", reject_repeats: true) catch e { return cli.report(e) }
   now = options.now.map(typed => sheet.parse_time(sheet.tidy(typed))) catch e {
     return stop(:bad_input, "--now {e.advice}")
   }
