@@ -1,9 +1,7 @@
 # Notes
 
 ## Open questions
-- The stand-in ticket's conditions for a handover leave out conflicts of interest, past slots, and a
-  handover that would leave no schedule. Rules 1, 5 and 10 outrank it, so such a visit isn't handed
-  over, though it counts in the total. Should a stand-in's visits before `--now` be recordable?
+None.
 
 ## Rules that must always hold
 1. Nobody reviews a project if they share a school with any of its students, are related to one or

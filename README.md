@@ -121,6 +121,12 @@ a slot that she can't attend goes to Zoe, at the same project in the same slot:
 - The two options need each other and `--from`, and two different judges who are in judges.csv. A
   stand-in who has a visit in the earlier file is refused, so leave them out of later replans.
 
+For two stand-ins, edit judges.csv for one, replan and save, and then do the same for the other.
+Reprint what either run marks as CHANGED.
+
+If a stand-in has already begun, hand over with `--now` at the time when she arrived, since nothing
+is added to a slot that's past. Once that's saved, her visits stand in later replans.
+
 Handing over a whole timetable takes about as long as any replan. If the stand-in is needed
 elsewhere, a fair of 1,500 projects can take twice as long: for the densest, 40 seconds and 5 GB.
 

@@ -954,3 +954,28 @@ test "so is any option that's given twice, even with the same value" with scenar
     for (next, its_value) in repeats { check_repeat("{name} {value} {next} {its_value}", name) }
   })
 }
+
+test "two stand-ins are recorded one after the other" with scenarios {
+  with_example(() => {
+    write_two_visits("Ann,art,,2,\nBob,art,all,2,\nZoe,art,all,2,")
+    first = run_command("{ann_to_zoe} --save plan.csv")
+    judges = "Ann,art,,2,\nBob,art,,2,\nZoe,art,all,2,\nYan,art,all,2,\n"
+    write_file("fair/judges.csv", "judge,subjects,slots,max_reviews,schools\n{judges}")
+    second = run_command("fair --from plan.csv --save plan.csv --replace Bob --with Yan")
+    expect read_file("plan.csv") == "slot,judge,project\nA,Zoe,Ants\nB,Yan,Bees\n"
+
+    printed = first.stdout + second.stdout
+    marked = printed.lines().filter(line => line.ends_with(" CHANGED"))
+    expect marked.map(line => line.cut(' ').0) == ["Ann", "Zoe", "Ants", "Bob", "Yan", "Bees"]
+  })
+}
+
+test "a stand-in who has already begun is recorded from the time when she arrived" with scenarios {
+  with_example(() => {
+    write_anns_day("Ann,art,A,3,\nBob,art,A; B; C,3,\nZoe,art,B; C,3,")
+    expect run_command("{ann_to_zoe} --save plan.csv --now 9:20").exit_code == 0
+    expect read_file("plan.csv") == "slot,judge,project\nA,Ann,Bees\nB,Zoe,Caves\nC,Zoe,Ants\n"
+    later = run_command("fair --from plan.csv --now 9:50")
+    expect later.stdout.contains("Changes: 0 cancelled, 0 added, 3 kept.")
+  })
+}
