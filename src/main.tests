@@ -979,3 +979,69 @@ test "a stand-in who has already begun is recorded from the time when she arrive
     expect later.stdout.contains("Changes: 0 cancelled, 0 added, 3 kept.")
   })
 }
+
+// Six projects need 3 reviews each. The slots are of 20 minutes, from S0 at 08:40 to S8. J1 can
+// attend S1 to S7, and seven more judges only S8. Every maximum but J2's is 8.
+fn write_part_day_fair(j2_slots: Str, j2_maximum: Int) {
+  write_fair(0, "J1,art,S1;S2;S3;S4;S5;S6;S7,8,\nJ2,art,{j2_slots},{j2_maximum},", projects: "")
+  for j in 3..=9 { add_row("fair/judges.csv", "J{j},art,S8,8,") }
+  times = ["8:40", "9:00", "9:20", "9:40", "10:00", "10:20", "10:40", "11:00", "11:20", "11:40"]
+  for s in 0..=8 { add_row("fair/slots.csv", "S{s},{times[s]},{times[s + 1]}") }
+  for p in 1..=6 {
+    add_row("fair/students.csv", "K{p},North")
+    add_row("fair/projects.csv", "P{p},art,K{p},all,3")
+  }
+}
+
+const one_review_short = """
+  IMPOSSIBLE: no schedule exists. Each shortage below is enough to rule one out,
+  and mending them may bring others to light.
+
+  Shortage 1: 18 reviews are needed, but at most 17 can be given.
+    Projects:
+      P1 (art) needs 3 reviews
+      P2 (art) needs 3 reviews
+      P3 (art) needs 3 reviews
+      P4 (art) needs 3 reviews
+      P5 (art) needs 3 reviews
+      P6 (art) needs 3 reviews
+    What limits them:
+      5 reviews: J2 can see one project per slot, in S1, S2, S3, S4, S5
+      6 reviews: J1 can give only one review to P1, P2, P3, P4, P5, P6
+      1 review: P1 can see one judge per slot, in S8
+      1 review: P2 can see one judge per slot, in S8
+      1 review: P3 can see one judge per slot, in S8
+      1 review: P4 can see one judge per slot, in S8
+      1 review: P5 can see one judge per slot, in S8
+      1 review: P6 can see one judge per slot, in S8
+
+  """
+
+test "a maximum that a judge has too few slots for doesn't hide a shortage" with scenarios {
+  with_example(() => {
+    write_part_day_fair("S1;S2;S3;S4;S5", 8)
+    expect run_command("fair --effort 0")
+      == CommandResult { exit_code: 1, stdout: one_review_short }
+  })
+}
+
+test "with --now, only that judge's slots to come are counted" with scenarios {
+  with_example(() => {
+    write_part_day_fair("S0;S1;S2;S3;S4;S5", each(6, 8))
+    write_file("plan.csv", "slot,judge,project\n")
+    stdout = one_review_short.replace("\n\n", "\nOnly what's left from 09:00 is counted.\n\n")
+    expect run_command("fair --effort 0 --from plan.csv --now 9:00")
+      == CommandResult { exit_code: 1, stdout }
+  })
+}
+
+test "a shortage that the maximums show as they are is given by those" with scenarios {
+  with_example(() => {
+    write_part_day_fair("S1;S2;S3;S4;S5", 5)
+    stdout = one_review_short.replace(
+      "J2 can see one project per slot, in S1, S2, S3, S4, S5",
+      "the maximum workload of J2",
+    )
+    expect run_command("fair --effort 0") == CommandResult { exit_code: 1, stdout }
+  })
+}
