@@ -1,11 +1,11 @@
 // Compares replans with trying everything, on small random fairs. Like model.tests, this is written
 // from the rules in README.md and NOTES.md.
-import ./fair { Judge, StandIn }
+import ./fair { Count, Judge, StandIn }
 import ./model {
   can_be_evened, draw_earlier, draw_stand_in, handovers_of, is_refused, is_schedule, may_add,
   past_of, random_fair,
 }
-import ./samples { tight_fair, visit }
+import ./samples { part_day_fair, tight_fair, visit }
 
 const plenty = 100_000_000
 
@@ -158,4 +158,25 @@ test "a judge's double takes all their visits and nothing else changes, at any e
   after = before.map(one => if one.judge == 0 { Visit { ..one, judge: 6 } } else { one })
   expect replanned.outcome is :scheduled(visits) and in_order(visits) == in_order(after)
   expect replanned.is_fewest
+}
+
+test "lowering each maximum to the judge's slots to come brings no shortage to light" {
+  var short = 0
+  for seed in u64(0)..1_000 {
+    fair = part_day_fair(seed, Size(2 + seed % 5))
+    earlier = draw_earlier(fair, seed + 1)
+    (from, stood) = past_of(fair, earlier)
+    if is_refused(fair, stood) { continue }
+    var lowered = copy fair
+    for j, edit judge in lowered.judges {
+      most = stood.count(one => one.judge == j) + judge.slots.count(slot => slot >= from)
+      judge.max_reviews = Count(min(judge.max_reviews, most))
+    }
+
+    is_short = replan(fair, earlier, 0).outcome is :short(_)
+    expect is_short == (replan(lowered, earlier, 0).outcome is :short(_))
+    short += Int(is_short)
+  }
+
+  expect 200 < short < 800
 }

@@ -100,6 +100,25 @@ pub fn tight_fair(seed: u64, slot_count: Size, size: Size, slack: F64) -> Fair {
   fair_of(slot_count, judges, projects)
 }
 
+// Each project needs one review from the many judges who only come for the last slot, and so one
+// from each of the others. Some of those have too few slots for that, or too low a maximum.
+pub fn part_day_fair(seed: u64, size: Size) -> Fair {
+  var rng = random.new(seed), judges = List<Judge>()
+  last = size + 2
+  day = List.filled_by(last + 1, at => Size(at))
+  for j in 0..rng.between(2, 3) {
+    slots = some_of(edit rng, day[..last], if j == 0 { 0.9 } else { 0.6 })
+    judges.push(judge("J{j}", slots, Count(size + rng.between(-1, 4))))
+  }
+
+  projects = List.filled_by(size, p => project("P{p}", day, Count(judges.size + 1)))
+  for j in 0..=size {
+    judges.push(judge("Late {j}", [last], Count(rng.between(1, 3))))
+  }
+
+  fair_of(day.size, judges, projects)
+}
+
 // Puts one more student on both projects.
 pub fn share(edit fair: Fair, name: Str, a: Size, b: Size) {
   for at in [a, b] {
