@@ -11,7 +11,8 @@ None.
    is due at two projects in one slot, even as one of a team.
 4. No judge gets more reviews than their maximum.
 5. A fair is called impossible only if no schedule exists, and then the projects and shortages in
-   the way are named, with true figures. A search that gives up says that it gave up.
+   the way are named, with figures and limits that are true of the files as written. A search that
+   gives up says that it gave up.
 6. A name that isn't in its own file is refused, so that a misspelling doesn't hide a conflict. So
    are two schools, two judges or two students whose names differ only in spaces, punctuation or
    accents on Latin letters. No quotes in ties.csv hide a tie, since no cell there has a line break.
@@ -57,6 +58,8 @@ None.
   over.
 - No two shortages in a report share a project. A student's is looked for last, so another shortage
   of the same projects hides it until that's mended.
+- A shortage that only shows once maximums are lowered to the judges' slots is reported if the fair
+  has no other. In it, a judge whose maximum equals their number of slots is limited by the slots.
 - A deadlock is narrowed to the projects at fault with the effort that's left. If a fair has several
   deadlocks, one is reported.
 - All three kinds of answer go to standard output. Only mistakes go to standard error, and reading

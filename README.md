@@ -141,6 +141,10 @@ If Mr. Ruiz had mentored Dev Shah in the example, the report would have:
       Judges of the subject who can't help:
         Mr. Ruiz, for Paper Bridges: mentored Dev Shah
 
+There's no need to lower a maximum to the judge's number of slots, or with `--now` their slots to
+come. If that would bring a shortage to light, one is reported anyway, at any `--effort`, with a
+limit such as `2 reviews: Ann can see one project per slot, in A, B`.
+
 A student whose projects need more reviews than they have slots is a shortage too, with a limit such
 as `2 reviews: Ada can see one judge per slot, in A, B`. Where counting can't show what's
 wrong, the report is a deadlock: it lists all that its projects could get, and each student whom
@@ -245,7 +249,7 @@ knows them by any path or link is only tested (test/saving.py).
   stray quotes are tried in every two places of a ties.csv, and never lose a tie.
 - **From the answer to text:** its first word, the layout of timetables, and the wording of figures,
   limits and reasons, and the lists of shared students and unmatched subjects. What's printed for
-  4,700 drawn fairs is read back and checked against the fair, by trying everything
+  5,000 drawn fairs is read back and checked against the fair, by trying everything
   (src/printed.tests). A separate script checks two very large schedules.
 - **Saving and replanning:** that what's saved is what's printed and reads back, the order and
   wording of changes and refusals, and the CHANGED marks. Replans of 4,000 small fairs match trying
@@ -254,6 +258,8 @@ knows them by any path or link is only tested (test/saving.py).
 - **Stand-ins:** that a whole timetable is handed over with no warning at any `--effort`, the
   `Handed over` line, and which options are refused. 4,300 small fairs match trying everything, and
   what's printed for 1,000 more is read back. test/replans.py has the large ones.
+- **That lowering maximums to the slots brings no shortage to light** where none was reported, on
+  1,000 fairs of part-day judges, some with `--now`.
 - **That the searches reach an answer,** and that evening out ends. They match trying everything on
   4,000 small fairs, but the problem is NP-hard, and a fair with almost nothing to spare can end as
   UNDECIDED. So can one whose teams overlap so much that the slots run out, though no one

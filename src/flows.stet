@@ -4,7 +4,7 @@
 // narrowest place are a shortage. Those flows ignore students, so each student who is on several
 // projects gets one more, through just those projects' judges and the student's own slots.
 import graph
-import ./fair { Fair, Visit }
+import ./fair { Count, Fair, Judge, Visit }
 import ./rules
 import ./sharing { Shared }
 import ./shortage { Limit, Shortage }
@@ -160,6 +160,29 @@ pub fn student_shortages(fair: Fair, busy: Shared, open: [Visit]) -> List<Shorta
   }
 }
 
+// Ignoring the judges' slots lets each work their whole maximum, even if they have too few slots
+// for it. Returns the shortages that this relaxation has once such maximums are lowered.
+fn part_day_shortages(fair: Fair, projects: [Size]) -> List<Shortage> {
+  judges = fair.judges.map(judge => {
+    Judge { ..judge, max_reviews: Count(min(judge.max_reviews, judge.slots.size)) }
+  })
+
+  open = rules.visits_to(fair, projects)
+  :short(shortages) = relax(Fair { ..fair, judges }, projects, open, :judge_slots) else return []
+  shortages.map(found => {
+    Shortage { ..found, limits: found.limits.flat_map(limit => as_written(fair, limit)) }
+  })
+}
+
+// Puts the judge's slots in place of a maximum that it wouldn't help to raise.
+fn as_written(fair: Fair, limit: Limit) -> List<Limit> {
+  if limit is :workload(j) and fair.judges[j].slots.size <= fair.judges[j].max_reviews {
+    return fair.judges[j].slots.map(slot => Limit.judge_slot(j, slot))
+  }
+
+  [limit]
+}
+
 // Returns shortages that share no project. If there are none, there may still be no schedule.
 pub fn find_shortages(fair: Fair) -> List<Shortage> {
   // A project that's short even by itself is the easiest to explain. It can't meet a judge's other
@@ -170,9 +193,17 @@ pub fn find_shortages(fair: Fair) -> List<Shortage> {
     if relax(fair, [project], open, :judge_slots) is :short(own) { found.append(own) }
   }
 
+  var part_day = List<Shortage>()
   for relaxation in general_relaxations {
     named = Set.of(found.flat_map(shortage => shortage.projects))
-    rest = fair.every_project().filter(project => not named.has(project))
+    var rest = fair.every_project().filter(project => not named.has(project))
+    if relaxation is :judge_slots {
+      // Only projects that are short with lower maximums can be short with the real ones, so the
+      // others needn't flow twice.
+      part_day = part_day_shortages(fair, rest)
+      rest = part_day.flat_map(shortage => shortage.projects).sorted()
+    }
+
     open = rules.visits_to(fair, rest)
     if relax(fair, rest, open, relaxation) is :short(shared) { found.append(shared) }
   }
@@ -186,5 +217,5 @@ pub fn find_shortages(fair: Fair) -> List<Shortage> {
     }
   }
 
-  found
+  if found.is_empty() { part_day } else { found }
 }

@@ -83,9 +83,19 @@ pub fn find_breach(fair: Fair, stood: [Visit]) -> Breach? {
   none
 }
 
-spec fn is_left_of_judge(judge: Judge, j: Int, stood: [Visit], left: Judge) -> Bool {
-  left == Judge { ..judge, max_reviews: left.max_reviews }
-    and left.max_reviews == judge.max_reviews - rules.workload(stood, j)
+spec fn is_left_of_judge(
+  fair: Fair,
+  earlier: Earlier,
+  j: Int,
+  stood: [Visit],
+  left: Judge,
+) -> Bool {
+  whole = fair.judges.get(j) else return false
+  left == Judge { ..whole, slots: left.slots, max_reviews: left.max_reviews }
+    and left.max_reviews == whole.max_reviews - rules.workload(stood, j)
+    and (every slot: Size {
+      left.slots.has(slot) == (whole.slots.has(slot) and not earlier.is_past(fair, slot))
+    })
 }
 
 spec fn is_left_of_project(
@@ -113,7 +123,7 @@ pub spec fn is_left(fair: Fair, earlier: Earlier, stood: [Visit], left: Fair) ->
   left.slots == fair.slots
     and left.judges.size == fair.judges.size
     and left.projects.size == fair.projects.size
-    and (every j, judge in left.judges { is_left_of_judge(fair.judges[j], j, stood, judge) })
+    and (every j, judge in left.judges { is_left_of_judge(fair, earlier, j, stood, judge) })
     and (every p, project in left.projects { is_left_of_project(fair, earlier, p, stood, project) })
 }
 
@@ -124,10 +134,14 @@ pub fn what_is_left(fair: Fair, earlier: Earlier, stood: [Visit]) -> Fair {
   var judges = List<Judge>(), projects = List<Project>()
   for j, judge in fair.judges {
     invariant judges.size == j
-      and every at, seen in judges { is_left_of_judge(fair.judges[at], at, stood, seen) }
+      and every at, seen in judges { is_left_of_judge(fair, earlier, at, stood, seen) }
 
     done = stood.count(visit => visit.judge == j)
-    judges.push(Judge { ..judge, max_reviews: Count(judge.max_reviews - done) })
+    judges.push(Judge {
+      ..judge,
+      slots: judge.slots.filter(slot => not earlier.is_past(fair, slot)),
+      max_reviews: Count(judge.max_reviews - done),
+    })
   }
 
   for p, project in fair.projects {

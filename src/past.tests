@@ -39,6 +39,7 @@ test "visits that break a rule together are a breach" {
 test "what's left has less to do, and no judge goes back to a project" {
   left = what_is_left(sample(), after(10, []), [visit(0, 0, 0)])
   expect left.judges.map(one => one.max_reviews) == [1, 1, 1]
+  expect left.judges.map(one => one.slots) == [[1, 2], [1, 2], [2]]
   expect left.projects.map(one => one.reviews) == [1, 1]
   expect rules.possible_visits(left, 0) == [visit(1, 0, 1), visit(1, 0, 2), visit(2, 0, 2)]
   expect not rules.check_visit(left, visit(0, 0, 1)) and rules.check_visit(left, visit(0, 1, 1))

@@ -7,6 +7,7 @@ import ./load
 import ./model
 import ./replan
 import ./report
+import ./samples { part_day_fair }
 import ./saved
 import ./solver
 
@@ -318,6 +319,19 @@ test "and for fairs whose projects share students" {
   for phrase in ["SCHEDULED", "Ada can see one judge per slot", "Students who can be"] {
     expect answers.count(text => text.contains(phrase)) >= 20
   }
+}
+
+test "and for fairs of part-day judges" {
+  var answers = List<Text>()
+  for seed in u64(0)..300 {
+    fair = part_day_fair(seed, 2)
+    students = fair.projects.flat_map(project => project.students)
+    answers.push(check_answer(Drawn { fair, students }, seed))
+  }
+
+  // No one flow has all three of these limits, so here a judge's slots stand for their maximum.
+  limits = ["one project per slot", "one judge per slot", "only one review"]
+  expect answers.count(text => limits.all(limit => text.contains(limit))) >= 10
 }
 
 test "and for fairs with mistyped subjects" {

@@ -142,6 +142,19 @@ def test_shortage():
     assert re.findall(r"(\w+) \(.*\) needs", output) == [f"P{p}" for p in range(30)]
 
 
+def test_part_day_shortage():
+    fair = make_fair()
+    slots = [slot for slot, _, _ in fair["slots"]]
+    for p in range(20):
+        add_project(fair, f"Robot{p}", "robots", slots, 3)
+    for j, free in enumerate([slots[:23], slots[:19]] + [slots[23:]] * 21):
+        fair["judges"].append([f"R{j}", ["robots"], free, 24, []])
+    code, output = run(fair, "--effort", "0")
+    assert code == 1 and "60 reviews are needed, but at most 59" in output, output[:500]
+    assert "19 reviews: R1 can see one project per slot" in output
+    assert re.findall(r"(\w+) \(.*\) needs", output) == [f"Robot{p}" for p in range(20)]
+
+
 def test_deadlock():
     fair = make_fair()
     fair["judges"].append(["Ann", ["art"], ["S0", "S1"], 4, []])
@@ -253,6 +266,7 @@ if __name__ == "__main__":
     test_schedule()
     test_shared_students()
     test_shortage()
+    test_part_day_shortage()
     test_deadlock()
     test_long_deadlock()
     test_deadlock_with_bystanders()
