@@ -59,6 +59,18 @@ def test_file_that_is_a_link():
         check_refused("ties.csv", "fair", path)
 
 
+def test_file_that_is_kept_elsewhere():
+    os.rename("fair/judges.csv", "all-judges.csv")
+    for target in ("../all-judges.csv", os.path.abspath("all-judges.csv")):
+        os.symlink(target, "fair/judges.csv")
+        check_refused("judges.csv", "fair", "fair/judges.csv")
+
+        # Unless --save names the link, the program may not even read through it.
+        done = save("fair", "all-judges.csv")
+        assert (done.returncode, done.stdout) == (2, "") and "fair/judges.csv" in done.stderr, done
+        os.remove("fair/judges.csv")
+
+
 def test_any_answer():
     """A path that leads nowhere isn't refused, and only matters if there's a schedule to save."""
     os.symlink("loop", "loop")
@@ -79,3 +91,4 @@ if __name__ == "__main__":
     test_any_path()
     test_any_answer()
     test_file_that_is_a_link()
+    test_file_that_is_kept_elsewhere()
