@@ -259,7 +259,7 @@ knows them by any path or link is only tested (test/saving.py).
   `Handed over` line, and which options are refused. 4,300 small fairs match trying everything, and
   what's printed for 1,000 more is read back. test/replans.py has the large ones.
 - **That lowering maximums to the slots brings no shortage to light** where none was reported, on
-  1,000 fairs of part-day judges, some with `--now`.
+  drawn fairs of part-day judges, some with `--now`.
 - **That the searches reach an answer,** and that evening out ends. They match trying everything on
   4,000 small fairs, but the problem is NP-hard, and a fair with almost nothing to spare can end as
   UNDECIDED. So can one whose teams overlap so much that the slots run out, though no one

@@ -69,13 +69,21 @@ fn read_files(folder: Path) -> load.Files {
 
 // Returns the name of the fair's file that this path leads to, if any.
 fn own_file_at(folder: Path, path: Path) -> Text? {
-  for name in ["slots", "schools", "students", "judges", "projects", "ties"] {
-    is_same = io.is_same_file(path, "{folder}/{name}.csv") catch e {
-      // A path that can't be followed can't be saved to either, which is said if it comes to that.
-      if e.reason is :invalid | :denied { false } else { fail e }
-    }
+  // A path that can't be followed can't be saved to either, which is said if it comes to that.
+  _ = io.stat(path) catch io.Error { reason: :invalid | :denied, .. } { return none }
 
-    if is_same { return "{name}.csv" }
+  // Each path is written out as in read_files, since one with a name from data follows fewer links.
+  own: List<(Text, Path)> = [
+    ("slots.csv", "{folder}/slots.csv"),
+    ("schools.csv", "{folder}/schools.csv"),
+    ("students.csv", "{folder}/students.csv"),
+    ("judges.csv", "{folder}/judges.csv"),
+    ("projects.csv", "{folder}/projects.csv"),
+    ("ties.csv", "{folder}/ties.csv"),
+  ]
+
+  for (name, file) in own {
+    if io.is_same_file(path, file) { return name }
   }
 
   none
@@ -174,10 +182,13 @@ fn main() -> u8 {
         and text == words)
   }
 
-  // Nothing is saved to a path that wasn't cleared.
+  // A path is only saved to once it's known not to lead to a file of the fair that was read.
   claim before deliver(_, _, _, save) {
     if save is some(file) {
-      last own_file_at(_, path) returned none and identical(path, file.path())
+      last read_files(read) returned _
+        and last own_file_at(folder, path) returned none
+        and identical(folder, read)
+        and identical(path, file.path())
     }
   }
 
