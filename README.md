@@ -22,7 +22,8 @@ A mistake in the files or options exits with 2, and an answer that couldn't be p
 with 4. Giving an option twice is a mistake, even with the same value.
 
 ## The files
-Put six CSV files in a folder, in UTF-8 and with commas between cells. Copy example/ to start.
+Put six CSV files in a folder, in UTF-8 and with commas between cells. Copy example/ to start. All
+six are required, even if ties.csv has only its header.
 
 | File | Columns |
 |-|-|
@@ -33,7 +34,10 @@ Put six CSV files in a folder, in UTF-8 and with commas between cells. Copy exam
 | projects.csv | `project`, `subject`, `students`, `slots`, `reviews` |
 | ties.csv | `judge`, `student`, `tie` (`relative` or `mentor`) |
 
-- Put semicolons between the items of a list, as in `biology; chemistry`. `slots` may be `all`.
+- Put semicolons between the items of a list, as in `biology; chemistry`. `slots` may be `all`, or
+  blank for no slots.
+- Subjects have no file of their own, so a misspelled one is a subject of its own. So is
+  `"art, music"`, with a comma for the semicolon.
 - A time from `1:00` to `6:59` is refused if its hour has one digit, so write `13:00` or `01:00`.
   `01:00` and `7:00` still mean the morning, even if you meant otherwise.
 - Case doesn't matter. Nor do extra spaces, invisible characters, full-width letters or the style of
