@@ -11,7 +11,7 @@ test "a fair that has no shortage can still be refuted" {
   expect verdict_on(deadlocked_fair(), [0, 1], 1_000_000) == :refuted
 }
 
-test "either of its projects could be served alone" {
+test "either of a deadlock's projects could be served alone" {
   expect verdict_on(deadlocked_fair(), [Size(each(0, 1))], 1_000_000) is :served(_)
 }
 

@@ -25,7 +25,7 @@ test "prices show that a whole chain of visits has to move" {
   expect most_kept(fair_of(6, judges, projects + [project("Late", [0], 1)]), handed_out) == 0
 }
 
-test "they take in shared students, spare reviews and visits that have to be made" {
+test "prices take in shared students, spare reviews and visits that have to be made" {
   judges = ["Ann", "Bob"].map(name => judge(name, [0, 1], 2))
   var fair = fair_of(2, judges, ["Ants", "Bees"].map(name => project(name, [0, 1], 1)))
   handed_out = [visit(0, 0, 0), visit(1, 1, 0), visit(1, 0, 0)]

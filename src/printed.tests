@@ -297,7 +297,7 @@ test "all that's printed about a drawn fair is true" (seed: u64) {
   _ = check_answer(draw_with_deadlock(seed), seed)
 }
 
-test "that goes for every kind of answer, limit and reason" {
+test "all that's printed is true for every kind of answer, limit and reason" {
   var answers = List<Text>()
   for seed in u64(0)..2_000 { answers.push(check_answer(draw(seed).apart(), seed)) }
   for seed in u64(0)..200 {
@@ -312,7 +312,7 @@ test "that goes for every kind of answer, limit and reason" {
   }
 }
 
-test "and for fairs whose projects share students" {
+test "all that's printed is true for fairs whose projects share students" {
   var answers = List<Text>()
   for seed in u64(0)..2_000 { answers.push(check_answer(draw(seed), seed)) }
   for seed in u64(0)..200 { answers.push(check_answer(draw_with_deadlock(seed), seed)) }
@@ -321,7 +321,7 @@ test "and for fairs whose projects share students" {
   }
 }
 
-test "and for fairs of part-day judges" {
+test "all that's printed is true for fairs of part-day judges" {
   var answers = List<Text>()
   for seed in u64(0)..300 {
     fair = part_day_fair(seed, 2)
@@ -334,7 +334,7 @@ test "and for fairs of part-day judges" {
   expect answers.count(text => limits.all(limit => text.contains(limit))) >= 10
 }
 
-test "and for fairs with mistyped subjects" {
+test "all that's printed is true for fairs with mistyped subjects" {
   typos: List<Text> = ["zoolgy", "art, music", "arts"]
   var answers = List<Text>()
   for seed in u64(0)..300 {
@@ -451,7 +451,7 @@ test "all that's printed about a replan is true" {
   }
 }
 
-test "and about a replan with a stand-in" {
+test "all that's printed about a replan with a stand-in is true" {
   var answers = List<Text>()
   for seed in u64(0)..1_000 {
     var original = if seed % 3 == 0 { draw(seed) } else { draw(seed).apart() }

@@ -86,7 +86,7 @@ test "every small fair is replanned with the fewest changes, and no warning" {
   expect counts.all((_, count) => count > 100)
 }
 
-test "so is one with nothing to spare, whose schedules are far apart" {
+test "a fair whose schedules are far apart is replanned with the fewest changes, and no warning" {
   for seed in u64(0)..150 {
     fair = tight_fair(seed, 4, 4, 0.4)
     earlier = Earlier { ..draw_earlier(fair, seed), now: none }
@@ -131,7 +131,7 @@ test "a stand-in gets the earliest visits that any schedule with the fewest chan
 }
 
 // The stand-in knows every subject, so others' projects compete for their time.
-test "that goes for a fair with little to spare, where a second judge may lose a slot" {
+test "a stand-in gets the earliest visits in a tight fair, where a second judge may lose a slot" {
   var scheduled = 0
   for seed in u64(0)..300 {
     var fair = tight_fair(seed, 3, 4, 0.5)

@@ -16,7 +16,7 @@ fn reading(text: Str) -> Text {
   "{visits.map(one => (one.judge, one.project, one.slot))}"
 }
 
-test "it's read like the other files" {
+test "an earlier schedule is read like the other files" {
   expect reading("slot,judge,project\n") == "[]"
   expect reading(
     "\u{feff}Project, JUDGE,notes,slot,\r\nants ,bob,late,s1,\r\n,,,,\r\nAnts,Ann,,S0,"

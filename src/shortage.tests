@@ -10,17 +10,17 @@ fn holds(projects: [Size], limits: [Limit]) -> Bool {
 
 test "a true shortage holds" { expect holds([0, 1], [:workload(0), :judge_slot(1, 0)]) }
 
-test "it doesn't hold if some visit counts against none of its limits" {
+test "a shortage doesn't hold if some visit counts against none of its limits" {
   expect not holds([0, 1], [:workload(0), :pairing(1, 0)])
 }
 
-test "it doesn't hold if the limits are enough" {
+test "a shortage doesn't hold if the limits are enough" {
   expect not holds([0], [:workload(0), :judge_slot(1, 0)])
   expect not holds([0, 1], [:workload(0), :workload(1)])
   expect not holds([], [])
 }
 
-test "it can't count a project twice, or one that doesn't exist" {
+test "a shortage can't count a project twice, or one that doesn't exist" {
   expect not holds([0, 0], [:workload(0), :judge_slot(1, 0)])
   expect not holds([0, 1, 2], [:workload(0), :judge_slot(1, 0)])
 }

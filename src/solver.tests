@@ -92,7 +92,7 @@ test "earlier visits don't keep it from scheduling a fair with nothing to spare"
   expect outcome is :scheduled(visits) and rules.check_schedule(fair, visits)
 }
 
-test "nor do they change what makes a fair impossible" {
+test "earlier visits don't change what makes a fair impossible" {
   (fair, culprits) = chain_among_bystanders(3, u64(each(0..3)))
   expect find(fair, rules.visits_to(fair, fair.every_project()), plenty) == exactly(culprits)
 }
