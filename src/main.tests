@@ -15,7 +15,9 @@ pub data FairFiles {
   judges: List<Text>,
   projects: List<Text>,
   ties: List<Text> = [],
-  more_judge_columns: List<Text> = [],  // Headings that follow the required ones.
+  // The headings that follow a file's required ones.
+  more_school_columns: List<Text> = [],
+  more_judge_columns: List<Text> = [],
   more_tie_columns: List<Text> = [],
 }
 
@@ -38,7 +40,7 @@ pub fn with_fair(fair: FairFiles, scene: fn()) {
 // Replaces all six files, as when the organizer edits them between two runs.
 pub fn write_files(fair: FairFiles) {
   write_rows("fair/slots.csv", ["slot", "start", "end"], fair.slots)
-  write_rows("fair/schools.csv", ["school"], fair.schools)
+  write_rows("fair/schools.csv", ["school"] + fair.more_school_columns, fair.schools)
   write_rows("fair/students.csv", ["student", "schools"], fair.students)
   write_rows(
     "fair/judges.csv",

@@ -58,10 +58,30 @@ test "a deadlock is only called impossible once the search has finished" with sc
   }
 
   with_fair(fair, () => {
-    finished = run_command("fair")
-    expect finished.exit_code == 1 and finished.stdout.starts_with("IMPOSSIBLE: ")
-    cut_short = run_command("fair --effort 0")
-    expect cut_short.exit_code == 3 and cut_short.stdout.starts_with("UNDECIDED: ")
+    finished = """
+      IMPOSSIBLE: no schedule exists. These projects are short of judges who are free at the right
+      times. Every way to give them all their reviews fails, even if the other projects are dropped.
+
+        Ants (art) needs 2 reviews, and can only get:
+          Ann (at most 4 reviews in all), in A, B
+          Bob (at most 1 review in all), in A
+        Bees (art) needs 1 review, and can only get:
+          Ann (at most 4 reviews in all), in B
+          Bob (at most 1 review in all), in C
+
+      """
+    expect run_command("fair") == CommandResult { exit_code: 1, stdout: finished }
+
+    cut_short = """
+      UNDECIDED: the search gave up. That doesn't mean that there's no schedule.
+      Try again with a larger --effort, or add judges or slots.
+
+      These projects were still short of reviews when it stopped, though others may be the cause:
+        Ants (art)
+        Bees (art)
+
+      """
+    expect run_command("fair --effort 0") == CommandResult { exit_code: 3, stdout: cut_short }
   })
 }
 
@@ -80,6 +100,36 @@ test "a conflict is honored even when that leaves no schedule" with scenarios {
           Mr. Ruiz, for Paper Bridges: mentored Dev Shah
 
       """)
+  })
+}
+
+test "a shortage gives each kind of conflict, with any student of a team" with scenarios {
+  fair = FairFiles {
+    slots: three_slots,
+    schools: ["North", "South"],
+    students: ["Ada,North", "Ben,South"],
+    judges: ["Ann,art,all,3,South", "Bob,art,all,3,", "Cy,art,all,3,", "Di,art,all,3,"],
+    projects: ["Ants,art,Ada; Ben,all,2"],
+    ties: ["Bob,Ada,relative", "Cy,Ben,mentor"],
+  }
+
+  with_fair(fair, () => {
+    stdout = """
+      IMPOSSIBLE: no schedule exists. Each shortage below is enough to rule one out,
+      and mending them may bring others to light.
+
+      Shortage 1: 2 reviews are needed, but at most 1 can be given.
+        Projects:
+          Ants (art) needs 2 reviews
+        What limits them:
+          1 review: Di can give only one review to Ants
+        Judges of the subject who can't help:
+          Ann, for Ants: shares South with Ben
+          Bob, for Ants: related to Ada
+          Cy, for Ants: mentored Ben
+
+      """
+    expect run_command("fair") == CommandResult { exit_code: 1, stdout }
   })
 }
 
@@ -192,6 +242,27 @@ test "a part-day judge's maximum is the limit if it shows the shortage as writte
       "J2 can see one project per slot, in S1, S2, S3, S4, S5",
       "the maximum workload of J2",
     )
+    expect run_command("fair --effort 0") == CommandResult { exit_code: 1, stdout }
+  })
+}
+
+test "a part-day judge's shortage isn't reported while the fair has another" with scenarios {
+  var fair = part_day_fair("S1;S2;S3;S4;S5", 8)
+  fair.students.push("K7,North")
+  fair.judges.push("Geo,geology,all,8,")
+  fair.projects.push("Rocks,geology,K7,all,2")
+  with_fair(fair, () => {
+    stdout = """
+      IMPOSSIBLE: no schedule exists. Each shortage below is enough to rule one out,
+      and mending them may bring others to light.
+
+      Shortage 1: 2 reviews are needed, but at most 1 can be given.
+        Projects:
+          Rocks (geology) needs 2 reviews
+        What limits them:
+          1 review: Geo can give only one review to Rocks
+
+      """
     expect run_command("fair --effort 0") == CommandResult { exit_code: 1, stdout }
   })
 }

@@ -197,3 +197,44 @@ test "ditto marks can't swallow a tie whose row lacks its last comma" with scena
       == CommandResult { exit_code: 2, stderr: "judges: ties.csv, line 2: {message}\n" }
   })
 }
+
+test "ditto marks in the notes can't swallow a judge" with scenarios {
+  fair = FairFiles {
+    more_judge_columns: ["notes"],
+    judges: [`Ann,art,all,2,,"`, `Bob,art,all,2,,"`],
+    projects: ["Ants,art,Ada,A,1"],
+  }
+
+  with_fair(fair, () => {
+    stderr = "judges: judges.csv, line 2: a quote here takes in the row below it\n"
+    expect run_command("fair") == CommandResult { exit_code: 2, stderr }
+  })
+}
+
+test "a note may have line breaks, and in schools.csv even a comma on each line" with scenarios {
+  fair = FairFiles {
+    more_school_columns: ["notes"],
+    schools: ["North,\"Ask for Lee, the head\nor Kim, her deputy\"", "South,"],
+    more_judge_columns: ["notes"],
+    judges: ["Ann,art,all,2,South,\"Needs parking\nand lunch\""],
+    projects: ["Ants,art,Ada,A,1"],
+  }
+
+  with_fair(fair, () => {
+    stdout = """
+      SCHEDULED: 1 review of 1 project, with 1 judge.
+
+      Judges' timetables
+
+      Ann (1 review, at most 2)
+        09:00-09:20  A  Ants
+
+      Projects' visitors
+
+      Ants (art), by Ada
+        09:00-09:20  A  Ann
+
+      """
+    expect run_command("fair") == CommandResult { exit_code: 0, stdout }
+  })
+}

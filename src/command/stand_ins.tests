@@ -263,6 +263,48 @@ test "a visit isn't handed over in a past slot, or despite a conflict of interes
   })
 }
 
+test "a visit that the stand-in has a conflict with goes to another judge" with scenarios {
+  fair = FairFiles {
+    judges: ["Ann,art,,2,", "Bob,art,all,2,", "Zoe,art,all,2,"],
+    projects: ["Ants,art,Ada,A,1", "Bees,art,Ben,B,1"],
+    ties: ["Zoe,Ada,mentor"],
+  }
+
+  with_fair(fair, () => {
+    write_plan(["A,Ann,Ants", "B,Ann,Bees"])
+    stdout = """
+      SCHEDULED: 2 reviews of 2 projects, with 3 judges.
+
+      Changes: 2 cancelled, 2 added, 0 kept.
+        Cancel A: Ann at Ants
+        Cancel B: Ann at Bees
+        Add A: Bob at Ants
+        Add B: Zoe at Bees
+      Handed over: 1 of 2, from Ann to Zoe.
+
+      Judges' timetables
+
+      Ann (0 reviews, at most 2) CHANGED
+
+      Bob (1 review, at most 2) CHANGED
+        09:00-09:20  A  Ants
+
+      Zoe (1 review, at most 2) CHANGED
+        09:20-09:40  B  Bees
+
+      Projects' visitors
+
+      Ants (art), by Ada CHANGED
+        09:00-09:20  A  Bob
+
+      Bees (art), by Ben CHANGED
+        09:20-09:40  B  Zoe
+
+      """
+    expect run_command(ann_to_zoe) == CommandResult { exit_code: 0, stdout }
+  })
+}
+
 test "two stand-ins are recorded one after the other" with scenarios {
   fair = FairFiles {
     judges: ["Ann,art,,2,", "Bob,art,all,2,", "Zoe,art,all,2,"],
