@@ -3,6 +3,8 @@
 // the other two kinds of limit, to a judge's workload. If too few get through, the limits at the
 // narrowest place are a shortage. Those flows ignore students, so each student who is on several
 // projects gets one more, through just those projects' judges and the student's own slots.
+// The flow that ignores the judges' slots would let a part-day judge work a maximum that they have
+// too few slots for, so it's also run with such maximums lowered.
 import graph
 import ./fair { Count, Fair, Judge, Visit }
 import ./rules
@@ -152,12 +154,61 @@ pub fn relax(fair: Fair, projects: [Size], open: [Visit], relaxation: Relaxation
   :short(shortages.values())
 }
 
-// Returns the shortages that come of the student's having to be at all these projects.
-pub fn student_shortages(fair: Fair, busy: Shared, open: [Visit]) -> List<Shortage> {
-  match relax(fair, busy.projects, open, :student(busy.student)) {
+fn Answer.shortages(take self) -> List<Shortage> {
+  match take self {
     :short(shortages) => shortages
     :enough(_) => []
   }
+}
+
+// The shortages so far. Each search leaves out the projects that they name, so no two share one.
+type Findings { shortages: List<Shortage> = [], named: Set<Size> = Set() }
+
+fn Findings.add(edit self, take shortages: List<Shortage>) {
+  for shortage in shortages { @named.extend(shortage.projects) }
+  @shortages.append(shortages)
+}
+
+fn Findings.unnamed(self, projects: [Size]) -> List<Size> {
+  projects.filter(project => not @named.has(project))
+}
+
+// Returns shortages that share no project. If there are none, there may still be no schedule.
+pub fn find_shortages(fair: Fair) -> List<Shortage> {
+  projects = fair.every_project()
+  var found = Findings {}
+  for project in projects { found.add(lone_shortages(fair, project)) }
+  found.add(shortages_among(fair, found.unnamed(projects), :pairings))
+
+  // Only projects that are short with lower maximums can be short with the real ones, so the others
+  // needn't flow twice.
+  part_day = part_day_shortages(fair, found.unnamed(projects))
+  suspects = part_day.flat_map(shortage => shortage.projects).sorted()
+  found.add(shortages_among(fair, suspects, :judge_slots))
+
+  found.add(shortages_among(fair, found.unnamed(projects), :project_slots))
+  for busy in sharing.among(fair, projects) {
+    found.add(shortages_among(fair, found.unnamed(busy.projects), :student(busy.student)))
+  }
+
+  // The searches after the part-day one were free to name its projects, so the two can't be listed
+  // together. The others come first, since they show with the maximums as the organizer wrote them.
+  if found.shortages.is_empty() { part_day } else { found.shortages }
+}
+
+// A project that's short even by itself is the easiest to explain. It can't meet a judge's other
+// visits there, so this relaxation loses nothing.
+fn lone_shortages(fair: Fair, project: Size) -> List<Shortage> {
+  relax(fair, [project], rules.possible_visits(fair, project), :judge_slots).shortages()
+}
+
+fn shortages_among(fair: Fair, projects: [Size], relaxation: Relaxation) -> List<Shortage> {
+  relax(fair, projects, rules.visits_to(fair, projects), relaxation).shortages()
+}
+
+// Returns the shortages that come of the student's having to be at all these projects.
+pub fn student_shortages(fair: Fair, busy: Shared, open: [Visit]) -> List<Shortage> {
+  relax(fair, busy.projects, open, :student(busy.student)).shortages()
 }
 
 // Ignoring the judges' slots lets each work their whole maximum, even if they have too few slots
@@ -168,8 +219,7 @@ fn part_day_shortages(fair: Fair, projects: [Size]) -> List<Shortage> {
   })
 
   open = rules.visits_to(fair, projects)
-  :short(shortages) = relax(Fair { ..fair, judges }, projects, open, :judge_slots) else return []
-  shortages.map(found => {
+  relax(Fair { ..fair, judges }, projects, open, :judge_slots).shortages().map(found => {
     Shortage { ..found, limits: found.limits.flat_map(limit => as_written(fair, limit)) }
   })
 }
@@ -181,41 +231,4 @@ fn as_written(fair: Fair, limit: Limit) -> List<Limit> {
   }
 
   [limit]
-}
-
-// Returns shortages that share no project. If there are none, there may still be no schedule.
-pub fn find_shortages(fair: Fair) -> List<Shortage> {
-  // A project that's short even by itself is the easiest to explain. It can't meet a judge's other
-  // visits there, so this relaxation loses nothing.
-  var found = List<Shortage>()
-  for project in fair.every_project() {
-    open = rules.possible_visits(fair, project)
-    if relax(fair, [project], open, :judge_slots) is :short(own) { found.append(own) }
-  }
-
-  var part_day = List<Shortage>()
-  for relaxation in general_relaxations {
-    named = Set.of(found.flat_map(shortage => shortage.projects))
-    var rest = fair.every_project().filter(project => not named.has(project))
-    if relaxation is :judge_slots {
-      // Only projects that are short with lower maximums can be short with the real ones, so the
-      // others needn't flow twice.
-      part_day = part_day_shortages(fair, rest)
-      rest = part_day.flat_map(shortage => shortage.projects).sorted()
-    }
-
-    open = rules.visits_to(fair, rest)
-    if relax(fair, rest, open, relaxation) is :short(shared) { found.append(shared) }
-  }
-
-  var taken = Set.of(found.flat_map(shortage => shortage.projects))
-  for busy in sharing.among(fair, fair.every_project()) {
-    left = Shared { ..busy, projects: busy.projects.filter(project => not taken.has(project)) }
-    for own in student_shortages(fair, left, rules.visits_to(fair, left.projects)) {
-      taken.extend(own.projects)
-      found.push(own)
-    }
-  }
-
-  if found.is_empty() { part_day } else { found }
 }
