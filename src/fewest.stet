@@ -26,13 +26,13 @@ pub data Best { visits: List<Visit>?, most: Int }
 type Pending { case: Case, most: Int }
 
 // `wanted` has the earlier visits that the fair allows, and `found` is the schedule to beat. It
-// takes what it does from the work that's `left`, and stops early if a schedule keeps `enough`.
+// takes what it does from `work`, and stops early if a schedule keeps `enough`.
 pub fn search(
   fair: Fair,
   earlier: Earlier,
   wanted: [Visit],
   take found: List<Visit>?,
-  edit left: Int,
+  edit work: Int,
   enough: Int,
 ) -> Best {
   proved require every visit: Visit {
@@ -59,8 +59,8 @@ pub fn search(
   var best = found, kept = if best is some(visits) { earlier.count_kept(visits) } else { -1 }
   if kept >= wanted.size { return Best { visits: best, most: kept } }
   possible = rules.visits_to(fair, fair.every_project())
-  left -= possible.size * market.offer_work
-  if left <= 0 { return Best { visits: best, most: wanted.size } }
+  work -= possible.size * market.offer_work
+  if work <= 0 { return Best { visits: best, most: wanted.size } }
 
   var trade = Market(fair, earlier, possible), placer = Placer(fair, wanted)
   var pending: List<Pending> = [Pending { case: Case {}, most: wanted.size }]
@@ -79,19 +79,19 @@ pub fn search(
 
     // Of the cases that promise most, the newest is the nearest to a schedule.
     most = pending.map(one => one.most).max() else kept
-    if most <= kept or kept >= enough or left <= 0 {
+    if most <= kept or kept >= enough or work <= 0 {
       return Best { visits: best, most: max(most, kept) }
     }
 
     at = pending.find_last_where(one => one.most == most) else panic("one case promises most")
     case = pending.remove(at).case
     open = open_visits(fair, case, possible)
-    left -= case_work + pending.size + possible.size * (visit_work + case.depth())
+    work -= case_work + pending.size + possible.size * (visit_work + case.depth())
 
-    before = left
+    before = work
     trade.restrict(case.made, open)
-    if settle(edit trade, most, edit left) {
-      left -= possible.size * check_work
+    if settle(edit trade, most, edit work) {
+      work -= possible.size * check_work
       lower = trade.prices(fair).most_kept(fair, earlier, case.made, open)
       if lower < most {
         if lower > kept { pending.push(Pending { case, most: lower }) }
@@ -100,8 +100,8 @@ pub fn search(
     }
 
     shares = trade.shares().sorted_by(share => -share.size)
-    turn = min((before - left) / 2, max(left, 0))
-    left -= turn
+    turn = min((before - work) / 2, max(work, 0))
+    work -= turn
     placer.start_from(fair, shares.map(share => share.visit))
     if placer.run(fair, turn) and earlier.count_kept(placer.board.visits()) > kept {
       best = placer.board.visits()

@@ -114,8 +114,8 @@ fn parse_slots(rows: [Row], edit names: Names) -> List<Slot> {
     names.slots.add(row, slot.name)
 
     // With overlapping slots, a judge could be sent to two places at once.
-    if slots.last() is some(earlier) and slot.start < earlier.end {
-      fail row.mistake("the slot \"{slot.name}\" overlaps \"{earlier.name}\"")
+    if slots.last() is some(previous) and slot.start < previous.end {
+      fail row.mistake("the slot \"{slot.name}\" overlaps \"{previous.name}\"")
     }
 
     slots.push(slot)

@@ -225,7 +225,7 @@ fn main() -> u8 {
   visits = saved.parse(fair, from.text(), rows) catch e { return refuse(e) }
   var earlier = Earlier { visits, now }
   if options.old_judge is some(old_name) and options.new_judge is some(new_name) {
-    earlier.stand_in = stand_in.identify(fair, earlier.visits, old_name, new_name) catch refusal {
+    earlier.stand_in = stand_in.identify(fair, earlier, old_name, new_name) catch refusal {
       return stop(:bad_input, report.describe_refusal(refusal, from.text()))
     }
   }

@@ -1,7 +1,8 @@
 // Looks for a schedule by local search. It books one missing review at a time, and when nothing is
 // free it bumps other visits, whose projects then wait their turn again. It's quick to find a
-// schedule, but can never tell that there's none. In a replan it's slow to bump an earlier visit
-// and quick to put one back, so it tries many short chains of moves before any long one.
+// schedule, but can never tell that there's none. In a replan it's given the wanted visits, which
+// are the earlier ones that are still allowed. It's slow to bump one and quick to put one back, so
+// it tries many short chains of moves before any long one.
 import random
 import ./board { Board }
 import ./fair { Fair, Visit }
@@ -16,8 +17,8 @@ const booking_work = 30
 // A visit takes one more unit to consider for this many visits to its students' other projects.
 const rival_visits_per_unit = 16
 
-// Bumping an earlier visit weighs as much as this many tries, and so does putting one back.
-const earlier_weight = 4
+// Bumping a wanted visit weighs as much as this many tries, and so does putting one back.
+const wanted_weight = 4
 
 // How many times as much work a visit takes to consider in a replan.
 const replan_factor = 4
@@ -27,7 +28,7 @@ type Choice { visit: Visit, wear: Int = 0 }
 
 pub type Placer {
   pub readonly board: Board,
-  earlier: Set<Visit>,
+  wanted: Set<Visit>,
   choices: List<List<Choice>>,    // By project.
   waiting: List<Size>,            // A project is here once for each review that it lacks.
   pub readonly bumps: List<Int>,  // How often each project has found nothing free.
@@ -35,9 +36,9 @@ pub type Placer {
   rng: random.Rng,
 }
 
-// It begins with as many of these earlier visits as fit, and then of the others, which it bumps
+// It begins with as many of the wanted visits as fit, and then of the others, which it bumps
 // as readily as any new visit. The fair has to allow each of them.
-pub fn Placer.new(fair: Fair, earlier: [Visit] = [], others: [Visit] = []) -> Placer {
+pub fn Placer.new(fair: Fair, wanted: [Visit] = [], others: [Visit] = []) -> Placer {
   var rng = random.new(1), choices = List<List<Choice>>()
   for project in fair.every_project() {
     var visits = rules.possible_visits(fair, project)
@@ -49,14 +50,14 @@ pub fn Placer.new(fair: Fair, earlier: [Visit] = [], others: [Visit] = []) -> Pl
   bumps = List.filled(fair.projects.size, 0)
   var placer = Placer {
     board: Board(fair),
-    earlier: Set.of(earlier),
+    wanted: Set.of(wanted),
     choices,
     waiting: [],
     bumps,
     rng,
   }
 
-  placer.start_from(fair, earlier + others)
+  placer.start_from(fair, wanted + others)
   placer
 }
 
@@ -71,7 +72,7 @@ pub fn Placer.start_from(edit self, fair: Fair, visits: [Visit]) {
   }
 }
 
-fn Placer.is_replan(self) -> Bool { not @earlier.is_empty() }
+fn Placer.is_replan(self) -> Bool { not @wanted.is_empty() }
 
 // Carries on for about this much work, and returns whether every project has its reviews.
 pub fn Placer.run(edit self, fair: Fair, work: Int) -> Bool {
@@ -102,7 +103,7 @@ fn Placer.choose(edit self, fair: Fair, project: Size, elsewhere: [Visit]) -> Si
     if bumped > best_rank.0 { continue }
     var tie_break: Int = if bumped == 0 { @board.workload(choice.visit.judge) } else { choice.wear }
     if @is_replan() {
-      tie_break += earlier_weight * @count_lost(fair, choice.visit, elsewhere)
+      tie_break += wanted_weight * @count_lost(fair, choice.visit, elsewhere)
     }
 
     if (bumped, tie_break) < best_rank {
@@ -139,24 +140,24 @@ fn count_bumped(fair: Fair, board: Board, visit: Visit, elsewhere: [Visit]) -> I
   max(of_judge, Int(is_full)) + of_others
 }
 
-// Returns how many fewer earlier visits would be on the board once this visit was booked.
+// Returns how many fewer wanted visits would be on the board once this visit was booked.
 fn Placer.count_lost(self, fair: Fair, visit: Visit, elsewhere: [Visit]) -> Int {
   own = @board.by_judge[visit.judge]
   var lost = 0, is_full = own.size == fair.judges[visit.judge].max_reviews
   for other in own {
     if other.slot == visit.slot or other.project == visit.project {
-      lost += Int(@earlier.has(other))
+      lost += Int(@wanted.has(other))
       is_full = false
     }
   }
 
   for others in [@board.by_project[visit.project][..], elsewhere] {
     lost += others.count(other => {
-      other.slot == visit.slot and other.judge != visit.judge and @earlier.has(other)
+      other.slot == visit.slot and other.judge != visit.judge and @wanted.has(other)
     })
   }
 
-  lost + Int(is_full and own.all(other => @earlier.has(other))) - Int(@earlier.has(visit))
+  lost + Int(is_full and own.all(other => @wanted.has(other))) - Int(@wanted.has(visit))
 }
 
 fn Placer.book(edit self, fair: Fair, project: Size, choice: Size) {
@@ -176,14 +177,14 @@ fn Placer.book(edit self, fair: Fair, project: Size, choice: Size) {
   @choices[project][choice].wear = wear
 }
 
-// Picks a visit at random, but draws again a few times if it's an earlier one.
+// Picks a visit at random, but draws again a few times if it's a wanted one.
 fn Placer.pick_visit_of(edit self, judge: Size) -> Visit {
   own = @board.by_judge[judge]
-  var draws = earlier_weight * own.size
+  var draws = wanted_weight * own.size
   loop {
     visit = @rng.choice(own) else panic("a judge who is full has a visit")
     draws -= 1
-    if draws == 0 or not @earlier.has(visit) { return visit }
+    if draws == 0 or not @wanted.has(visit) { return visit }
   }
 }
 

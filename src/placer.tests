@@ -37,8 +37,8 @@ test "of many earlier visits that could make way, it moves the one that displace
   judges = List.filled_by(8, j => judge("J{j}", [0, 1], 2))
   projects = List.filled_by(8, p => project("P{p}", if p == movable { [0, 1] } else { [0] }, 1))
   fair = fair_of(2, judges, projects + [project("Late", [0], 1)])
-  earlier = List.filled_by(8, at => visit(Size(at), Size(at), 0))
-  var placer = Placer(fair, earlier)
+  wanted = List.filled_by(8, at => visit(Size(at), Size(at), 0))
+  var placer = Placer(fair, wanted)
   expect placer.run(fair, 100_000) and rules.check_schedule(fair, placer.board.visits())
-  expect earlier.filter(one => not placer.board.visits().has(one)) == [earlier[movable]]
+  expect wanted.filter(one => not placer.board.visits().has(one)) == [wanted[movable]]
 }

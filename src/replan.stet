@@ -1,4 +1,10 @@
 // Decides a fair whose schedule has been handed out, and cancels as few of its visits as it can.
+// Here and in the searches that it calls:
+// - `earlier` is the schedule that was handed out, with the time and any stand-in.
+// - `stood` has its past visits that stand, and `left` is what's left of the fair after them.
+// - `wanted` has the earlier visits that `left` allows, which are the ones to try to keep.
+// - `handovers` has the stand-in's copies of the absent judge's visits, where `left` allows them.
+// - `work` and `unspent` measure effort.
 part proofs/replan
 
 import ./fair { Earlier, Fair, Visit, are_by_time, in_order }
@@ -91,8 +97,8 @@ pub fn replan(fair: Fair, earlier: Earlier, work: Int) -> Replanned {
   if past.find_breach(fair, stood) is some(breach) { fail breach }
   left = past.what_is_left(fair, earlier, stood)
   wanted = in_order(earlier.visits.keys().filter(visit => rules.check_visit(left, visit)))
-  offers = offers_in(fair, earlier, left)
-  outcome = solver.find(left, wanted, work, offers)
+  handovers = allowed_handovers(fair, earlier, left)
+  outcome = solver.find(left, wanted, work, handovers)
   if outcome is :short(_) | :deadlocked(_) {
     prove every other: List<Visit> { not is_replan(fair, earlier, other) } by {
       if is_replan(fair, earlier, other) {
@@ -108,7 +114,7 @@ pub fn replan(fair: Fair, earlier: Earlier, work: Int) -> Replanned {
   var unspent = work
   best = fewest.search(left, earlier, wanted, first, edit unspent, enough: wanted.size)
   rest = best.visits else return Replanned { outcome, left }
-  handed = handover.search(left, earlier, wanted, offers, rest, work)
+  handed = handover.search(left, earlier, wanted, handovers, rest, work)
   spec proposed = handed.visits
   visits = solver.finish(fair, earlier, stood + handed.visits)
   if not past.check_kept(fair, earlier, visits) { panic("the search's schedule changes the past") }
@@ -133,7 +139,7 @@ pub fn replan(fair: Fair, earlier: Earlier, work: Int) -> Replanned {
     past.rest_is_a_schedule(fair, earlier, stood, left, other)
     kept_or_cancelled(earlier, visits)
     kept_or_cancelled(earlier, other)
-    offers_decide_the_day(fair, earlier, left, offers, proposed, visits, other)
+    handovers_decide_the_day(fair, earlier, left, handovers, proposed, visits, other)
   }
 
   prove every other: List<Visit> {
@@ -148,15 +154,20 @@ pub fn replan(fair: Fair, earlier: Earlier, work: Int) -> Replanned {
 }
 
 // These are the handovers that what's left of the fair allows, earliest first.
-spec fn are_offers(fair: Fair, earlier: Earlier, left: Fair, offers: [Visit]) -> Bool {
-  are_by_time(offers)
+spec fn are_allowed_handovers(
+  fair: Fair,
+  earlier: Earlier,
+  left: Fair,
+  handovers: [Visit],
+) -> Bool {
+  are_by_time(handovers)
     and (every visit: Visit {
-      offers.has(visit) == (earlier.is_handover(fair, visit) and rules.is_allowed(left, visit))
+      handovers.has(visit) == (earlier.is_handover(fair, visit) and rules.is_allowed(left, visit))
     })
 }
 
-fn offers_in(fair: Fair, earlier: Earlier, left: Fair) -> List<Visit> {
-  claim are_offers(fair, earlier, left, result) and result.all_distinct(visit => visit)
+fn allowed_handovers(fair: Fair, earlier: Earlier, left: Fair) -> List<Visit> {
+  claim are_allowed_handovers(fair, earlier, left, result) and result.all_distinct(visit => visit)
 
   earlier.handovers(fair).filter(visit => rules.check_visit(left, visit))
 }

@@ -61,9 +61,9 @@ pub fn solve(fair: Fair, work: Int) -> Outcome {
   if outcome is :scheduled(found) { :scheduled(finish(fair, Earlier {}, found)) } else { outcome }
 }
 
-// Tries to keep these earlier visits, and starts with the handovers too. The fair has to allow each
-// of them. A schedule that it returns is only a proposal, for `finish`.
-pub fn find(fair: Fair, earlier: [Visit], work: Int, handovers: [Visit] = []) -> Outcome {
+// Tries to keep the wanted visits, and starts with the handovers too. The fair has to allow each of
+// them. A schedule that it returns is only a proposal, for `finish`.
+pub fn find(fair: Fair, wanted: [Visit], work: Int, handovers: [Visit] = []) -> Outcome {
   claim result.is_explained(fair)
   claim if result.is_impossible() {
     every visits: List<Visit> { not rules.is_schedule(fair, visits) }
@@ -79,18 +79,18 @@ pub fn find(fair: Fair, earlier: [Visit], work: Int, handovers: [Visit] = []) ->
   }
 
   // The two searches take turns, which double in length, since either may be the one that can tell.
-  // Earlier visits can help or hinder, so a placer that keeps them gets a turn of its own.
-  var placer = Placer(fair), left = work, turn = first_turn_work
-  is_fresh = earlier.is_empty() and handovers.is_empty()
-  var keeper: Placer? = if is_fresh { none } else { Placer(fair, earlier, handovers) }
+  // Wanted visits can help or hinder, so a placer that keeps them gets a turn of its own.
+  var placer = Placer(fair), unspent = work, turn = first_turn_work
+  is_fresh = wanted.is_empty() and handovers.is_empty()
+  var keeper: Placer? = if is_fresh { none } else { Placer(fair, wanted, handovers) }
   loop {
-    turn = min(turn, left.ceil_div(2))
+    turn = min(turn, unspent.ceil_div(2))
     if edit keeper is some(own) and own.run(fair, turn) { return :scheduled(own.board.visits()) }
     if placer.run(fair, turn) { return :scheduled(placer.board.visits()) }
-    if left <= 0 { return :gave_up(placer.short_projects()) }
+    if unspent <= 0 { return :gave_up(placer.short_projects()) }
     suspects = fair.every_project().sorted_by(project => -placer.bumps[project])
-    if search_suspects(fair, suspects, turn, left) is some(outcome) { return outcome }
-    left -= 2 * turn
+    if search_suspects(fair, suspects, turn, unspent) is some(outcome) { return outcome }
+    unspent -= 2 * turn
     turn *= 2
   }
 }
@@ -102,21 +102,21 @@ fn search_suspects(fair: Fair, suspects: [Size], work: Int, spare: Int) -> Outco
   claim result is none | some(:scheduled(_)) | some(:deadlocked(_))
   claim if result is some(:deadlocked(found)) { is_true_deadlock(fair, found) }
 
-  var left = work, count = 2
+  var unspent = work, count = 2
   loop {
     projects = suspects.first_items(count).sorted()
     is_everyone = projects.size == suspects.size
-    share = if is_everyone { left } else { left / 2 }
-    var unspent = share
-    match cases.search(fair, projects, edit unspent) {
+    share = if is_everyone { unspent } else { unspent / 2 }
+    var unspent_share = share
+    match cases.search(fair, projects, edit unspent_share) {
       :refuted => return :deadlocked(narrow(fair, projects, work, spare))
       :served(visits) if is_everyone => return :scheduled(visits)
       :served(_) | :unknown => if is_everyone { return none }
     }
 
     // If the work didn't stretch to one case, it won't with more projects.
-    if unspent == share { return none }
-    left -= share - unspent
+    if unspent_share == share { return none }
+    unspent -= share - unspent_share
     count *= 2
   }
 }
@@ -129,7 +129,7 @@ fn narrow(fair: Fair, projects: [Size], first_limit: Int, work: Int) -> Deadlock
   proved require rules.cannot_be_served(fair, projects)
   claim is_true_deadlock(fair, result)
 
-  var culprits = copy projects, at_fault = List<Size>(), batch_size = projects.size, left = work
+  var culprits = copy projects, at_fault = List<Size>(), batch_size = projects.size, unspent = work
   var work_per_try = first_limit
   loop {
     // A project is only left out once the rest have been refuted without it.
@@ -144,9 +144,9 @@ fn narrow(fair: Fair, projects: [Size], first_limit: Int, work: Int) -> Deadlock
 
       if batch.any(project => at_fault.has(project)) { continue }
       others = culprits.filter(other => not batch.has(other))
-      share = min(work_per_try, left)
-      var unspent = share
-      match cases.search(fair, others, edit unspent) {
+      share = min(work_per_try, unspent)
+      var unspent_share = share
+      match cases.search(fair, others, edit unspent_share) {
         :refuted => culprits = others
         :served(visits) => if batch is [only] {
           if not rules.check_serves(fair, others, visits) {
@@ -158,13 +158,13 @@ fn narrow(fair: Fair, projects: [Size], first_limit: Int, work: Int) -> Deadlock
         :unknown => {}
       }
 
-      if unspent == share { break }  // What's left doesn't stretch to one case.
-      left -= share - unspent
+      if unspent_share == share { break }  // The work doesn't stretch to one case.
+      unspent -= share - unspent_share
     }
 
     if batch_size > 1 { continue }
     is_exact = culprits.all(project => at_fault.has(project))
-    if is_exact or work_per_try >= left {
+    if is_exact or work_per_try >= unspent {
       prove if culprits.is_empty() { rules.serves(fair, culprits, List<Visit>()) }
       return Deadlock { projects: culprits, is_exact }
     }

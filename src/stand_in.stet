@@ -1,5 +1,5 @@
 // Finds the two judges that --replace and --with name.
-import ./fair { Fair, StandIn, Visit }
+import ./fair { Earlier, Fair, StandIn }
 import ./sheet { is_same_name }
 import ./spelling
 
@@ -9,19 +9,19 @@ spec fn is_called(fair: Fair, judge: Size, name: Str) -> Bool {
   judge < fair.judges.size and is_same_name(fair.judges[judge].name, name)
 }
 
-pub fn identify(fair: Fair, earlier: Set<Visit>, old_name: Str, new_name: Str) -> StandIn {
+pub fn identify(fair: Fair, earlier: Earlier, old_name: Str, new_name: Str) -> StandIn {
   claim if succeeds {
     is_called(fair, result.old_judge, old_name)
       and is_called(fair, result.new_judge, new_name)
       and result.old_judge != result.new_judge
-      and (every visit in earlier { visit.judge != result.new_judge })
+      and (every visit in earlier.visits { visit.judge != result.new_judge })
   }
 
   old_judge = find_judge(fair, old_name)
   new_judge = find_judge(fair, new_name)
   name = fair.judges[new_judge].name
   if old_judge == new_judge { fail Refusal.same_judge(name) }
-  if earlier.any(visit => visit.judge == new_judge) { fail Refusal.has_visit(name) }
+  if earlier.visits.any(visit => visit.judge == new_judge) { fail Refusal.has_visit(name) }
   StandIn { old_judge, new_judge }
 }
 

@@ -1,4 +1,4 @@
-// Why an offer that the search passes over can't be had without losing something that comes first.
+// Why a handover that the search rules out can't be had without losing something that comes first.
 part of handover
 
 proof fn part_counts_no_more(part: [Visit], whole: [Visit], is_counted: fn(Visit) -> Bool) {
@@ -8,13 +8,13 @@ proof fn part_counts_no_more(part: [Visit], whole: [Visit], is_counted: fn(Visit
   pigeonhole(part.filter(is_counted), visit => visit, whole.filter(is_counted))
 }
 
-pub proof fn schedule_has_room(fair: Fair, visits: [Visit], held: [Visit], offer: Visit) {
-  require rules.is_schedule(fair, visits), visits.has(offer), not held.has(offer)
+pub proof fn schedule_has_room(fair: Fair, visits: [Visit], held: [Visit], handover: Visit) {
+  require rules.is_schedule(fair, visits), visits.has(handover), not held.has(handover)
   require held.all_distinct(visit => visit), every visit in held { visits.has(visit) }
-  claim has_room(fair, held, offer)
+  claim has_room(fair, held, handover)
 
-  part_counts_no_more(held + [offer], visits, visit => visit.judge == offer.judge)
-  part_counts_no_more(held + [offer], visits, visit => visit.project == offer.project)
+  part_counts_no_more(held + [handover], visits, visit => visit.judge == handover.judge)
+  part_counts_no_more(held + [handover], visits, visit => visit.project == handover.project)
   prove every a in visits {
     every b in visits { a == b or not rules.clash(fair, a, b) }
   }

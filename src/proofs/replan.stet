@@ -11,21 +11,21 @@ proof fn kept_or_cancelled(earlier: Earlier, visits: [Visit]) {
   pigeonhole(theirs, visit => visit, ours)
 }
 
-proof fn offers_decide_the_day(
+proof fn handovers_decide_the_day(
   fair: Fair,
   earlier: Earlier,
   left: Fair,
-  offers: [Visit],
+  handovers: [Visit],
   handed: [Visit],
   visits: [Visit],
   other: [Visit],
 ) {
   spec rest = past.to_come(fair, earlier, other)
 
-  require are_offers(fair, earlier, left, offers)
+  require are_allowed_handovers(fair, earlier, left, handovers)
   require past.is_kept(fair, earlier, visits), past.is_kept(fair, earlier, other)
   require every visit in rest { rules.is_allowed(left, visit) }
-  require every at in 0..offers.size { handover.is_not_missed(offers, at, handed, rest) }
+  require every at in 0..handovers.size { handover.is_not_missed(handovers, at, handed, rest) }
   require every visit in handed { visits.has(visit) or not earlier.is_fixed(fair, visit) }
 
   claim hands_over_as_early(fair, earlier, visits, other)
@@ -38,8 +38,10 @@ proof fn offers_decide_the_day(
     }
   } by {
     prove rest.has(missed)
-    prove offers.has(missed)
-    if offers.find(missed) is some(at) { prove handover.is_not_missed(offers, at, handed, rest) }
+    prove handovers.has(missed)
+    if handovers.find(missed) is some(at) {
+      prove handover.is_not_missed(handovers, at, handed, rest)
+    }
   }
 }
 
