@@ -98,56 +98,30 @@ pub fn replan(fair: Fair, earlier: Earlier, work: Int) -> Replanned {
   left = past.what_is_left(fair, earlier, stood)
   wanted = in_order(earlier.visits.keys().filter(visit => rules.check_visit(left, visit)))
   handovers = allowed_handovers(fair, earlier, left)
+
+  // First find any schedule for what's left.
   outcome = solver.find(left, wanted, work, handovers)
   if outcome is :short(_) | :deadlocked(_) {
-    prove every other: List<Visit> { not is_replan(fair, earlier, other) } by {
-      if is_replan(fair, earlier, other) {
-        past.rest_is_a_schedule(fair, earlier, stood, left, other)
-      }
-    }
-
+    proof no_replan_exists(fair, earlier, stood, left)
     return Replanned { outcome, left }
   }
 
-  // Even if that search gave up, this one may find a schedule.
+  // Then keep the most visits. Even if the first search gave up, this one may find a schedule.
   first: List<Visit>? = if outcome is :scheduled(found) { found } else { none }
   var unspent = work
   best = fewest.search(left, earlier, wanted, first, edit unspent, enough: wanted.size)
   rest = best.visits else return Replanned { outcome, left }
+
+  // Last, hand over all that can be without cancelling more, and put the past back.
   handed = handover.search(left, earlier, wanted, handovers, rest, work)
   spec proposed = handed.visits
   visits = solver.finish(fair, earlier, stood + handed.visits)
   if not past.check_kept(fair, earlier, visits) { panic("the search's schedule changes the past") }
   is_fewest = handed.is_decided and earlier.count_kept(visits) >= stood.size + best.most
-  prove every other: List<Visit> {
-    if is_fewest and is_replan(fair, earlier, other) {
-      earlier.cancelled(visits) <= earlier.cancelled(other)
-    }
-  } by {
-    past.rest_is_a_schedule(fair, earlier, stood, left, other)
-    kept_or_cancelled(earlier, visits)
-    kept_or_cancelled(earlier, other)
-  }
-
-  prove every other: List<Visit> {
-    if is_fewest
-        and is_replan(fair, earlier, other)
-        and earlier.cancelled(other) <= earlier.cancelled(visits) {
-      hands_over_as_early(fair, earlier, visits, other)
-    }
-  } by {
-    past.rest_is_a_schedule(fair, earlier, stood, left, other)
-    kept_or_cancelled(earlier, visits)
-    kept_or_cancelled(earlier, other)
-    handovers_decide_the_day(fair, earlier, left, handovers, proposed, visits, other)
-  }
-
-  prove every other: List<Visit> {
-    if is_fewest and is_replan(fair, earlier, other) and is_only_handed_over(fair, earlier, other) {
-      is_only_handed_over(fair, earlier, visits)
-    }
-  } by {
-    handing_over_is_best(fair, earlier, visits, other)
+  if is_fewest {
+    proof none_cancels_fewer(fair, earlier, stood, left, best.most, visits)
+    proof none_hands_over_earlier(fair, earlier, stood, left, handovers, rest, proposed, visits)
+    proof nothing_else_changes(fair, earlier, visits)
   }
 
   Replanned { outcome: :scheduled(visits), left, is_fewest }
