@@ -18,25 +18,33 @@ pub data Files {
   ties: Text,
 }
 
-fn Files.slot_rows(self) -> List<Row> { sheet.rows("slots.csv", @slots, ["slot", "start", "end"]) }
+fn Files.slot_rows(self) -> List<Row> {
+  sheet.rows("slots.csv", @slots, ["slot", "start", "end"], :no_rows_in_cells)
+}
 
-fn Files.school_rows(self) -> List<Row> { sheet.rows("schools.csv", @schools, ["school"]) }
+// In a bare list of names, any note with a comma looks like a row. Nothing is at stake there, since
+// a school that's lost is refused wherever it's used.
+fn Files.school_rows(self) -> List<Row> {
+  sheet.rows("schools.csv", @schools, ["school"], :unguarded)
+}
 
 fn Files.student_rows(self) -> List<Row> {
-  sheet.rows("students.csv", @students, ["student", "schools"])
+  sheet.rows("students.csv", @students, ["student", "schools"], :no_rows_in_cells)
 }
 
 fn Files.judge_rows(self) -> List<Row> {
-  sheet.rows("judges.csv", @judges, ["judge", "subjects", "slots", "max_reviews", "schools"])
+  columns = ["judge", "subjects", "slots", "max_reviews", "schools"]
+  sheet.rows("judges.csv", @judges, columns, :no_rows_in_cells)
 }
 
 fn Files.project_rows(self) -> List<Row> {
-  sheet.rows("projects.csv", @projects, ["project", "subject", "students", "slots", "reviews"])
+  columns = ["project", "subject", "students", "slots", "reviews"]
+  sheet.rows("projects.csv", @projects, columns, :no_rows_in_cells)
 }
 
 // Nothing refers to a tie, so one that stray quotes made part of a note would never be missed.
 fn Files.tie_rows(self) -> List<Row> {
-  sheet.rows("ties.csv", @ties, ["judge", "student", "tie"], allows_line_breaks: false)
+  sheet.rows("ties.csv", @ties, ["judge", "student", "tie"], :no_line_breaks)
 }
 
 pub spec fn Files.rows(self) -> reading.Rows fails sheet.Mistake {

@@ -14,8 +14,9 @@ pub fn format(fair: Fair, visits: [Visit]) -> Text {
   writer.take_text()
 }
 
+// Each name only refers to another file, so what stray quotes make of one is refused as unlisted.
 fn read_rows(file: Str, text: Str) -> List<Row> {
-  sheet.rows(file, text, ["slot", "judge", "project"], only_refers: true)
+  sheet.rows(file, text, ["slot", "judge", "project"], :no_rows_in_notes)
 }
 
 spec fn is_row_of(fair: Fair, row: Row, visit: Visit) -> Bool {

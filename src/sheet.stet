@@ -9,58 +9,48 @@ pub data Mistake { file: Text, line: Size, message: Text }
 
 pub type Row { file: Text, line: Size, cells: Map<Text, Text> }
 
+// Two stray quotes, such as ditto marks, are valid CSV, and make one cell of all the rows between
+// them. Each file says how it's guarded from that.
+pub type QuoteGuard =
+  | no_line_breaks    // No cell may have a line break, even a real note.
+  | no_rows_in_cells  // A cell may have line breaks, unless its lines look like rows.
+  | no_rows_in_notes  // The same, but only the notes are looked at.
+  | unguarded
+
 // Returns the rows below the header, without blank rows or columns. Any other column but these and
 // "notes" is refused, since it might hold conflicts that the organizer thinks are being honored.
-// If the columns only refer to other files, what stray quotes make of them is refused as unlisted.
-pub fn rows(
-  file: Str,
-  text: Str,
-  columns: [Str],
-  only_refers: Bool = false,
-  allows_line_breaks: Bool = true,
-) -> List<Row> {
-  read_rows(file, text, columns, only_refers, allows_line_breaks) catch csv.ParseError(e) {
+pub fn rows(file: Str, text: Str, columns: [Str], guard: QuoteGuard) -> List<Row> {
+  read_rows(file, text, columns, guard) catch csv.ParseError(e) {
     fail Mistake { file, line: e.line, message: "{e.kind.message()}" }
   }
 }
 
 // A csv.named_reader won't do, since it refuses two blank headings if each has a space in it.
-fn read_rows(
-  file: Str,
-  text: Str,
-  columns: [Str],
-  only_refers: Bool,
-  allows_line_breaks: Bool,
-) -> List<Row> {
+fn read_rows(file: Str, text: Str, columns: [Str], guard: QuoteGuard) -> List<Row> {
   var reader = csv.reader(text, ',')
   headings: List<Text> = if reader.next() { reader.row.map(cell => spelling.key(cell)) } else { [] }
   header = Row { file, line: reader.line, cells: Map() }
-  if not allows_line_breaks { check_one_line(file, reader) }
+  if guard is :no_line_breaks { check_one_line(file, reader) }
   check_headings(header, headings.filter(name => not name.is_empty()), columns)
 
   var found = List<Row>()
   while reader.next() {
-    if not allows_line_breaks { check_one_line(file, reader) }
+    if guard is :no_line_breaks { check_one_line(file, reader) }
     if reader.row.size != headings.size {
       fail csv.ParseError { line: reader.line, kind: :wrong_cell_count }
     }
 
-    var row = Row { file, line: reader.line, cells: Map() }, typed = List<Str>()
+    var row = Row { file, line: reader.line, cells: Map() }, searched = List<Str>()
     for at, cell in reader.row {
       if not headings[at].is_empty() {
         row.cells[headings[at]] = tidy(cell)
-        typed.push(if only_refers and headings[at] != "notes" { "" } else { cell })
+        searched.push(if guard.looks_for_rows_in(headings[at]) { cell } else { "" })
       } else if not spelling.is_blank(cell) {
         fail row.mistake("column {at + 1} has something in it, but no heading")
       }
     }
 
-    // In a bare list of names, any note with a comma looks like a row. Nothing is at stake there,
-    // since a name that's lost is refused wherever it's used.
-    if columns.size > 1 and hides_rows(typed) {
-      fail row.mistake("a quote here takes in the row below it")
-    }
-
+    if hides_rows(searched) { fail row.mistake("a quote here takes in the row below it") }
     if row.cells.any((_, cell) => not spelling.is_blank(cell)) { found.push(row) }
   }
 
@@ -94,8 +84,15 @@ fn check_one_line(file: Str, reader: csv.Reader) {
   }
 }
 
-// Two stray quotes, such as ditto marks, are valid CSV, and make one cell of all that's between
-// them. Unlike a note with a line break, that leaves a whole row's commas on each of the lines.
+fn QuoteGuard.looks_for_rows_in(self, column: Str) -> Bool {
+  match self {
+    :no_rows_in_cells => true
+    :no_rows_in_notes => column == "notes"
+    :no_line_breaks | :unguarded => false
+  }
+}
+
+// Unlike a note with a line break, stray quotes leave a whole row's commas on each of the lines.
 fn hides_rows(cells: [Str]) -> Bool {
   outline = cells.map(cell => if cell.has('\n') { cell } else { "" }).join(",")
   lines = outline.lines().filter(line => not line.is_blank())

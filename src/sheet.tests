@@ -1,14 +1,18 @@
 import ./drawn
 
-fn row_with(cell: Str) -> Row { rows("a.csv", "x,notes\n{cell},note\n", ["x"])[0] }
+fn row_with(cell: Str) -> Row {
+  rows("a.csv", "x,notes\n{cell},note\n", ["x"], :unguarded)[0]
+}
+
+fn rows_in(text: Str) -> List<Row> { rows("a.csv", text, ["x", "y"], :no_rows_in_cells) }
 
 fn mistake_in(text: Str) -> Text {
-  _ = rows("a.csv", text, ["x", "y"]) catch e { return "{e.line}: {e.message}" }
+  _ = rows_in(text) catch e { return "{e.line}: {e.message}" }
   "none"
 }
 
 test "a spreadsheet's export is read" {
-  found = rows("a.csv", "\u{feff}Y, X \r\n1,\"Lee, Ann\"\r\n,\r\n\r\n2, Bob \r\n", ["x", "y"])
+  found = rows_in("\u{feff}Y, X \r\n1,\"Lee, Ann\"\r\n,\r\n\r\n2, Bob \r\n")
   expect found.map(row => (row.line, row.name("x"))) == [(2, "Lee, Ann"), (5, "Bob")]
 }
 
@@ -32,7 +36,7 @@ test "columns with no heading are ignored if they're blank, and refused if any c
   }
 
   if filled_line == 0 {
-    expect rows("a.csv", text, ["x", "y"]) == rows("a.csv", "x,y\n1,2\n", ["x", "y"])
+    expect rows_in(text) == rows_in("x,y\n1,2\n")
   } else {
     expect mistake_in(text) == "{filled_line}: column {at + 1} has something in it, but no heading"
   }
@@ -65,7 +69,7 @@ test "whatever is typed in the notes, every row is read or the file is refused" 
           text += "{cells.join(",")}{line_end}"
         }
 
-        found = rows("a.csv", text, ["x", "y"]) catch _ {
+        found = rows_in(text) catch _ {
           expect text.lines().any(line => line.count("\"") == 1)
           continue
         }
@@ -78,7 +82,7 @@ test "whatever is typed in the notes, every row is read or the file is refused" 
 
 test "a note may have line breaks and commas" {
   note = each("Ask Ada, Ben, Cy or\nDee", "Ask Ada\nor Ben, by Monday", "Ask Ada\n")
-  expect rows("a.csv", "x,y,notes\n1,2,\"{note}\"\n3,4,\n", ["x", "y"]).size == 2
+  expect rows_in("x,y,notes\n1,2,\"{note}\"\n3,4,\n").size == 2
 }
 
 test "a cell holds one name or a list" {
@@ -89,7 +93,7 @@ test "a cell holds one name or a list" {
 test "what's invisible is blank" {
   expect row_with("a;\u{200b}").names("x") == ["a"]
   expect row_with("\u{200e}\u{feff}").name("x") fails Mistake { message: `"x" is blank`, .. }
-  expect rows("a.csv", "x,y\n\u{200b},\n", ["x", "y"]).is_empty()
+  expect rows_in("x,y\n\u{200b},\n").is_empty()
 }
 
 test "a name keeps the invisible characters that shape its letters" {
