@@ -73,9 +73,9 @@ pub fn parse_fair(files: Files) -> Fair {
 
   var names = Names {
     slots: Roster("slots.csv"),
-    schools: Roster("schools.csv"),
-    students: Roster("students.csv"),
-    judges: Roster("judges.csv"),
+    schools: Roster("schools.csv", alike: :refused("school")),
+    students: Roster("students.csv", alike: :refused("student")),
+    judges: Roster("judges.csv", alike: :refused("judge")),
   }
 
   slots = parse_slots(files.slot_rows(), edit names)
@@ -133,45 +133,24 @@ fn parse_slots(rows: [Row], edit names: Names) -> List<Slot> {
 }
 
 fn add_schools(rows: [Row], edit names: Names) {
-  proved require names.schools.names.is_empty()
+  proved require names.schools.names.is_empty(), names.schools.alike is :refused(_)
   claim if succeeds { are_names(names.schools.names, rows, "school") }
   claim if succeeds { reading.are_distinct(rows, "school") }
 
-  var listed = Map<Text, Text>()
-  for at, row in rows {
-    invariant are_listed(listed, rows[..at], "school")
-
-    names.schools.add(row, row.name("school"))
-    add_distinct(row, "school", edit listed)
-  }
-}
-
-// Adds the row's name to those that are listed, by its loose key. If one school or person passed
-// for two, a conflict that's recorded under one name would be missed under the other.
-fn add_distinct(row: Row, column: Str, edit listed: Map<Text, Text>) {
-  name = row.name(column)
-  key = spelling.loose_key(name)
-  if listed.get(key) is some(earlier) {
-    fail row.mistake("\"{name}\" is too like \"{earlier}\" to be another {column}")
-  }
-
-  listed[key] = name
+  for row in rows { names.schools.add(row, row.name("school")) }
 }
 
 fn parse_students(rows: [Row], edit names: Names) -> List<Student> {
-  proved require names.students.names.is_empty()
+  proved require names.students.names.is_empty(), names.students.alike is :refused(_)
   claim if succeeds { are_names(names.students.names, rows, "student") }
   claim if succeeds { reading.are_distinct(rows, "student") }
   claim if succeeds { are_students(result, rows, names.schools.names) }
 
-  var students = List<Student>(), listed = Map<Text, Text>()
-  for at, row in rows {
-    invariant are_listed(listed, rows[..at], "student")
-
+  var students = List<Student>()
+  for row in rows {
     student = Student { name: row.name("student"), schools: schools_in(row, names) }
     if student.schools.is_empty() { fail row.mistake("a student needs a school") }
     names.students.add(row, student.name)
-    add_distinct(row, "student", edit listed)
     students.push(student)
   }
 
@@ -179,7 +158,7 @@ fn parse_students(rows: [Row], edit names: Names) -> List<Student> {
 }
 
 fn parse_judges(rows: [Row], edit names: Names) -> List<Judge> {
-  proved require names.judges.names.is_empty()
+  proved require names.judges.names.is_empty(), names.judges.alike is :refused(_)
   claim if succeeds { are_names(names.judges.names, rows, "judge") }
   claim if succeeds { reading.are_distinct(rows, "judge") }
   claim if succeeds {
@@ -188,13 +167,10 @@ fn parse_judges(rows: [Row], edit names: Names) -> List<Judge> {
 
   claim if succeeds { have_no_ties(result) }
 
-  var judges = List<Judge>(), listed = Map<Text, Text>()
-  for at, row in rows {
-    invariant are_listed(listed, rows[..at], "judge")
-
+  var judges = List<Judge>()
+  for row in rows {
     name = row.name("judge")
     names.judges.add(row, name)
-    add_distinct(row, "judge", edit listed)
     judges.push(Judge {
       name,
       subjects: row.names("subjects").map(subject => spelling.key(subject)),

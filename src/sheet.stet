@@ -177,16 +177,43 @@ pub fn parse_time(cell: Str) -> time.TimeOfDay {
   fail BadTime { advice: "has to be a time on the 24-hour clock, such as 9:30 or 14:00" }
 }
 
+// Whether a roster takes two names that differ only in spaces, punctuation or accents on Latin
+// letters. If one school or person passed for two, a conflict that's recorded under one name would
+// be missed under the other. The noun says what the names are, as in "judge".
+pub type AlikeNames = allowed | refused(noun: Text)
+
 // The names that one file introduces, for other files to refer to in any equivalent spelling.
-pub type Roster { file: Text, pub readonly names: List<Text> = [], positions: Map<Text, Size> }
+pub type Roster {
+  file: Text,
+  pub readonly alike: AlikeNames,
+  pub readonly names: List<Text> = [],
+  positions: Map<Text, Size> = Map(),
+  by_loose_key: Map<Text, Text> = Map(),  // Only filled if alike names are refused.
+}
   claim every at, name in @names { @positions.get(spelling.key(name)) == at }
   claim every key, at in @positions { at < @names.size and spelling.key(@names[at]) == key }
+  claim every key, name in @by_loose_key { @names.has(name) and spelling.loose_key(name) == key }
+  claim if @alike is :refused(_) {
+    are_unalike(@names) and (every name in @names { @by_loose_key.has(spelling.loose_key(name)) })
+  }
+
+spec fn are_unalike(names: [Text]) -> Bool {
+  every at, name in names {
+    every before in 0..at {
+      spelling.loose_key(names[before]) != spelling.loose_key(name)
+    }
+  }
+}
+
+spec fn is_like_any(name: Str, names: [Text]) -> Bool {
+  any other in names { spelling.loose_key(other) == spelling.loose_key(name) }
+}
 
 pub spec fn is_among(name: Str, names: [Text]) -> Bool {
   any other in names { is_same_name(name, other) }
 }
 
-pub fn Roster.new(file: Str) -> Roster { Roster { file, positions: Map() } }
+pub fn Roster.new(file: Str, alike: AlikeNames = :allowed) -> Roster { Roster { file, alike } }
 
 // Takes names that were read from the file earlier.
 pub fn Roster.of(file: Str, names: [Text]) -> Roster {
@@ -201,11 +228,21 @@ pub fn Roster.of(file: Str, names: [Text]) -> Roster {
 }
 
 pub fn Roster.add(edit self, row: Row, name: Str) {
-  claim fails == is_among(name, old @names)
+  claim fails
+    == (is_among(name, old @names) or (@alike is :refused(_) and is_like_any(name, old @names)))
   claim if succeeds { @names == old @names + [name] }
 
   key = spelling.key(name)
   if @positions.has(key) { fail row.mistake("\"{name}\" is listed twice") }
+  if @alike is :refused(noun) {
+    loose_key = spelling.loose_key(name)
+    if @by_loose_key.get(loose_key) is some(other) {
+      fail row.mistake("\"{name}\" is too like \"{other}\" to be another {noun}")
+    }
+
+    @by_loose_key[loose_key] = name
+  }
+
   @positions[key] = @names.size
   @names.push(name)
 }

@@ -13,12 +13,6 @@ spec fn are_names(names: [Text], rows: [Row], column: Str) -> Bool {
   names.size == rows.size and (every at, row in rows { names[at] == row.text(column) })
 }
 
-// The rows' names are distinct, and `listed` has each one's loose key.
-spec fn are_listed(listed: Map<Text, Text>, rows: [Row], column: Str) -> Bool {
-  reading.are_distinct(rows, column)
-    and (every row in rows { listed.has(spelling.loose_key(row.text(column))) })
-}
-
 spec fn are_students(students: [Student], rows: [Row], schools: [Text]) -> Bool {
   students.size == rows.size
     and (every at, row in rows {
