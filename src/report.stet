@@ -21,7 +21,7 @@ pub fn describe_replan(fair: Fair, earlier: Earlier, replanned: Replanned) -> Te
   changed = changes.between(earlier, visits)
   listed = change_lines(fair, changed, earlier.count_kept(visits), replanned.is_fewest)
     + handover_lines(fair, earlier, visits)
-  to_text([headline(fair, visits), ""] + listed + day_lines(fair, visits, changed))
+  to_text(schedule(fair, visits, listed, moved: changed.cancelled + changed.added))
 }
 
 pub fn describe_refusal(refusal: Refusal, earlier_file: Str) -> Text {
@@ -65,7 +65,7 @@ fn answer(fair: Fair, outcome: Outcome, now: time.TimeOfDay? = none) -> List<Tex
   }
 
   match outcome {
-    :scheduled(visits) => [headline(fair, visits)] + day_lines(fair, visits, Changes {})
+    :scheduled(visits) => schedule(fair, visits)
     :short(shortages) => impossible(fair, shortages, scope) + unmatched_subjects(fair)
     :deadlocked(found) => deadlock(fair, found, scope) + unmatched_subjects(fair)
     :gave_up(stubborn) => undecided(fair, stubborn)
@@ -77,10 +77,13 @@ fn to_text(lines: [Text]) -> Text {
   lines.map(line => "{printf.replace_control_chars(line)}\n").join("")
 }
 
-fn headline(fair: Fair, visits: [Visit]) -> Text {
+// A replan also has a list of changes, and marks the timetables of the visits that were moved.
+fn schedule(fair: Fair, visits: [Visit], listed: [Text] = [], moved: [Visit] = []) -> List<Text> {
   projects = fair.projects.size.with_noun("project", "projects")
   judges = fair.judges.size.with_noun("judge", "judges")
-  "SCHEDULED: {reviews(visits.size)} of {projects}, with {judges}."
+  var lines: List<Text> = ["SCHEDULED: {reviews(visits.size)} of {projects}, with {judges}."]
+  if not listed.is_empty() { lines.append([""] + listed) }
+  lines + day_lines(fair, visits, moved)
 }
 
 fn change_lines(fair: Fair, changed: Changes, kept: Int, is_fewest: Bool) -> List<Text> {
@@ -109,83 +112,106 @@ fn visit_text(fair: Fair, visit: Visit) -> Text {
   "{fair.slots[slot].name}: {fair.judges[judge].name} at {fair.projects[project].name}"
 }
 
-fn day_lines(fair: Fair, visits: [Visit], changed: Changes) -> List<Text> {
-  moved = changed.cancelled + changed.added
-  var lines: List<Text> = ["", "Judges' timetables"]
-  for j, timetable in judge_timetables(fair, visits) {
-    lines.append(timetable.lines(has_changed: moved.any(visit => visit.judge == j)))
-  }
-
-  lines.extend(["", "Projects' visitors"])
-  for p, timetable in visitor_lists(fair, visits) {
-    lines.append(timetable.lines(has_changed: moved.any(visit => visit.project == p)))
-  }
-
-  lines
+// Every visit is printed twice, once from each side.
+table Side | title: Str {
+  judges   | "Judges' timetables"
+  projects | "Projects' visitors"
 }
 
 // A judge's or a project's day. Each entry names the project or the judge that they meet.
 data Timetable { heading: Text, entries: List<Entry> }
 data Entry { slot: Slot, name: Text }
 
-// Each judge has a timetable under their name, with an entry for each of their visits and no
-// others.
-fn judge_timetables(fair: Fair, visits: [Visit]) -> List<Timetable> {
-  claim result.size == fair.judges.size
-  claim every j, timetable in result { timetable.heading.starts_with("{fair.judges[j].name} (") }
-  claim every j, timetable in result {
-    own = visits.sorted_by(visit => visit.slot).filter(visit => visit.judge == j)
-    timetable.entries.size == own.size
-      and (every at, entry in timetable.entries {
-        fair.slots.get(own[at].slot) == entry.slot
-          and fair.projects.get(own[at].project)?.name == entry.name
-      })
+fn day_lines(fair: Fair, visits: [Visit], moved: [Visit]) -> List<Text> {
+  var lines = List<Text>()
+  for side in Side.all {
+    lines.extend(["", side.title])
+    for owner, timetable in timetables(fair, visits, side) {
+      lines.append(timetable.lines(has_changed: moved.any(visit => side.owner(visit) == owner)))
+    }
   }
 
-  in_order = visits.sorted_by(visit => visit.slot)
-  var timetables = List<Timetable>()
-  for j, judge in fair.judges {
-    own = in_order.filter(visit => visit.judge == j)
-    timetables.push(Timetable {
-      heading: "{judge.name} ({reviews(own.size)}, at most {judge.max_reviews})",
-      entries: own.map(visit => Entry {
-        slot: fair.slots[visit.slot],
-        name: fair.projects[visit.project].name,
-      }),
-    })
-  }
-
-  timetables
+  lines
 }
 
-// The same for each project.
-fn visitor_lists(fair: Fair, visits: [Visit]) -> List<Timetable> {
-  claim result.size == fair.projects.size
-  claim every p, timetable in result { timetable.heading.starts_with("{fair.projects[p].name} (") }
-  claim every p, timetable in result {
-    own = visits.sorted_by(visit => visit.slot).filter(visit => visit.project == p)
+// Each judge or project has a timetable under their name, with an entry for each of their visits
+// and no others. The claims don't use Side's methods, so that a slip in one can't change both.
+fn timetables(fair: Fair, visits: [Visit], side: Side) -> List<Timetable> {
+  spec is_judges = side is :judges
+
+  claim result.size == if is_judges { fair.judges.size } else { fair.projects.size }
+  claim every owner, timetable in result {
+    name = if is_judges { fair.judges[owner].name } else { fair.projects[owner].name }
+    timetable.heading.starts_with("{name} (")
+  }
+
+  claim every owner, timetable in result {
+    own = visits
+      .sorted_by(visit => visit.slot)
+      .filter(visit => owner == if is_judges { visit.judge } else { visit.project })
     timetable.entries.size == own.size
       and (every at, entry in timetable.entries {
-        fair.slots.get(own[at].slot) == entry.slot
-          and fair.judges.get(own[at].judge)?.name == entry.name
+        Visit { judge, project, slot } = own[at]
+        met = if is_judges {
+          fair.projects.get(project)?.name
+        } else {
+          fair.judges.get(judge)?.name
+        }
+
+        fair.slots.get(slot) == entry.slot and met == entry.name
       })
   }
 
-  in_order = visits.sorted_by(visit => visit.slot)
-  var timetables = List<Timetable>()
-  for p, project in fair.projects {
-    own = in_order.filter(visit => visit.project == p)
-    students = project.students.map(student => student.name).join(", ")
-    timetables.push(Timetable {
-      heading: "{title(project)}, by {students}",
+  by_time = visits.sorted_by(visit => visit.slot)
+  var found = List<Timetable>()
+  for owner in 0..side.count(fair) {
+    own = by_time.filter(visit => side.owner(visit) == owner)
+    found.push(Timetable {
+      heading: side.heading(fair, owner, own.size),
       entries: own.map(visit => Entry {
         slot: fair.slots[visit.slot],
-        name: fair.judges[visit.judge].name,
+        name: side.met(fair, visit),
       }),
     })
   }
 
-  timetables
+  found
+}
+
+fn Side.count(self, fair: Fair) -> Size {
+  match self {
+    :judges => fair.judges.size
+    :projects => fair.projects.size
+  }
+}
+
+// Returns the position of the judge or project whose timetable has the visit.
+fn Side.owner(self, visit: Visit) -> Size {
+  match self {
+    :judges => visit.judge
+    :projects => visit.project
+  }
+}
+
+// Returns the name of whoever the owner meets.
+fn Side.met(self, fair: Fair, visit: Visit) -> Text {
+  match self {
+    :judges => fair.projects[visit.project].name
+    :projects => fair.judges[visit.judge].name
+  }
+}
+
+fn Side.heading(self, fair: Fair, owner: Size, visit_count: Size) -> Text {
+  match self {
+    :judges => {
+      judge = fair.judges[owner]
+      "{judge.name} ({reviews(visit_count)}, at most {judge.max_reviews})"
+    }
+    :projects => {
+      project = fair.projects[owner]
+      "{title(project)}, by {project.students.map(student => student.name).join(", ")}"
+    }
+  }
 }
 
 fn Timetable.lines(self, has_changed: Bool) -> List<Text> {
