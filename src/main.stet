@@ -6,6 +6,7 @@ import ./fair { Earlier, Fair }
 import ./load
 import ./replan
 import ./report
+import ./report/refusals
 import ./saved
 import ./sheet
 import ./solver
@@ -226,12 +227,12 @@ fn main() -> u8 {
   var earlier = Earlier { visits, now }
   if options.old_judge is some(old_name) and options.new_judge is some(new_name) {
     earlier.stand_in = stand_in.identify(fair, earlier, old_name, new_name) catch refusal {
-      return stop(:bad_input, report.describe_refusal(refusal, from.text()))
+      return stop(:bad_input, refusals.describe_refusal(refusal, from.text()))
     }
   }
 
   replanned = replan.replan(fair, earlier, work) catch breach {
-    return stop(:bad_input, "{from.text()}: {report.describe_breach(fair, breach)}")
+    return stop(:bad_input, "{from.text()}: {refusals.describe_breach(fair, breach)}")
   }
 
   deliver(fair, replanned.outcome, report.describe_replan(fair, earlier, replanned), options.save)
