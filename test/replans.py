@@ -3,9 +3,10 @@
 import csv
 import os
 import random
-import subprocess
 
-from large import HEADERS, add_project, check_schedule, clock, make_fair, run, share_students
+from checks import check_schedule
+from fairs import HEADERS, add_project, clock, make_fair, share_students, write_files
+from program import run_fair, run_program
 
 WARNING = "Fewer changes may be possible. Try a larger --effort."
 
@@ -34,14 +35,14 @@ def read_plan(name):
 
 
 def hand_out(fair):
-    assert run(fair, "--save", "plan.csv")[0] == 0
+    assert run_fair(fair, "--save", "plan.csv")[0] == 0
     return read_plan("plan.csv")
 
 
 def replan(fair, *options):
     """Returns the visits that were cancelled and added, whether it warned, and its seconds."""
     start = os.times().children_user
-    code, output = run(fair, "--from", "plan.csv", "--save", "new.csv", *options)
+    code, output = run_fair(fair, "--from", "plan.csv", "--save", "new.csv", *options)
     seconds = os.times().children_user - start
     assert code == 0, output[:500]
     check_schedule(fair, output)
@@ -165,11 +166,10 @@ def test_lost_output():
     fair = school_fair(60, 10, seed=1)
     before = hand_out(fair)
     fair["judges"][0][2] = []
-    run(fair)
+    write_files(fair)
     reader, writer = os.pipe()
     os.close(reader)
-    command = [os.environ["PROGRAM"], "fair", "--from", "plan.csv", "--save", "plan.csv"]
-    done = subprocess.run(command, stdout=writer, stderr=subprocess.PIPE)
+    done = run_program("fair", "--from", "plan.csv", "--save", "plan.csv", stdout=writer)
     assert done.returncode == 4 and read_plan("plan.csv") == before, done
 
 

@@ -1,28 +1,27 @@
 #!/usr/bin/env python3
 """Checks that the built program leaves the fair's six files alone, on a real disk with links."""
 import os
-import subprocess
 from pathlib import Path
 
-from large import HEADERS, add_project, run
+from fairs import HEADERS, add_project, write_files
+from program import run_program
 
 FILES = [f"{name}.csv" for name in HEADERS]
 
 
-def write_fair(reviews):
-    """There's one judge, so it's impossible with more than one review."""
+def one_judge_fair(reviews):
+    """It's impossible with more than one review."""
     fair = {name: [] for name in HEADERS}
     fair["slots"] = [["A", "09:00", "09:20"]]
     fair["schools"] = [["School 0"]]
     fair["judges"] = [["Ann", ["art"], ["A"], 1, []]]
     add_project(fair, "Ants", "art", ["A"], reviews)
-    run(fair)
+    return fair
 
 
 def save(folder, path, *options):
     before = [Path("fair", name).read_bytes() for name in FILES]
-    command = [os.environ["PROGRAM"], folder, "--save", path, *options]
-    done = subprocess.run(command, capture_output=True, text=True)
+    done = run_program(folder, "--save", path, *options)
     assert [Path("fair", name).read_bytes() for name in FILES] == before, f"{path} was replaced"
     return done
 
@@ -78,7 +77,7 @@ def test_any_answer():
     dead_ends += ["none/../fair/ties.csv", "fair/none/../ties.csv", "fair/slots.csv/../ties.csv"]
     answers = [(1, [], 0), (1, ["--from", "plan.csv"], 0), (1, ["--effort", "0"], 3), (2, [], 1)]
     for reviews, options, code in answers:
-        write_fair(reviews)
+        write_files(one_judge_fair(reviews))
         assert save("fair", "plan.csv", *options).returncode == code
         check_refused("judges.csv", "fair", "fair/judges.csv", *options)
         for path in dead_ends:
@@ -87,7 +86,7 @@ def test_any_answer():
 
 
 if __name__ == "__main__":
-    write_fair(1)
+    write_files(one_judge_fair(1))
     test_any_path()
     test_any_answer()
     test_file_that_is_a_link()
