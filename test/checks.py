@@ -2,7 +2,7 @@
 import re
 from collections import Counter
 
-from fairs import clock
+from fairs import clock, slot_number
 
 
 def read_lists(text):
@@ -12,7 +12,7 @@ def read_lists(text):
         heading, *lines = block.split("\n")
         for line in lines:
             hours, slot, other = line.split()
-            assert hours == f"{clock(int(slot[1:]))}-{clock(int(slot[1:]) + 1)}"
+            assert hours == f"{clock(slot_number(slot))}-{clock(slot_number(slot) + 1)}"
             found.append((heading.split()[0], slot, other))
     return found
 
@@ -24,19 +24,19 @@ def check_schedule(fair, output):
     for pair in (lambda j, s, p: (j, s), lambda j, s, p: (p, s), lambda j, s, p: (j, p)):
         assert len({pair(*visit) for visit in visits}) == len(visits)
 
-    judges = {row[0]: row[1:] for row in fair["judges"]}
-    projects = {row[0]: row[1:] for row in fair["projects"]}
-    due = [(student, slot) for _, slot, project in visits for student in projects[project][1]]
+    judges = {judge.name: judge for judge in fair.judges}
+    projects = {project.name: project for project in fair.projects}
+    due = [(student, slot) for _, slot, project in visits for student in projects[project].students]
     assert len(set(due)) == len(due)
 
-    schools_of = dict(fair["students"])
-    ties = {(judge, student) for judge, student, _ in fair["ties"]}
+    schools_of = {student.name: student.schools for student in fair.students}
+    ties = {(tie.judge, tie.student) for tie in fair.ties}
     workloads = Counter(judge for judge, _, _ in visits)
-    for judge, slot, project in visits:
-        known, judge_slots, most, schools = judges[judge]
-        subject, team, project_slots, _ = projects[project]
-        assert subject in known and slot in judge_slots and slot in project_slots
-        assert workloads[judge] <= most
-        for student in team:
-            assert (judge, student) not in ties and not set(schools) & set(schools_of[student])
-    assert Counter(p for _, _, p in visits) == {name: row[3] for name, row in projects.items()}
+    for judge_name, slot, project_name in visits:
+        judge, project = judges[judge_name], projects[project_name]
+        assert project.subject in judge.subjects and slot in judge.slots and slot in project.slots
+        assert workloads[judge.name] <= judge.max_reviews
+        for student in project.students:
+            assert (judge.name, student) not in ties
+            assert not set(judge.schools) & set(schools_of[student])
+    assert Counter(p for _, _, p in visits) == {p.name: p.reviews for p in fair.projects}

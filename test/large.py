@@ -5,8 +5,13 @@ import os
 import re
 
 from checks import check_schedule
-from fairs import add_project, make_fair, share_students
+from fairs import Judge, Student, add_project, make_fair, share_students
 from program import run_fair
+
+
+def projects_named(output):
+    """Returns the projects that an impossible fair's report says are in the way."""
+    return re.findall(r"(\w+) \(.*\) needs", output)
 
 
 def test_schedule():
@@ -23,57 +28,59 @@ def test_shared_students():
     assert code == 0, output[:500]
     check_schedule(fair, output)
 
-    for project in fair["projects"][4:12]:
-        project[2].append("Student 20a")
+    for project in fair.projects[4:12]:
+        project.students.append("Student 20a")
     code, output = run_fair(fair, "--effort", "0")
-    assert code == 1 and "24 reviews: Student 20a can see one judge per slot" in output, output[:500]
+    limit = "24 reviews: Student 20a can see one judge per slot"
+    assert code == 1 and limit in output, output[:500]
 
 
 def test_shortage():
     fair = make_fair()
-    for project in fair["projects"][:30]:
-        project[1] = "robots"
+    for project in fair.projects[:30]:
+        project.subject = "robots"
     for j in range(8):
-        fair["judges"].append([f"R{j}", ["robots"], ["all"], 5, []])
+        fair.judges.append(Judge(f"R{j}", ["robots"], ["all"], max_reviews=5))
     code, output = run_fair(fair)
     assert code == 1 and "but at most 40 can be given" in output, output[:500]
-    assert re.findall(r"(\w+) \(.*\) needs", output) == [f"P{p}" for p in range(30)]
+    assert projects_named(output) == [f"P{p}" for p in range(30)]
 
 
 def test_part_day_shortage():
     fair = make_fair()
-    slots = [slot for slot, _, _ in fair["slots"]]
+    slots = fair.slot_names()
     for p in range(20):
-        add_project(fair, f"Robot{p}", "robots", slots, 3)
+        add_project(fair, f"Robot{p}", "robots", slots, reviews=3)
     for j, free in enumerate([slots[:23], slots[:19]] + [slots[23:]] * 21):
-        fair["judges"].append([f"R{j}", ["robots"], free, 24, []])
+        fair.judges.append(Judge(f"R{j}", ["robots"], free, max_reviews=24))
     code, output = run_fair(fair, "--effort", "0")
     assert code == 1 and "60 reviews are needed, but at most 59" in output, output[:500]
     assert "19 reviews: R1 can see one project per slot" in output
-    assert re.findall(r"(\w+) \(.*\) needs", output) == [f"Robot{p}" for p in range(20)]
+    assert projects_named(output) == [f"Robot{p}" for p in range(20)]
 
 
 def test_deadlock():
     fair = make_fair()
-    fair["judges"].append(["Ann", ["art"], ["S0", "S1"], 4, []])
-    fair["judges"].append(["Bob", ["art"], ["S0", "S2"], 1, []])
-    add_project(fair, "Ants", "art", ["S0", "S1"], 2)
-    add_project(fair, "Bees", "art", ["S1", "S2"], 1)
+    fair.judges.append(Judge("Ann", ["art"], ["S0", "S1"], max_reviews=4))
+    fair.judges.append(Judge("Bob", ["art"], ["S0", "S2"], max_reviews=1))
+    add_project(fair, "Ants", "art", ["S0", "S1"], reviews=2)
+    add_project(fair, "Bees", "art", ["S1", "S2"], reviews=1)
     code, output = run_fair(fair)
-    assert code == 1 and re.findall(r"(\w+) \(.*\) needs", output) == ["Ants", "Bees"], output[:500]
+    assert code == 1 and projects_named(output) == ["Ants", "Bees"], output[:500]
 
 
 def add_chain(fair, length):
     """Adds a deadlock that needs every one of its projects, and returns their names. The links are
     one judge short, so they take one of Bob's two reviews, and Ants and Bees need both."""
-    fair["judges"].append(["Ann", ["art"], ["S0", "S1"], 4, []])
-    fair["judges"].append(["Bob", ["art", "craft 0"], ["S0", "S2", "S3"], 2, []])
-    add_project(fair, "Ants", "art", ["S0", "S1"], 2)
-    add_project(fair, "Bees", "art", ["S1", "S2"], 1)
+    fair.judges.append(Judge("Ann", ["art"], ["S0", "S1"], max_reviews=4))
+    fair.judges.append(Judge("Bob", ["art", "craft 0"], ["S0", "S2", "S3"], max_reviews=2))
+    add_project(fair, "Ants", "art", ["S0", "S1"], reviews=2)
+    add_project(fair, "Bees", "art", ["S1", "S2"], reviews=1)
     for i in range(length):
-        add_project(fair, f"Link{i}", f"craft {i}", ["S3"], 1)
+        add_project(fair, f"Link{i}", f"craft {i}", ["S3"], reviews=1)
     for i in range(1, length):
-        fair["judges"].append([f"C{i}", [f"craft {i - 1}", f"craft {i}"], ["S3"], 1, []])
+        crafts = [f"craft {i - 1}", f"craft {i}"]
+        fair.judges.append(Judge(f"C{i}", crafts, ["S3"], max_reviews=1))
     return ["Ants", "Bees"] + [f"Link{i}" for i in range(length)]
 
 
@@ -81,7 +88,7 @@ def test_long_deadlock():
     fair = make_fair()
     culprits = add_chain(fair, 35)
     code, output = run_fair(fair)
-    named = re.findall(r"(\w+) \(.*\) needs", output)
+    named = projects_named(output)
     assert code == 1 and named == culprits, f"{len(named)} named, {len(culprits)} at fault"
 
 
@@ -90,11 +97,11 @@ def test_deadlock_with_bystanders():
     fair = make_fair()
     culprits = add_chain(fair, 64)
     code, output = run_fair(fair, "--effort", "1")
-    assert code == 1 and set(re.findall(r"(\w+) \(.*\) needs", output)) > set(culprits)
+    assert code == 1 and set(projects_named(output)) > set(culprits)
     assert output.splitlines()[2] == warning, output[:500]
 
     code, output = run_fair(fair)
-    assert code == 1 and re.findall(r"(\w+) \(.*\) needs", output) == culprits
+    assert code == 1 and projects_named(output) == culprits
     assert warning not in output
 
 
@@ -130,25 +137,25 @@ def crowded_chain():
     """Each link can get any of the chain's judges, in any of 21 slots."""
     fair = make_fair(project_count=3, judge_count=100, subject_count=3)
     add_chain(fair, 150)
-    free = [slot for slot, _, _ in fair["slots"][3:]]
-    for project in fair["projects"][-150:]:
-        project[1], project[3] = "craft 0", free
-    for judge in fair["judges"][-149:]:
-        judge[1], judge[2] = ["craft 0"], free
+    free = fair.slot_names()[3:]
+    for project in fair.projects[-150:]:
+        project.subject, project.slots = "craft 0", free
+    for judge in fair.judges[-149:]:
+        judge.subjects, judge.slots = ["craft 0"], free
     return fair
 
 
 def crowded_teams():
     """Any two of 13 projects share a student, so they need 26 slots, and there are 24."""
     fair = make_fair()
-    teams = fair["projects"][:13]
+    teams = fair.projects[:13]
     for team in teams:
-        team[3], team[4] = ["all"], 2
+        team.slots, team.reviews = ["all"], 2
     for a, b in itertools.combinations(teams, 2):
-        student = f"Student of {a[0]} and {b[0]}"
-        fair["students"].append([student, ["School 0"]])
-        a[2].append(student)
-        b[2].append(student)
+        student = f"Student of {a.name} and {b.name}"
+        fair.students.append(Student(student, ["School 0"]))
+        a.students.append(student)
+        b.students.append(student)
     return fair
 
 

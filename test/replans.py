@@ -3,35 +3,47 @@
 import csv
 import os
 import random
+from collections import namedtuple
+from dataclasses import replace
 
 from checks import check_schedule
-from fairs import HEADERS, add_project, clock, make_fair, share_students, write_files
+from fairs import (
+    Judge,
+    Project,
+    Student,
+    add_project,
+    empty_fair,
+    make_fair,
+    share_students,
+    slot_number,
+    write_files,
+)
 from program import run_fair, run_program
 
 WARNING = "Fewer changes may be possible. Try a larger --effort."
+
+Visit = namedtuple("Visit", ["slot", "judge", "project"])
 
 
 def school_fair(judge_count, most, seed):
     """120 projects that need 3 reviews each, in 10 slots."""
     rng = random.Random(seed)
-    slots = [f"S{i}" for i in range(10)]
-    fair = {name: [] for name in HEADERS}
-    fair["slots"] = [[slot, clock(i), clock(i + 1)] for i, slot in enumerate(slots)]
-    fair["schools"] = [[f"School {i}"] for i in range(12)]
+    fair = empty_fair(slot_count=10, school_count=12)
+    slots = fair.slot_names()
     for p in range(120):
-        fair["students"].append([f"Student {p}", rng.choice(fair["schools"])])
+        fair.students.append(Student(f"Student {p}", [rng.choice(fair.schools)]))
         free = rng.sample(slots, 6)
-        fair["projects"].append([f"P{p}", f"art {p % 6}", [f"Student {p}"], free, 3])
+        fair.projects.append(Project(f"P{p}", f"art {p % 6}", [f"Student {p}"], free, reviews=3))
     for j in range(judge_count):
         known = [f"art {j % 6}", f"art {rng.randrange(6)}"]
         free = rng.sample(slots, 9)
-        fair["judges"].append([f"J{j}", known, free, most, rng.choice(fair["schools"])])
+        fair.judges.append(Judge(f"J{j}", known, free, most, [rng.choice(fair.schools)]))
     return fair
 
 
 def read_plan(name):
     with open(name, newline="") as file:
-        return [tuple(row) for row in csv.reader(file)][1:]
+        return [Visit(*row) for row in csv.reader(file)][1:]
 
 
 def hand_out(fair):
@@ -54,7 +66,7 @@ def replan(fair, *options):
     assert counts == f"Changes: {len(cancelled)} cancelled, {len(added)} added, {len(kept)} kept."
     if "--replace" in options:
         old, new = (options[options.index(name) + 1] for name in ("--replace", "--with"))
-        free = next(judge[2] for judge in fair["judges"] if judge[0] == old)
+        free = next(judge.slots for judge in fair.judges if judge.name == old)
         due = {(s, new, p) for s, judge, p in before if judge == old and s not in free}
         made = due & set(after)
         assert lines.pop() == f"Handed over: {len(made)} of {len(due)}, from {old} to {new}."
@@ -70,12 +82,12 @@ def replan(fair, *options):
 def lose_each_judge(fair, count):
     """Yields how many other judges' visits are cancelled, and the seconds that it took."""
     hand_out(fair)
-    for judge in fair["judges"][:count]:
-        slots, judge[2] = judge[2], []
+    for judge in fair.judges[:count]:
+        slots, judge.slots = judge.slots, []
         cancelled, _, has_warning, seconds = replan(fair)
         assert not has_warning
-        yield sum(name != judge[0] for _, name, _ in cancelled), seconds
-        judge[2] = slots
+        yield sum(visit.judge != judge.name for visit in cancelled), seconds
+        judge.slots = slots
 
 
 def test_judges_to_spare():
@@ -93,20 +105,24 @@ def test_large_fair_at_noon():
     fair = make_fair()
     share_students(fair, 4)
     hand_out(fair)
-    for judge in fair["judges"][:10]:
-        judge[2] = [slot for slot in judge[2] if int(slot[1:]) < 12]
-    add_project(fair, "Late", "subject 0", ["S11", "S12", "S13", "S14"], 3)
+    for judge in fair.judges[:10]:
+        judge.slots = [slot for slot in judge.slots if slot_number(slot) < 12]
+    add_project(fair, "Late", "subject 0", ["S11", "S12", "S13", "S14"], reviews=3)
     cancelled, added, has_warning, _ = replan(fair, "--now", "12:00")
     assert not has_warning and len(added) == len(cancelled) + 3
-    assert all(int(slot[1:]) >= 12 for slot, _, _ in cancelled + added)
+    assert all(slot_number(visit.slot) >= 12 for visit in cancelled + added)
 
 
 def send_stand_in(fair, at):
     """Returns the fair with Zoe in place of this judge, and the options that say so."""
-    judges = [list(judge) for judge in fair["judges"]]
-    judges.append(["Zoe", *judges[at][1:]])
-    judges[at][2] = []
-    return {**fair, "judges": judges}, "--replace", judges[at][0], "--with", "Zoe"
+    absent = fair.judges[at]
+    judges = [*fair.judges, replace(absent, name="Zoe")]
+    judges[at] = replace(absent, slots=[])
+    return replace(fair, judges=judges), "--replace", absent.name, "--with", "Zoe"
+
+
+def cut_to_two_slots(judge):
+    judge.slots = judge.slots[:2]
 
 
 def test_stand_in_alone():
@@ -114,7 +130,7 @@ def test_stand_in_alone():
     before = hand_out(fair)
     for at in range(42):
         cancelled, added, has_warning, seconds = replan(*send_stand_in(fair, at))
-        assert cancelled == [visit for visit in before if visit[1] == f"J{at}"]
+        assert cancelled == [visit for visit in before if visit.judge == f"J{at}"]
         assert added == [(slot, "Zoe", project) for slot, _, project in cancelled]
         assert not has_warning and seconds < 1, seconds
 
@@ -124,10 +140,11 @@ def test_stand_in_with_few_to_spare():
     hand_out(school_fair(42, 9, seed=1))
     for at in range(12):
         fair = school_fair(42, 9, seed=1)
-        del fair["judges"][at + 6][2][2:]
+        cut_to_two_slots(fair.judges[at + 6])
         changed, *options = send_stand_in(fair, at)
         cancelled, _, has_warning, _ = replan(changed, *options)
-        assert not has_warning and len(cancelled) == len(replan(changed)[0])
+        cancelled_anyway, _, _, _ = replan(changed)
+        assert not has_warning and len(cancelled) == len(cancelled_anyway)
 
 
 def test_stand_in_at_a_large_fair():
@@ -136,8 +153,8 @@ def test_stand_in_at_a_large_fair():
     fair = make_fair()
     share_students(fair, 4)
     before = hand_out(fair)
-    for judge in fair["judges"][10:45]:
-        del judge[2][2:]
+    for judge in fair.judges[10:45]:
+        cut_to_two_slots(judge)
     _, added, has_warning, _ = replan(*send_stand_in(fair, 2), "--effort", "8")
     assert not has_warning
     assert all((slot, "Zoe", project) in added for slot, judge, project in before if judge == "J2")
@@ -148,15 +165,15 @@ def test_effort():
     fair, rng = school_fair(44, 9, seed=2), random.Random(1)
     share_students(fair, 2)
     visits = [
-        (slot, judge[0], project[0])
-        for judge in fair["judges"]
-        for project in fair["projects"]
-        for slot in project[3]
-        if project[1] in judge[1]
+        Visit(slot, judge.name, project.name)
+        for judge in fair.judges
+        for project in fair.projects
+        for slot in project.slots
+        if project.subject in judge.subjects
     ]
     rows = sorted(rng.sample(visits, 1500), key=lambda row: [int(name[1:]) for name in row])
     with open("plan.csv", "w", newline="") as file:
-        csv.writer(file).writerows([("slot", "judge", "project"), *rows])
+        csv.writer(file).writerows([Visit._fields, *rows])
     _, _, has_warning, seconds = replan(fair, "--effort", "1")
     assert has_warning and seconds < 10, seconds
 
@@ -165,7 +182,7 @@ def test_lost_output():
     """The list of changes can only be printed again if the earlier file is still there."""
     fair = school_fair(60, 10, seed=1)
     before = hand_out(fair)
-    fair["judges"][0][2] = []
+    fair.judges[0].slots = []
     write_files(fair)
     reader, writer = os.pipe()
     os.close(reader)

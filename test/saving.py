@@ -3,18 +3,16 @@
 import os
 from pathlib import Path
 
-from fairs import HEADERS, add_project, write_files
+from fairs import HEADERS, Fair, Judge, Slot, add_project, write_files
 from program import run_program
 
-FILES = [f"{name}.csv" for name in HEADERS]
+FILES = list(HEADERS)
 
 
 def one_judge_fair(reviews):
     """It's impossible with more than one review."""
-    fair = {name: [] for name in HEADERS}
-    fair["slots"] = [["A", "09:00", "09:20"]]
-    fair["schools"] = [["School 0"]]
-    fair["judges"] = [["Ann", ["art"], ["A"], 1, []]]
+    fair = Fair([Slot("A", "09:00", "09:20")], schools=["School 0"])
+    fair.judges.append(Judge("Ann", ["art"], ["A"], max_reviews=1))
     add_project(fair, "Ants", "art", ["A"], reviews)
     return fair
 
