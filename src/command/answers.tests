@@ -12,6 +12,15 @@ test "the example is scheduled" with scenarios {
   })
 }
 
+const readme: [u8] = embed "../../README.md"
+
+test "README.md shows the example's schedule as it's printed" with scenarios {
+  with_example(() => {
+    lines = run_command("fair").stdout.lines().map(line => "    {line}".trim_end() + "\n")
+    expect readme.contains("The second command prints:\n\n{lines.join("")}\nThe first word")
+  })
+}
+
 test "a student's two projects are visited in different slots" with scenarios {
   fair = FairFiles {
     judges: ["Lin,biology,all,2,", "Ruiz,physics,A,2,"],
